@@ -1,0 +1,81 @@
+// What the user asked for: some photographs, and the files that make up a set for each.
+
+// One file of one photograph's set. Both numbers are positions in the Request's lists.
+pub data FileId { photo: Size, part: Size }
+
+pub type Request {
+  pub readonly photos: List<Text>,
+  pub readonly patterns: List<Text>,
+  by_path: Map<Text, FileId>,
+}
+
+pub type Problem = bad_photo(Text) | bad_pattern(Text) | shared_file(Text)
+
+pub Problem is Shown {
+  fn text(self) -> LogLine {
+    match self {
+      :bad_photo(name) => "the photograph {name} needs a name that a folder could have"
+      :bad_pattern(pattern) => "--file {pattern} has to be a relative path with \{} in it"
+      :shared_file(path) => "{path} is the name of two of the requested files"
+    }
+  }
+}
+
+// Stands for the photograph's name in a pattern.
+const placeholder = "\{}"
+
+fn is_plain_name(name: Str) -> Bool {
+  name is not "" | "." | ".." and name.bytes.all(byte => byte != '/' and byte >= ' ')
+}
+
+fn is_pattern(pattern: Str) -> Bool {
+  pattern.contains(placeholder) and pattern.split('/').all(name => is_plain_name(name))
+}
+
+// Returns the names in a list that has one on each line, in order and without repeats.
+fn parse_photos(list: Str) -> List<Text> {
+  var names = Set<Text>()
+  for line in list.trim_prefix("\u{feff}").lines() {
+    name = line.trim()
+    if name.is_empty() { continue }
+    if not is_plain_name(name) { fail Problem.bad_photo(name) }
+    names.add(name)
+  }
+
+  names.keys()
+}
+
+pub fn Request.parse(list: Str, patterns: [Text]) -> Request {
+  for pattern in patterns {
+    if not is_pattern(pattern) { fail Problem.bad_pattern(pattern) }
+  }
+
+  photos = parse_photos(list)
+  var by_path = Map<Text, FileId>()
+  for photo, name in photos {
+    for part, pattern in patterns {
+      path = pattern.replace(placeholder, name)
+      if by_path.has(path) { fail Problem.shared_file(path) }
+      by_path[path] = FileId { photo, part }
+    }
+  }
+
+  Request { photos, patterns, by_path }
+}
+
+// Returns the file's path, relative to the work folder.
+pub fn Request.path_of(self, file: FileId) -> Text {
+  @patterns[file.part].replace(placeholder, @photos[file.photo])
+}
+
+pub fn Request.file_at(self, path: Str) -> FileId? { @by_path.get(path) }
+
+pub fn Request.files(self) -> List<FileId> { @by_path.values() }
+
+pub fn Request.files_of(self, photo: Size) -> List<FileId> {
+  List.filled_by(@patterns.size, part => FileId { photo, part })
+}
+
+pub fn Request.paths_of(self, photo: Size) -> List<Text> {
+  @files_of(photo).map(file => @path_of(file))
+}
