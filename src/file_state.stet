@@ -1,0 +1,90 @@
+// What's known about one requested file, and when to believe that it's finished.
+//
+// A close proves nothing by itself. When a process dies, Linux closes its files and reports that
+// like any other close, before it reports the death. So a close counts only once there's evidence
+// that the exporter outlived it.
+
+pub type Pid = Int
+
+pub type FileState =
+  | unwritten                 // It's absent, or was there before this run.
+  | open(holders: List<Pid>)  // The holders are the processes that were last seen writing it.
+  | closed(Close)             // It's closed, but perhaps by a crash.
+  | finished
+  | superseded  // It's finished, but another file of its set is being rewritten.
+
+pub data Close {
+  at: MonotonicTime,
+  holders: List<Pid>,
+  // How many writes to requested files came before it, or none if its place among them isn't known.
+  writes_before: Int?,
+}
+
+// Something that was seen of a file.
+pub type Sighting =
+  | written
+  | closed
+  | renamed_in
+  | removed
+  | held(by: List<Pid>)  // It's open for writing now.
+  | found                // It has changed, at some time up to now, and may well be closed.
+
+// One look at the exporter's processes.
+pub data Look { at: MonotonicTime, running: List<Pid> }
+
+// How the exporter ended.
+pub type Ending =
+  | succeeded
+  // It exited with 0, but processes that it left behind had to be killed.
+  | left_processes(last_seen: MonotonicTime)
+  | crashed
+
+pub fn FileState.after(self, sighting: Sighting, now: MonotonicTime, writes: Int) -> FileState {
+  claim result is :unwritten | :open(_) | :closed(_)
+  claim if sighting is :written | :held(_) { result is :open(_) }
+  claim if result is :closed(close) { close.at == now }
+
+  holders: List<Pid> = match self {
+    :open(holders) => holders
+    :closed(close) => close.holders
+    :unwritten | :finished | :superseded => []
+  }
+
+  match sighting {
+    :written => :open(if self is :open(_) { holders } else { [] })
+    :held(by) => :open(by)
+    :closed | :renamed_in => :closed(Close { at: now, holders, writes_before: writes })
+    :found => :closed(Close { at: now, holders, writes_before: none })
+    :removed => :unwritten
+  }
+}
+
+// Whether the exporter went on to write something else.
+pub fn Close.is_followed(self, writes: Int) -> Bool {
+  @writes_before is some(before) and before < writes
+}
+
+// Whether a look that found the exporter running confirms the close. A helper that has gone may
+// have crashed, and the script that ran it may take any time to give up. So its files wait until
+// the export goes on.
+pub fn Close.is_confirmed_by(self, look: Look, writes: Int, settle: Duration) -> Bool {
+  look.at - @at >= settle and (@is_followed(writes) or @holders.all(pid => look.running.has(pid)))
+}
+
+// Whether a close that no look confirmed can be believed now that the exporter has ended. A later
+// write shows that the exporter outlived the close only if `is_one_writer`, since one worker may
+// write a little after another has died.
+pub fn Close.survives(
+  self,
+  ending: Ending,
+  writes: Int,
+  is_one_writer: Bool,
+  settle: Duration,
+) -> Bool {
+  was_outlived = is_one_writer and @is_followed(writes)
+  match ending {
+    :succeeded => true
+    :left_processes(last_seen) => was_outlived or last_seen - @at >= settle
+    :crashed => was_outlived
+  }
+}
