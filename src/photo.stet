@@ -1,0 +1,131 @@
+// One photograph's set, on its way from the work folder to the delivered one.
+import ./file_state { Close, FileState, Sighting }
+
+pub type Stage =
+  | waiting
+  | checking
+  | outdated       // It's being checked, but has changed since it was copied.
+  | refused(Text)  // It gets another chance if it changes.
+  | published
+  | kept      // An earlier run published it, and this one hasn't touched it.
+  | recalled  // It's published but has changed, so it has to be withdrawn.
+
+pub type Outcome = delivered | doubtful(Doubt) | missing
+
+pub type Doubt =
+  | left_open(part: Size)
+  | unwritten(part: Size)
+  | half_rewritten
+  | refused(Text)
+  | unchecked
+  | not_withdrawn
+
+pub type Photo { pub readonly files: List<FileState>, pub readonly stage: Stage }
+  // A set is only checked, and only stays published, while all of its files are finished.
+  claim if @stage is :checking | :published {
+    every file in @files { file is :finished }
+  }
+  // An earlier run's set only stays published while this run has written none of its files.
+  claim if @stage is :kept {
+    every file in @files { file is :unwritten }
+  }
+
+pub fn Photo.new(parts: Size, is_kept: Bool) -> Photo {
+  Photo {
+    files: List.filled(parts, FileState.unwritten),
+    stage: if is_kept { :kept } else { :waiting },
+  }
+}
+
+pub fn Photo.is_finished(self) -> Bool { @files.all(file => file is :finished) }
+pub fn Photo.is_ready(self) -> Bool { @stage is :waiting and @is_finished() }
+pub fn Photo.has_unconfirmed_close(self) -> Bool { @files.any(file => file is :closed(_)) }
+pub fn Photo.is_half_rewritten(self) -> Bool { @files.any(file => file is :superseded) }
+
+pub fn Photo.observe(edit self, part: Size, sighting: Sighting, now: MonotonicTime, writes: Int) {
+  // Any sign of a change recalls a published set, and voids a check that's under way.
+  claim if old @stage is :published { @stage is :recalled }
+  claim if old @stage is :checking { @stage is :outdated }
+  claim @files[part] is not :finished
+
+  // Clearing away an earlier run's files changes nothing.
+  if sighting is :removed and @files[part] is :unwritten { return }
+
+  // The others may be rewritten next, and a new picture mustn't go out with the old preview.
+  if @is_finished() {
+    for edit file in @files { file = :superseded }
+  }
+
+  @files[part] = @files[part].after(sighting, now, writes)
+  @stage = match @stage {
+    :waiting | :refused(_) => :waiting
+    :checking | :outdated => :outdated
+    :published | :kept | :recalled => :recalled
+  }
+}
+
+// Counts each closed file as finished if `is_believed` says so.
+pub fn Photo.confirm(edit self, is_believed: pure fn(Close) -> Bool) {
+  for edit file in @files {
+    if file is :closed(close) and is_believed(close) { file = :finished }
+  }
+}
+
+// The exporter has moved on, so the files that it didn't rewrite stand as they are.
+pub fn Photo.end_rewrite(edit self) {
+  for edit file in @files {
+    if file is :superseded { file = :finished }
+  }
+}
+
+// Returns false if the set isn't ready for a check.
+pub fn Photo.begin_check(edit self) -> Bool {
+  if not @is_ready() { return false }
+  @stage = :checking
+  true
+}
+
+// Records that the set was published, or else why it wasn't.
+pub fn Photo.end_check(edit self, refusal: Text?) {
+  require @stage is :checking | :outdated
+  claim (@stage is :published) == (old @stage is :checking and refusal is none)
+
+  @stage = if @stage is :outdated {
+    :waiting
+  } else if refusal is some(reason) {
+    :refused(reason)
+  } else {
+    :published
+  }
+}
+
+pub fn Photo.mark_withdrawn(edit self) {
+  require @stage is :recalled
+
+  @stage = :waiting
+}
+
+pub fn Photo.outcome(self) -> Outcome {
+  claim (result is :delivered) == (@stage is :published | :kept)
+  claim if result is :missing {
+    every file in @files { file is :unwritten }
+  }
+
+  match @stage {
+    :published | :kept => return :delivered
+    :refused(reason) => return :doubtful(:refused(reason))
+    :recalled => return :doubtful(:not_withdrawn)
+    :waiting | :checking | :outdated => {}
+  }
+
+  if @files.all(file => file is :unwritten) { return :missing }
+  if @files.find_where(file => file is :open(_) | :closed(_)) is some(part) {
+    return :doubtful(:left_open(part))
+  }
+
+  if @files.find_where(file => file is :unwritten) is some(part) {
+    return :doubtful(:unwritten(part))
+  }
+
+  :doubtful(if @is_half_rewritten() { :half_rewritten } else { :unchecked })
+}

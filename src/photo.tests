@@ -1,0 +1,74 @@
+fn Photo.see(edit self, part: Size, sighting: Sighting) {
+  @observe(part, sighting, MonotonicTime.distant_past(), 0)
+}
+
+fn Photo.finish(edit self, part: Size) {
+  @see(part, :written)
+  @see(part, :closed)
+  @confirm(_ => true)
+}
+
+fn being_checked() -> Photo {
+  var photo = Photo.new(2, false)
+  for part in 0..2 { photo.finish(part) }
+  expect photo.begin_check()
+  photo
+}
+
+fn published() -> Photo {
+  var photo = being_checked()
+  photo.end_check(none)
+  photo
+}
+
+test "a set is ready only when every file is finished" {
+  var photo = Photo.new(2, false)
+  expect photo.outcome() == :missing
+  photo.finish(0)
+  expect not photo.begin_check() and photo.outcome() == :doubtful(:unwritten(1))
+  photo.see(1, :closed)
+  expect not photo.begin_check() and photo.outcome() == :doubtful(:left_open(1))
+  photo.confirm(_ => true)
+  expect photo.begin_check() and photo.outcome() == :doubtful(:unchecked)
+  photo.end_check(none)
+  expect photo.outcome() == :delivered
+}
+
+test "any change recalls a published set" {
+  var photo = published()
+  photo.see(1, each(:written, :closed, :renamed_in, :removed, :held([7]), :found))
+  expect photo.outcome() == :doubtful(:not_withdrawn)
+}
+
+test "a check of an older version doesn't count, whatever it says" {
+  var photo = being_checked()
+  for part in 0..2 { photo.finish(part) }
+  expect not photo.is_ready()
+  photo.end_check(if each(true, false) { none } else { "it's bad" })
+  expect photo.is_ready()
+}
+
+test "a refused set is checked again only once it's rewritten" {
+  var photo = being_checked()
+  photo.end_check("it's bad")
+  expect not photo.is_ready() and photo.outcome() == :doubtful(:refused("it's bad"))
+  for part in 0..2 { photo.finish(part) }
+  expect photo.is_ready()
+}
+
+test "a half rewritten set waits for the rest, or for the exporter to move on" {
+  var photo = published()
+  photo.finish(0)
+  photo.mark_withdrawn()
+  expect not photo.is_ready() and photo.outcome() == :doubtful(:half_rewritten)
+  if each(true, false) { photo.finish(1) } else { photo.end_rewrite() }
+  expect photo.is_ready()
+}
+
+test "an earlier run's set stays until this run writes one of its files" {
+  var photo = Photo.new(2, true)
+  photo.see(0, :removed)
+  expect photo.outcome() == :delivered
+  photo.see(0, :written)
+  expect photo.stage is :recalled
+}
