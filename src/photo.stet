@@ -39,7 +39,7 @@ pub fn Photo.new(parts: Size, is_kept: Bool) -> Photo {
 
 pub fn Photo.is_finished(self) -> Bool { @files.all(file => file is :finished) }
 pub fn Photo.is_ready(self) -> Bool { @stage is :waiting and @is_finished() }
-pub fn Photo.has_unconfirmed_close(self) -> Bool { @files.any(file => file is :closed(_)) }
+pub fn Photo.is_unsettled(self) -> Bool { @files.any(file => file is :open(_) | :closed(_)) }
 pub fn Photo.is_half_rewritten(self) -> Bool { @files.any(file => file is :superseded) }
 
 pub fn Photo.observe(edit self, part: Size, sighting: Sighting, now: MonotonicTime, writes: Int) {

@@ -1,0 +1,144 @@
+// The state of the whole export. It's told what has been seen, and says which sets to check and
+// which to withdraw. It touches nothing outside.
+import ./file_state { Ending, FileState, Look, Sighting }
+import ./photo { Photo }
+import ./request { FileId }
+
+pub type Progress {
+  pub readonly photos: List<Photo>,
+  settle: Duration,
+
+  // How many writes were heard of while the exporter was running.
+  writes: Int = 0,
+  is_running: Bool = true,
+  // The file that was written last, until it's closed.
+  writing: FileId? = none,
+  has_overlapping_writes: Bool = false,
+  most_processes: Size = 0,
+
+  // These list the photographs that may need something done, to save searching them all.
+  unsettled: Set<Size> = Set(),
+  rewriting: Set<Size> = Set(),
+  to_check: Deque<Size> = Deque(),
+  to_withdraw: Deque<Size> = Deque(),
+}
+
+// `kept` says, for each photograph, whether an earlier run delivered it.
+pub fn Progress.new(kept: [Bool], parts: Size, settle: Duration) -> Progress {
+  Progress { photos: kept.map(is_kept => Photo.new(parts, is_kept)), settle }
+}
+
+pub fn Progress.state_of(self, file: FileId) -> FileState { @photos[file.photo].files[file.part] }
+
+pub fn Progress.open_files(self) -> List<FileId> {
+  var files = List<FileId>()
+  for photo in @unsettled {
+    for part, state in @photos[photo].files {
+      if state is :open(_) { files.push(FileId { photo, part }) }
+    }
+  }
+
+  files
+}
+
+// Sightings have to be given in the order that they happened.
+pub fn Progress.observe(edit self, file: FileId, sighting: Sighting, now: MonotonicTime) {
+  was_recalled = @photos[file.photo].stage is :recalled
+  @photos[file.photo].observe(file.part, sighting, now, @writes)
+  if @photos[file.photo].stage is :recalled and not was_recalled {
+    @to_withdraw.push_back(file.photo)
+  }
+
+  @unsettled.add(file.photo)
+  if @photos[file.photo].is_half_rewritten() { @rewriting.add(file.photo) }
+
+  match sighting {
+    :written => {
+      if @writing is some(other) and other != file { @has_overlapping_writes = true }
+      @writing = file
+    }
+    :closed | :renamed_in | :removed | :found => if @writing == file { @writing = none }
+    :held(_) => {}
+  }
+
+  // A rename is counted after its own close, since only a live process could have made it.
+  if sighting is :written | :renamed_in and @is_running { @count_write(file.photo) }
+}
+
+fn Progress.count_write(edit self, current: Size) {
+  @writes += 1
+  for photo in @rewriting.filter(photo => photo != current) {
+    @rewriting.swap_remove(photo)
+    @photos[photo].end_rewrite()
+    @queue_if_ready(photo)
+  }
+}
+
+// Some writes and closes went unheard, so the order of the others proves nothing.
+pub fn Progress.forget_order(edit self, now: MonotonicTime) {
+  for photo in @unsettled {
+    for part in 0..@photos[photo].files.size {
+      if @photos[photo].files[part] is :closed(_) {
+        @photos[photo].observe(part, :found, now, @writes)
+      }
+    }
+  }
+}
+
+// Takes a look that found the exporter itself running.
+pub fn Progress.see_running(edit self, look: Look) {
+  @is_running = true
+  @most_processes = max(@most_processes, look.running.size)
+  writes = @writes
+  settle = @settle
+  for photo in @unsettled.keys() {
+    @photos[photo].confirm(close => close.is_confirmed_by(look, writes, settle))
+    if not @photos[photo].is_unsettled() { @unsettled.swap_remove(photo) }
+    @queue_if_ready(photo)
+  }
+}
+
+// The exporter has died or is about to be stopped. What its helpers write from now on vouches for
+// nothing.
+pub fn Progress.see_stopped(edit self) { @is_running = false }
+
+// Whether nothing can have been written after a crash closed a file. That's so of one process,
+// however many threads it has, and of helpers that take turns.
+fn Progress.is_one_writer(self) -> Bool { @most_processes == 1 or not @has_overlapping_writes }
+
+pub fn Progress.end(edit self, ending: Ending) {
+  writes = @writes
+  settle = @settle
+  is_one_writer = @is_one_writer()
+  @is_running = false
+  for photo in 0..@photos.size {
+    @photos[photo].confirm(close => close.survives(ending, writes, is_one_writer, settle))
+    if ending is not :crashed { @photos[photo].end_rewrite() }
+    @queue_if_ready(photo)
+  }
+}
+
+fn Progress.queue_if_ready(edit self, photo: Size) {
+  if @photos[photo].is_ready() { @to_check.push_back(photo) }
+}
+
+// Returns the set that has waited longest for its check, if there is one.
+pub fn Progress.begin_check(edit self) -> Size? {
+  while @to_check.pop_front() is some(photo) {
+    if @photos[photo].begin_check() { return photo }
+  }
+
+  none
+}
+
+pub fn Progress.end_check(edit self, photo: Size, refusal: Text?) {
+  @photos[photo].end_check(refusal)
+  @queue_if_ready(photo)
+}
+
+pub fn Progress.next_to_withdraw(edit self) -> Size? { @to_withdraw.pop_front() }
+
+pub fn Progress.mark_withdrawn(edit self, photo: Size) {
+  @photos[photo].mark_withdrawn()
+  @queue_if_ready(photo)
+}
