@@ -8,6 +8,8 @@ pub type Request {
   pub readonly patterns: List<Text>,
   by_path: Map<Text, FileId>,
 }
+  // No photograph is requested twice.
+  claim every name in @photos { @photos.count(each => each == name) == 1 }
 
 pub type Problem = bad_photo(Text) | bad_pattern(Text) | shared_file(Text)
 
@@ -34,8 +36,14 @@ fn is_pattern(pattern: Str) -> Bool {
 
 // Returns the names in a list that has one on each line, in order and without repeats.
 fn parse_photos(list: Str) -> List<Text> {
+  claim if succeeds {
+    every name in result { result.count(each => each == name) == 1 }
+  }
+
   var names = Set<Text>()
-  for line in list.trim_prefix("\u{feff}").lines() {
+
+  // Lists that were joined together may each bring a byte-order mark.
+  for line in list.replace("\u{feff}", "").lines() {
     name = line.trim()
     if name.is_empty() { continue }
     if not is_plain_name(name) { fail Problem.bad_photo(name) }
