@@ -1,0 +1,101 @@
+// The output folder. Each set is a folder of its own, which is filled in checking/, synced, and
+// then renamed into delivered/. So it appears whole or not at all, and it leaves in the same way.
+import file_changes
+import file_details
+import io
+import ./lists { Lists }
+
+pub type OutFolder { top: Path, lock: io.Lock }
+
+pub type Unavailable = in_use | not_ours
+
+pub Unavailable is Shown {
+  fn text(self) -> LogLine {
+    match self {
+      :in_use => "another salvage is using the output folder"
+      :not_ours => "the output folder has to be empty, or from a run with the same --file patterns"
+    }
+  }
+}
+
+// Things in the folder get replaced and removed, so it refuses one that has anyone else's files.
+pub fn OutFolder.open(top: Path, patterns: [Text]) -> OutFolder {
+  io.make_folders(top)
+  lock = io.lock("{top}/", 0s) catch io.Error { reason: :busy, .. } { fail Unavailable.in_use }
+  file_changes.claim_folder(
+    top,
+    ".salvage",
+    patterns.sorted().join("\n"),
+  ) catch io.Error { reason: :not_empty, .. } {
+    fail Unavailable.not_ours
+  }
+
+  io.remove_tree("{top}/checking")  // A run that was killed may have left copies.
+  for name in ["checking", "delivered", "withdrawn"] { io.make_folders("{top}/{name}") }
+  OutFolder { top, lock }
+}
+
+fn OutFolder.checking(self, photo: Str) -> Path { "{@top}/checking/{photo}" }
+fn OutFolder.delivered(self, photo: Str) -> Path { "{@top}/delivered/{photo}" }
+fn OutFolder.withdrawn(self, photo: Str) -> Path { "{@top}/withdrawn/{photo}" }
+
+fn inside(folder: Path, path: Str) -> Path {
+  folder.inside(path) else panic("a request has only relative paths")
+}
+
+pub fn OutFolder.copy_path(self, photo: Str, path: Str) -> Path { inside(@checking(photo), path) }
+
+// Whether an earlier run delivered the set, and it still has all its files.
+pub fn OutFolder.has_delivered(self, photo: Str, paths: [Text]) -> Bool {
+  paths.all(path => io.stat_no_follow(inside(@delivered(photo), path))?.kind == :file)
+}
+
+// Copies a set for its check. A link wouldn't do, since the exporter may rewrite a file in place.
+pub fn OutFolder.copy_in(self, photo: Str, paths: [Text], work: Path) {
+  @discard_copy(photo)
+  io.make_folders(@checking(photo), durable: false)
+  for path in paths {
+    if path.cut_last('/') is (folder, some(_)) {
+      io.make_folders(@copy_path(photo, folder), durable: false)
+    }
+
+    file_details.copy_new(inside(work, path), @copy_path(photo, path), durable: false)
+  }
+
+  io.sync_tree(@checking(photo))
+}
+
+pub fn OutFolder.copy_stats(self, photo: Str, paths: [Text]) -> List<io.Stat?> {
+  paths.map(path => io.stat_no_follow(@copy_path(photo, path)))
+}
+
+pub fn OutFolder.discard_copy(self, photo: Str) { io.remove_tree(@checking(photo), durable: false) }
+
+pub fn OutFolder.publish(self, photo: Str) { io.rename_new(@checking(photo), @delivered(photo)) }
+
+// The set is kept until a new version is delivered, as it may be the only good one there is.
+pub fn OutFolder.withdraw(self, photo: Str) {
+  if not io.exists(@delivered(photo)) { return }
+  @discard_withdrawn(photo)
+  io.rename_new(@delivered(photo), @withdrawn(photo))
+}
+
+pub fn OutFolder.discard_withdrawn(self, photo: Str) {
+  io.remove_tree(@withdrawn(photo), durable: false)
+}
+
+// Replaces all of the lists at once, so that those of two runs are never mixed.
+pub fn OutFolder.save_lists(self, lists: Lists) {
+  draft: Path = "{@top}/.lists"
+  current: Path = "{@top}/lists"
+  io.remove_tree(draft)
+  io.make_folders(draft)
+  for (name, text) in lists.files() { io.save("{draft}/{name}", text) }
+
+  if io.exists(current) and io.swap(draft, current) {
+    io.remove_tree(draft)
+  } else {
+    io.remove_tree(current)
+    io.rename_new(draft, current)
+  }
+}

@@ -1,0 +1,90 @@
+import clock { FakeRandom }
+import system { FakeDisk }
+
+const patterns: List<Text> = ["large/\{}.jpg", "\{}.txt"]
+const paths: List<Text> = ["large/a.jpg", "a.txt"]
+
+fn disk_with_set() -> FakeDisk {
+  var disk = FakeDisk.new()
+  for path in paths { disk.files["work/{path}"] = path.bytes }
+  disk
+}
+
+with Fs, Disk, FileInfo, FileControl = disk_with_set(), Random = FakeRandom.new()
+
+fn deliver(out: OutFolder) {
+  out.copy_in("a", paths, "work")
+  out.publish("a")
+}
+
+fn has_whole_set(folder: Str) -> Bool {
+  paths.all(path => Fs.files.get("out/{folder}/a/{path}") is some(bytes) and bytes == path)
+}
+
+test "a published set is a copy, which the exporter can't change" {
+  out = OutFolder.open("out", patterns)
+  expect not out.has_delivered("a", paths)
+  deliver(out)
+  io.open_to_write("work/a.txt").write_at(0, "x")
+  expect out.has_delivered("a", paths) and has_whole_set("delivered")
+  expect io.list_names("out/checking") == []
+}
+
+test "a withdrawn set is kept aside" {
+  out = OutFolder.open("out", patterns)
+  for _ in 0..2 {
+    deliver(out)
+    out.withdraw("a")
+  }
+
+  out.withdraw("a")
+  expect io.list_names("out/delivered") == [] and has_whole_set("withdrawn")
+}
+
+test "a set is there whole or not at all, whenever the power fails" {
+  out = OutFolder.open("out", patterns)
+  changes = each(0..=40)
+  Disk.power_loss_after = changes
+  var is_withdrawn = false
+  {
+    deliver(out)
+    out.withdraw("a")
+    is_withdrawn = true
+  } catch _ {}
+
+  Disk.restart(each(0..10))
+  if changes == 40 { expect is_withdrawn }  // So no change was left out.
+  if io.exists("out/delivered/a") { expect has_whole_set("delivered") and not is_withdrawn }
+}
+
+test "the lists are all old or all new, whenever the power fails" {
+  out = OutFolder.open("out", patterns)
+  old_lists = Lists.of(["a"], [:missing])
+  new_lists = Lists.of(["a"], [:delivered])
+  out.save_lists(old_lists)
+  changes = each(0..=50)
+  Disk.power_loss_after = changes
+  out.save_lists(new_lists) catch _ { expect changes < 50 }
+  Disk.restart(each(0..10))
+  saved = io.list_names("out/lists").map(name => (name, io.read_text("out/lists/{name}")))
+  expect saved == old_lists.files() or saved == new_lists.files()
+}
+
+test "the lists are replaced on a disk that can't swap" {
+  Fs.supports_swaps = false
+  out = OutFolder.open("out", patterns)
+  out.save_lists(Lists.of(["a"], [:missing]))
+  out.save_lists(Lists.of(["a"], [:delivered]))
+  expect io.read_text("out/lists/delivered.txt") == "a\n"
+}
+
+test "a folder is refused if it's in use or has other files" {
+  expect OutFolder.open("work", patterns) fails Unavailable.not_ours
+  {
+    _first = OutFolder.open("out", patterns)
+    expect OutFolder.open("out", patterns) fails Unavailable.in_use
+  }
+
+  expect OutFolder.open("out", ["\{}.tif"]) fails Unavailable.not_ours
+  _ = OutFolder.open("out", patterns.reversed())
+}
