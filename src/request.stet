@@ -7,6 +7,7 @@ pub type Request {
   pub readonly photos: List<Text>,
   pub readonly patterns: List<Text>,
   by_path: Map<Text, FileId>,
+  by_folder: Map<Text, List<FileId>>,
 }
   // No photograph is requested twice.
   claim every name in @photos { @photos.count(each => each == name) == 1 }
@@ -59,16 +60,20 @@ pub fn Request.parse(list: Str, patterns: [Text]) -> Request {
   }
 
   photos = parse_photos(list)
-  var by_path = Map<Text, FileId>()
+  var by_path = Map<Text, FileId>(), by_folder = Map<Text, List<FileId>>()
   for photo, name in photos {
     for part, pattern in patterns {
       path = pattern.replace(placeholder, name)
       if by_path.has(path) { fail Problem.shared_file(path) }
-      by_path[path] = FileId { photo, part }
+      file = FileId { photo, part }
+      by_path[path] = file
+      for at, byte in path.bytes {
+        if byte == '/' { by_folder.get_or_insert(path[..at], []).push(file) }
+      }
     }
   }
 
-  Request { photos, patterns, by_path }
+  Request { photos, patterns, by_path, by_folder }
 }
 
 // Returns the file's path, relative to the work folder.
@@ -79,6 +84,8 @@ pub fn Request.path_of(self, file: FileId) -> Text {
 pub fn Request.file_at(self, path: Str) -> FileId? { @by_path.get(path) }
 
 pub fn Request.files(self) -> List<FileId> { @by_path.values() }
+
+pub fn Request.files_below(self, folder: Str) -> List<FileId> { @by_folder.get(folder) else [] }
 
 pub fn Request.files_of(self, photo: Size) -> List<FileId> {
   List.filled_by(@patterns.size, part => FileId { photo, part })
