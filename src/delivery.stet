@@ -1,0 +1,149 @@
+// Copies each finished set, runs the user's check on the copy, and publishes or withdraws it.
+import children
+import cli
+import exec
+import io
+import system
+import tasks
+import ./out_folder { OutFolder }
+import ./progress { Progress }
+import ./request { Request }
+import ./work_folder { WorkFolder }
+
+pub data CheckOptions { program: cli.Setting, max_running: Size, time_limit: Duration }
+
+pub type Delivery {
+  pub readonly out: OutFolder,
+  request: Request,
+  options: CheckOptions,
+  checks: children.Children<Size> = children.Children<Size>.new(0),
+  // The stats of each copy that's being checked, from before its check began.
+  copies: Map<Size, List<io.Stat?>> = Map(),
+}
+
+pub fn Delivery.new(take out: OutFolder, request: Request, options: CheckOptions) -> Delivery {
+  Delivery { out, request, options }
+}
+
+pub fn Delivery.is_idle(self) -> Bool { @copies.is_empty() }
+
+// Waits until a check ends, or for `limit`.
+pub fn Delivery.wait(edit self, limit: Duration) { tasks.limit_waits(limit, () => @checks.wait()) }
+
+// Does whatever can be done now.
+pub fn Delivery.advance(edit self, edit work: WorkFolder, edit progress: Progress) {
+  while progress.next_to_withdraw() is some(photo) { @withdraw(photo, edit progress) }
+  while @checks.next() is some(event) {
+    if event is :exited(photo, result) {
+      @end_check(photo, result.status, edit work, edit progress)
+    }
+  }
+
+  while @copies.size < @options.max_running and progress.begin_check() is some(photo) {
+    @begin_check(photo, edit work, edit progress)
+  }
+}
+
+// Abandons the checks that are running, and tries once more to withdraw what couldn't be.
+pub fn Delivery.finish(edit self, edit progress: Progress) {
+  @checks.stop_all()
+  for photo in 0..progress.photos.size {
+    if progress.photos[photo].stage is :recalled { @withdraw(photo, edit progress) }
+  }
+
+  for photo in @copies.keys() { @discard_copy(photo) }
+}
+
+fn Delivery.withdraw(self, photo: Size, edit progress: Progress) {
+  name = @request.photos[photo]
+  @out.withdraw(name) catch e {
+    return Log.line("salvage: {name}: it has changed, but couldn't be withdrawn: {e}")
+  }
+
+  progress.mark_withdrawn(photo)
+  Log.line("salvage: {name}: withdrawn, as the exporter has touched it again")
+}
+
+fn Delivery.begin_check(edit self, photo: Size, edit work: WorkFolder, edit progress: Progress) {
+  work.verify(photo, edit progress)
+  if progress.photos[photo].stage is :outdated { return progress.end_check(photo, none) }
+  for file in @request.files_of(photo) {
+    if not work.is_regular_file(file) {
+      return @refuse(photo, "{@request.path_of(file)} isn't a regular file", edit progress)
+    }
+  }
+
+  name = @request.photos[photo]
+  paths = @request.paths_of(photo)
+  @copies[photo] = {
+    @out.copy_in(name, paths, work.top)
+    @out.copy_stats(name, paths)
+  } catch e {
+    return @refuse(photo, "it couldn't be copied: {e}", edit progress)
+  }
+
+  // In a tree, nothing that the check starts can go on to change the copy once it's published.
+  start = exec.Start { output: :inherit, error: :inherit, group: :tree(0s) }
+  files = paths.map(path => @out.copy_path(name, path))
+  started = exec.start("{@options.program.setting()} {exec.any_argument(files)}", start)
+  if not @checks.add(photo, started, @options.time_limit) { panic("a set has one check at a time") }
+}
+
+fn Delivery.end_check(
+  edit self,
+  photo: Size,
+  status: exec.ExitStatus,
+  edit work: WorkFolder,
+  edit progress: Progress,
+) {
+  work.verify(photo, edit progress)
+  if progress.photos[photo].stage is not :checking {
+    @discard_copy(photo)
+    return progress.end_check(photo, none)
+  }
+
+  if refusal_of(status) is some(reason) { return @refuse(photo, reason, edit progress) }
+
+  name = @request.photos[photo]
+  {
+    if @out.copy_stats(name, @request.paths_of(photo)) != @copies[photo] {
+      return @refuse(photo, "the check changed its files", edit progress)
+    }
+
+    @out.publish(name)
+  } catch e {
+    // On a failing disk, the rename may have happened even so.
+    @out.withdraw(name) catch again { Log.line("salvage: {again}") }
+    return @refuse(photo, "it couldn't be published: {e}", edit progress)
+  }
+
+  @copies.swap_remove(photo)
+  progress.end_check(photo, none)
+  Log.line("salvage: {name}: delivered")
+  @out.discard_withdrawn(name) catch e { Log.line("salvage: {e}") }
+}
+
+fn refusal_of(status: exec.ExitStatus) -> Text? {
+  match status {
+    :exited(0) => none
+    :exited(code) => "the check failed with exit code {code}"
+    :killed(signal) => "the check was killed by signal {signal}"
+    :timed_out => "the check took too long"
+    :needs_terminal => "the check needed the terminal"
+    :too_large | :canceled => "the check was stopped"
+    :not_runnable => "the check isn't a program"
+    :failed(cause) => "the check couldn't be run: {cause}"
+  }
+}
+
+fn Delivery.refuse(edit self, photo: Size, reason: Str, edit progress: Progress) {
+  @discard_copy(photo)
+  progress.end_check(photo, reason)
+  Log.line("salvage: {@request.photos[photo]}: {system.unquoted_line(reason)}")
+}
+
+// A copy that can't be removed does no harm, and the next run clears it away.
+fn Delivery.discard_copy(edit self, photo: Size) {
+  @copies.swap_remove(photo)
+  @out.discard_copy(@request.photos[photo]) catch e { Log.line("salvage: {e}") }
+}

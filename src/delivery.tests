@@ -1,0 +1,115 @@
+import clock { FakeRandom }
+import exec { FakeExec, FakeStreams, Script, Scripts }
+import net
+import system { Disks, FakeDisk, FakeEnv, FakeLog }
+import unix { FakeWatch }
+import ./photo { Outcome }
+
+fn slow_check() -> FakeExec {
+  var fake = FakeExec.new()
+  fake.register("check", Script { steps: [:sleep(1s)] })
+  fake
+}
+
+with Fs, Disk, Disks, FileInfo, FileControl = FakeDisk.new(),
+  Watch = FakeWatch.new(),
+  Exec, Scripts = slow_check(),
+  Net = FakeStreams.new(),
+  Env = FakeEnv { arguments: ["--check", "check"] },
+  Random = FakeRandom.new(),
+  Log = FakeLog.new()
+
+data Arguments { check: cli.Setting }
+
+Arguments is cli.Cli
+
+type Bench { work: WorkFolder, progress: Progress, delivery: Delivery }
+
+fn Bench.new() -> Bench {
+  wanted = Request.parse("a\nb\nc", ["\{}.jpg", "\{}.txt"])
+  program = cli.given<Arguments>().check
+  Bench {
+    work: WorkFolder.open("work", wanted),
+    progress: Progress.new([false; 3], 2, 250ms),
+    delivery: Delivery.new(OutFolder.open("out", wanted.patterns), wanted, CheckOptions {
+      program,
+      max_running: 2,
+      time_limit: 1m,
+    }),
+  }
+}
+
+// Plays an exporter that writes one set and succeeds.
+fn Bench.export(edit self, name: Str, contents: Str) {
+  for extension in ["jpg", "txt"] { io.save("work/{name}.{extension}", contents) }
+  @work.hear(edit @progress, 5ms)
+  @progress.end(:succeeded)
+  @delivery.advance(edit @work, edit @progress)
+}
+
+// Returns the first photograph's outcome, once all the checks have ended.
+fn Bench.finish(edit self) -> Outcome {
+  while not @delivery.is_idle() {
+    @delivery.wait(forever)
+    @delivery.advance(edit @work, edit @progress)
+  }
+
+  @delivery.finish(edit @progress)
+  expect io.list_names("out/checking") == []
+  @progress.photos[0].outcome()
+}
+
+fn delivered() -> List<Text> { io.list_names("out/delivered") }
+
+test "sets are published after their checks, which run a few at a time" {
+  var bench = Bench.new()
+  for name in ["a", "b", "c"] { bench.export(name, "good") }
+  expect Exec.calls.size == 2 and delivered() == []
+  expect Exec.calls[0] == ["check", "./out/checking/a/a.jpg", "./out/checking/a/a.txt"]
+  expect bench.finish() == :delivered and delivered() == ["a", "b", "c"]
+}
+
+test "a set isn't published if its check fails, hangs or can't be run" {
+  var bench = Bench.new()
+  failing = [Script { code: 1 }, Script { steps: [:sleep(1h)] }, Script { runnable: false }]
+  Exec.register("check", failing[each(0..3)])
+  bench.export("a", "bad")
+  expect bench.finish() is :doubtful(:refused(_)) and delivered() == []
+}
+
+test "a rewritten set is withdrawn at once, and comes back after a new check" {
+  var bench = Bench.new()
+  bench.export("a", "first")
+  expect bench.finish() == :delivered
+  bench.export("a", "second")
+  expect delivered() == [] and io.read_text("out/withdrawn/a/a.jpg") == "first"
+  expect bench.finish() == :delivered and io.read_text("out/delivered/a/a.jpg") == "second"
+  expect io.list_names("out/withdrawn") == []
+}
+
+test "a set that changes during its check isn't published, even if no event says so" {
+  var bench = Bench.new()
+  bench.export("a", "first")
+  Fs.files["work/a.jpg"] = copy "sec".bytes
+  expect bench.finish() == :doubtful(:left_open(0)) and delivered() == []
+}
+
+test "a set isn't published if the check has changed it" {
+  var bench = Bench.new()
+  bench.export("a", "good")
+  io.remove("out/checking/a/a.txt")
+  expect bench.finish() == :doubtful(:refused("the check changed its files"))
+}
+
+test "whichever change to the disk fails, a set is in delivered/ only if it's listed so" {
+  var bench = Bench.new()
+  for extension in ["jpg", "txt"] { io.save("work/a.{extension}", "good") }
+  bench.work.hear(edit bench.progress, 5ms)
+  bench.progress.end(:succeeded)
+  failing = each(0..=30)
+  Fs.failing_changes = [failing]
+  bench.delivery.advance(edit bench.work, edit bench.progress)
+  is_delivered = bench.finish() == :delivered
+  expect is_delivered == (delivered() == ["a"])
+  if failing == 0 or failing == 30 { expect is_delivered == (failing == 30) }
+}
