@@ -1,27 +1,143 @@
-// salvage --photos FILE --file PATTERN...
+// salvage --photos FILE --file PATTERN... --work FOLDER --out FOLDER --check PROGRAM EXPORTER...
 import cli
+import exec
 import io
-import ./request { Request }
+import system
+import unix
+import ./delivery { CheckOptions, Delivery }
+import ./exporter { CannotRun, Exporter, Invocation }
+import ./lists { Lists }
+import ./out_folder { OutFolder }
+import ./photo { Doubt }
+import ./processes
+import ./progress { Progress }
+import ./request { FileId, Request }
+import ./runner { Report, Runner }
+import ./work_folder { WorkFolder }
 
-// Prints the files that each photograph's set needs.
+// Runs a batch exporter, and checks and publishes each set of files as soon as it's finished.
 data Options {
-  photos: cli.File,    // the photographs' names, one on each line
-  patterns: Patterns,  // a file of each set, with {} for the name. Give one for each file
+  photos: cli.File,      // the photographs' names, one on each line
+  patterns: Patterns,    // a file of each set, with {} for the name. Give one for each file
+  work: cli.File,        // where the exporter writes
+  out: cli.File,         // where to put the delivered sets and the final lists
+  check: cli.Setting,    // is given a set's files, and passes it by exiting with 0
+  jobs: Jobs = 2,        // how many checks to run at once
+  check_timeout: Time?,  // refuse a set whose check takes longer
+  settle: Time = 250ms,  // how long the exporter has to outlive a file's close
+  exporter: cli.Setting,
+  arguments: cli.Rest,
 }
 
 Options is cli.Cli {
   photos as "--photos FILE"
   patterns as "--file PATTERN"
+  work as "--work FOLDER"
+  out as "--out FOLDER"
+  check as "--check PROGRAM"
+  exporter as "EXPORTER"
+  arguments as "ARGUMENT"
 }
 
 type Patterns = List<Text> where it.size > 0, "is needed at least once"
+type Jobs = Size where it > 0, "has to be 1 or more"
+type Time = Duration where it > 0s, "has to be more than 0s"
+
+table Exit      | code: u8 {
+  all_delivered | 0
+  some_left     | 1
+  not_started   | 2
+  went_wrong    | 3
+}
+
+data NestedFolders {}
+
+NestedFolders is Shown {
+  fn text(self) -> LogLine {
+    "--work and --out have to be apart, with neither inside the other"
+  }
+}
+
+// Finds every mistake that it can before the exporter starts.
+fn prepare(options: Options, wanted: Request) -> Runner {
+  work_path = options.work.path()
+  out_path = options.out.path()
+  if io.is_within(work_path, out_path) or io.is_within(out_path, work_path) {
+    fail NestedFolders {}
+  }
+
+  processes.check_support(Process.pid())
+  exec.check_exists("{options.check.setting()}") catch cause {
+    fail CannotRun { program: options.check.text(), reason: "{cause}" }
+  }
+
+  out = OutFolder.open(out_path, wanted.patterns)
+  var kept = List<Bool>()
+  for photo, name in wanted.photos {
+    kept.push(out.has_delivered(name, wanted.paths_of(photo)))
+    if not kept[photo] { out.withdraw(name) }  // It may be there, with some of its files removed.
+  }
+
+  check = CheckOptions {
+    program: options.check,
+    max_running: options.jobs,
+    time_limit: options.check_timeout else forever,
+  }
+
+  Runner {
+    work: WorkFolder.open(work_path, wanted),
+    progress: Progress.new(kept, wanted.patterns.size, options.settle),
+    delivery: Delivery.new(out, wanted, check),
+  }
+}
+
+fn explain(doubt: Doubt, photo: Size, wanted: Request) -> Text {
+  match doubt {
+    :left_open(part) => "{wanted.path_of(FileId { photo, part })} may have been open at the end"
+    :unwritten(part) => "this run left no {wanted.path_of(FileId { photo, part })}"
+    :half_rewritten => "the exporter ended as it was rewriting the set"
+    :refused(reason) => reason
+    :unchecked => "salvage stopped before the set was checked"
+    :not_withdrawn => "it has changed, but the old version couldn't be withdrawn"
+  }
+}
+
+// Saves the lists, and prints what's doubtful and why.
+fn announce(report: Report, wanted: Request, out: OutFolder) -> Exit {
+  lists = Lists.of(wanted.photos, report.outcomes)
+  var is_saved = true
+  out.save_lists(lists) catch e {
+    Log.line("salvage: the lists couldn't be saved, so they're printed in full: {e}")
+    is_saved = false
+  }
+
+  for photo, name in wanted.photos {
+    match report.outcomes[photo] {
+      :delivered => if not is_saved { Console.line("delivered {name}") }
+      :missing => if not is_saved { Console.line("missing {name}") }
+      :doubtful(doubt) => {
+        Console.line("doubtful {name}: {system.unquoted_line(explain(doubt, photo, wanted))}")
+      }
+    }
+  }
+
+  Console.print(lists.summary())
+  is_stale = report.outcomes.has(:doubtful(:not_withdrawn))
+  if report.has_failed or is_stale or not is_saved { return :went_wrong }
+  if lists.retry.is_empty() { :all_delivered } else { :some_left }
+}
+
+// Fails only if the exporter wasn't started.
+fn salvage(options: Options) -> Exit {
+  wanted = Request.parse(io.read_text(options.photos.path()), options.patterns)
+  var job = prepare(options, wanted)
+  invocation = Invocation { program: options.exporter, arguments: options.arguments.texts() }
+  report = job.run(Exporter.start(invocation, options.settle))
+  announce(report, wanted, job.delivery.out)
+}
 
 fn main() -> u8 {
   options = cli.read<Options>("salvage") catch e { return cli.report(e) }
-  wanted = Request.parse(io.read_text(options.photos.path()), options.patterns) catch e {
-    return io.report(2, "salvage: {e}")
-  }
-
-  for file in wanted.files() { Console.print(wanted.path_of(file)) }
-  0
+  exit = salvage(options) catch e { return io.report(Exit.not_started.code, "salvage: {e}") }
+  exit.code
 }

@@ -1,6 +1,36 @@
 #!/bin/sh
+# Runs the built program, $PROGRAM, on exporters that end well.
 set -eu
+export helpers="$(dirname "$0")/helpers"
+. "$helpers"
 
-printf 'a\nb\n' > photos
-"$PROGRAM" --photos photos --file '{}.jpg' --file '{}.txt' > files
-printf 'a.jpg\na.txt\nb.jpg\nb.txt\n' | diff - files
+begin "sets are published while the export continues" a b
+start_script 'export_set a; wait_for test -d out/delivered/a; export_set b'
+expect_end 0 "a b" "" ""
+expect_same files "a-small.jpg a.jpg a.txt" "$(LC_ALL=C ls -A out/delivered/a | xargs)"
+expect_same summary "2 delivered, 0 doubtful, 0 missing" "$(cat printed)"
+
+begin "a set that's refused or incomplete is doubtful" a b c d
+start_script 'export_set a; export_set b bad; echo good > work/c.jpg'
+expect_end 1 a "b c" d
+diff - printed <<'END'
+doubtful b: the check failed with exit code 1
+doubtful c: this run left no c-small.jpg
+1 delivered, 2 doubtful, 1 missing
+END
+
+begin "a rewritten set is withdrawn as soon as it's opened" a
+start_script 'export_set a first; wait_for test -d out/delivered/a
+  exec 3>> work/a.jpg; wait_for test ! -e out/delivered/a
+  echo second >&3; exec 3>&-'
+expect_end 0 a "" ""
+expect_same picture "first second" "$(xargs < out/delivered/a/a.jpg)"
+
+begin "mistakes are found before the exporter starts" a
+for mistake in '--check ./nothing' '--out work/out' '--file plain.jpg' '--jobs 0' '--photos none'; do
+  start $mistake touch started
+  expect_exit 2
+done
+test ! -e started
+start ./nothing
+expect_exit 2

@@ -1,0 +1,84 @@
+// The loop that follows the exporter, and delivers sets as they're finished.
+import io
+import ./delivery { Delivery }
+import ./exporter { Exporter }
+import ./file_state { Ending, Look }
+import ./photo { Outcome }
+import ./progress { Progress }
+import ./work_folder { WorkFolder }
+
+pub data Runner { work: WorkFolder, progress: Progress, delivery: Delivery }
+
+pub data Report {
+  outcomes: List<Outcome>,
+  // Whether salvage itself went wrong, so that the outcomes may not be up to date.
+  has_failed: Bool,
+}
+
+// How often to look at the exporter's processes.
+const look_interval = 50ms
+
+// How long events have to pause before they count as all heard, in each round and at the end.
+const short_quiet = 5ms
+const long_quiet = 250ms
+
+// Whatever goes wrong, this returns an outcome for every photograph.
+pub fn Runner.run(edit self, take exporter: Exporter) -> Report {
+  var has_failed = false
+  {
+    @conclude(@follow(edit exporter))
+    @finish_checks()
+  } catch io.Error(e) {
+    Log.line("salvage: {e}")
+    has_failed = true
+    if not exporter.has_ended() { _ = exporter.stop() }
+  }
+
+  @delivery.finish(edit @progress)
+  Report { outcomes: @progress.photos.map(photo => photo.outcome()), has_failed }
+}
+
+fn Runner.follow(edit self, edit exporter: Exporter) -> Ending {
+  var next_look = Clock.monotonic() + look_interval
+  while not exporter.has_ended() {
+    @delivery.wait(max(next_look - Clock.monotonic(), 0s))
+    @work.hear(edit @progress, short_quiet)
+    if Clock.monotonic() >= next_look {
+      @look_at(edit exporter)
+      next_look = Clock.monotonic() + look_interval
+    }
+
+    @delivery.advance(edit @work, edit @progress)
+  }
+
+  exporter.wait()
+}
+
+fn Runner.look_at(edit self, edit exporter: Exporter) {
+  // The time is read first, so that whatever is found running was still running then.
+  at = Clock.monotonic()
+  survey = exporter.survey()
+  @work.see_writers(survey.writers, edit @progress)
+  if survey.running.has(exporter.pid) {
+    @progress.see_running(Look { at, running: survey.running })
+  } else {
+    @work.hear(edit @progress, short_quiet)  // Its own last writes still count.
+    @progress.see_stopped()
+  }
+}
+
+// Decides about the files that were closed too late for a look to confirm them.
+fn Runner.conclude(edit self, ending: Ending) {
+  @work.hear(edit @progress, long_quiet)
+  @work.see_writers(Map(), edit @progress)
+  @work.compare_all(edit @progress)
+  @progress.end(ending)
+}
+
+fn Runner.finish_checks(edit self) {
+  loop {
+    @delivery.advance(edit @work, edit @progress)
+    if @delivery.is_idle() { return }
+    @delivery.wait(look_interval)
+  }
+}

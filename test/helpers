@@ -1,0 +1,63 @@
+# Shared by the scripts beside this file, and by the exporters that they write.
+
+# wait_for TEST...: waits up to 30 seconds for the test to pass.
+wait_for() {
+  for _ in $(seq 600); do
+    if "$@"; then return; fi
+    sleep 0.05
+  done
+  echo "still not true: $*"
+  exit 1
+}
+
+# export_set NAME [WORD]: writes a whole set.
+export_set() {
+  for file in "$1.jpg" "$1-small.jpg" "$1.txt"; do echo "${2:-good}" > "work/$file"; done
+}
+
+# begin TITLE PHOTO...: moves to a new folder that has a list of photographs and a check. The check
+# passes anything but the word bad, so it can't be what keeps a half-written file out.
+begin() {
+  echo "# $1"
+  shift
+  cd "$(mktemp -d "$top/case.XXXXXX")"
+  printf '%s\n' "$@" > photos
+  printf '#!/bin/sh\n! grep -q bad "$@"\n' > check
+  chmod +x check
+}
+
+# start ARGUMENT...: starts salvage in the background, as the process $salvage.
+start() {
+  "$PROGRAM" --photos photos --file '{}.jpg' --file '{}-small.jpg' --file '{}.txt' \
+    --work work --out out --check ./check "$@" > printed &
+  salvage=$!
+}
+
+# start_script SCRIPT OPTION...: starts it on an exporter that's written in the shell.
+start_script() {
+  script=$1
+  shift
+  start "$@" sh -ec ". \"\$helpers\"; $script"
+}
+
+expect_same() {
+  if [ "$2" != "$3" ]; then echo "$1: expected '$2', but got '$3'"; exit 1; fi
+}
+
+expect_exit() {
+  code=0
+  wait "$salvage" || code=$?
+  expect_same "exit code" "$1" "$code"
+}
+
+# expect_end CODE DELIVERED DOUBTFUL MISSING
+expect_end() {
+  expect_exit "$1"
+  expect_same delivered "$2" "$(xargs < out/lists/delivered.txt)"
+  expect_same doubtful "$3" "$(xargs < out/lists/doubtful.txt)"
+  expect_same missing "$4" "$(xargs < out/lists/missing.txt)"
+  expect_same "delivered folder" "$2" "$(ls out/delivered | xargs)"
+  expect_same "checking folder" "" "$(ls -A out/checking)"
+}
+
+top=$PWD
