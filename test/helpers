@@ -26,10 +26,10 @@ begin() {
   chmod +x check
 }
 
-# start ARGUMENT...: starts salvage in the background, as the process $salvage.
+# start ARGUMENT...: starts salvage in the background, as $salvage, with the list as its input.
 start() {
   "$PROGRAM" --photos photos --file '{}.jpg' --file '{}-small.jpg' --file '{}.txt' \
-    --work work --out out --check ./check "$@" > printed &
+    --work work --out out --check ./check "$@" < photos > printed &
   salvage=$!
 }
 

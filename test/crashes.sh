@@ -1,0 +1,70 @@
+#!/bin/sh
+# Runs the built program on exporters that crash. The check passes half-written files here.
+set -eu
+export helpers="$(dirname "$0")/helpers"
+. "$helpers"
+
+# Writes b's set, but leaves its last file open. $half is for an exporter's script.
+half='echo good > work/b-small.jpg; echo good > work/b.txt; exec 3> work/b.jpg; echo half >&3'
+
+for death in 'kill -KILL $$' 'ulimit -c 0; kill -SEGV $$' 'exit 1' 'sleep 1; kill -KILL $$'; do
+  begin "a file that's open at '$death' is doubtful" a b c
+  start_script "export_set a; $half; $death"
+  expect_end 1 a b c
+  grep -q '^doubtful b: b.jpg may have been open' printed
+done
+
+begin "a second run does the rest, and doesn't trust what the first one left" a b c
+start_script "export_set a; $half; kill -KILL \$\$"
+expect_end 1 a b c
+start true
+expect_end 1 a "" "b c"
+start_script 'while read -r name; do export_set "$name"; done < out/lists/retry.txt' \
+  --photos out/lists/retry.txt
+expect_exit 0
+expect_same delivered "a b c" "$(ls out/delivered | xargs)"
+expect_same picture good "$(cat out/delivered/b/b.jpg)"
+
+begin "a crash in a rewrite withdraws the set" a b
+start_script 'export_set a; export_set b; wait_for test -d out/delivered/b
+  exec 3> work/b.jpg; kill -KILL $$'
+expect_end 1 a b ""
+expect_same "withdrawn picture" good "$(cat out/withdrawn/b/b.jpg)"
+
+begin "a new picture doesn't go out with the old preview" a
+start_script 'export_set a; wait_for test -d out/delivered/a
+  echo new > work/a.jpg; sleep 1; kill -KILL $$'
+expect_end 1 "" a ""
+
+begin "a script that outlives its crashed helper doesn't vouch for the helper's file" a b
+echo "$half; sleep 2; kill -KILL \$\$" > helper
+start_script 'export_set a; sh helper || { sleep 1; exit 1; }'
+expect_end 1 a b ""
+
+begin "a file is doubtful if its writer was left running and had to be killed" a b
+echo "$half; touch ready; exec sleep 600" > helper
+start_script 'export_set a; sh helper & wait_for test -e ready'
+expect_end 1 a b ""
+
+begin "a leftover process that writes nothing costs nothing" a
+start_script 'sleep 600 & export_set a'
+expect_end 0 a "" ""
+
+begin "a file that's written through a mapping is open until that ends" a b
+cat > exporter.py <<'END'
+import ctypes, os, time
+libc = ctypes.CDLL(None)
+libc.mmap.restype = ctypes.c_void_p
+for name in ["a.jpg", "a-small.jpg", "a.txt", "b-small.jpg", "b.txt"]:
+    with open("work/" + name, "w") as file:
+        file.write("good")
+descriptor = os.open("work/b.jpg", os.O_RDWR | os.O_CREAT)
+os.ftruncate(descriptor, 4096)
+address = libc.mmap(None, ctypes.c_size_t(4096), 3, 1, descriptor, ctypes.c_long(0))
+os.close(descriptor)
+ctypes.memmove(address, b"half", 4)
+time.sleep(1)
+os.kill(os.getpid(), 9)
+END
+start python3 exporter.py
+expect_end 1 a b ""

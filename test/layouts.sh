@@ -1,0 +1,35 @@
+#!/bin/sh
+# Runs the built program on exporters that put their files in place in other ways.
+set -eu
+export helpers="$(dirname "$0")/helpers"
+. "$helpers"
+
+for put in mv ln 'cp -p'; do
+  begin "a file that's put in place by $put is published while the export continues" a
+  start_script "export_set draft; for end in .jpg -small.jpg .txt; do
+    $put work/draft\$end work/a\$end; done; wait_for test -d out/delivered/a"
+  expect_end 0 a "" ""
+done
+
+begin "a symbolic link or a pipe isn't published" a b
+start_script 'export_set a; export_set b; rm work/a.txt work/b.txt
+  ln -s ../photos work/a.txt; mkfifo work/b.txt'
+expect_end 1 "" "a b" ""
+expect_same reasons 2 "$(grep -c "txt isn't a regular file" printed)"
+
+begin "the exporter may make the work folder again" a
+start_script 'rm -r work; sleep 0.3; mkdir work; export_set a; wait_for test -d out/delivered/a'
+expect_end 0 a "" ""
+
+begin "a set may be in folders that appear as the export goes" a b
+start_script 'for name in a b; do
+    export_set $name; mkdir -p work/$name/web; echo good > work/$name/web/page
+    wait_for test -f out/delivered/$name/$name/web/page
+  done
+  mv work/b work/elsewhere; wait_for test ! -e out/delivered/b' --file '{}/web/page'
+expect_end 1 a b ""
+
+begin "a name may have spaces, dashes and accents" '-n é $(x)'
+start_script 'read -r name; export_set "$name"' --check-timeout 1m --settle 10ms
+expect_exit 0
+test -f 'out/delivered/-n é $(x)/-n é $(x).jpg'
