@@ -2,6 +2,7 @@
 import cli
 import exec
 import io
+import sockets
 import system
 import unix
 import ./delivery { CheckOptions, Delivery }
@@ -132,8 +133,14 @@ fn salvage(options: Options) -> Exit {
   wanted = Request.parse(io.read_text(options.photos.path()), options.patterns)
   var job = prepare(options, wanted)
   invocation = Invocation { program: options.exporter, arguments: options.arguments.texts() }
-  report = job.run(Exporter.start(invocation, options.settle))
-  announce(report, wanted, job.delivery.out)
+  exit = sockets.receive_signals([:int, :term, :hup], signals => {
+    report = job.run(Exporter.start(invocation, options.settle), signals)
+    announce(report, wanted, job.delivery.out)
+  })
+
+  // Ending by the signal tells a shell's retry loop to stop too.
+  if job.signal is some(signal) { Signals.exit_with_signal(signal) }
+  exit
 }
 
 fn main() -> u8 {

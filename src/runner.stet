@@ -1,5 +1,7 @@
 // The loop that follows the exporter, and delivers sets as they're finished.
 import io
+import sockets { SignalQueue }
+import unix
 import ./delivery { Delivery }
 import ./exporter { Exporter }
 import ./file_state { Ending, Look }
@@ -7,7 +9,12 @@ import ./photo { Outcome }
 import ./progress { Progress }
 import ./work_folder { WorkFolder }
 
-pub data Runner { work: WorkFolder, progress: Progress, delivery: Delivery }
+pub data Runner {
+  work: WorkFolder,
+  progress: Progress,
+  delivery: Delivery,
+  signal: unix.SignalKind? = none,  // the latest request to stop
+}
 
 pub data Report {
   outcomes: List<Outcome>,
@@ -22,12 +29,13 @@ const look_interval = 50ms
 const short_quiet = 5ms
 const long_quiet = 250ms
 
-// Whatever goes wrong, this returns an outcome for every photograph.
-pub fn Runner.run(edit self, take exporter: Exporter) -> Report {
+// Whatever goes wrong, this returns an outcome for every photograph. A signal stops the exporter,
+// or the checks if the exporter has ended.
+pub fn Runner.run(edit self, take exporter: Exporter, signals: SignalQueue) -> Report {
   var has_failed = false
   {
-    @conclude(@follow(edit exporter))
-    @finish_checks()
+    @conclude(@follow(edit exporter, signals))
+    @finish_checks(signals)
   } catch io.Error(e) {
     Log.line("salvage: {e}")
     has_failed = true
@@ -38,11 +46,21 @@ pub fn Runner.run(edit self, take exporter: Exporter) -> Report {
   Report { outcomes: @progress.photos.map(photo => photo.outcome()), has_failed }
 }
 
-fn Runner.follow(edit self, edit exporter: Exporter) -> Ending {
+fn Runner.is_told_to_stop(edit self, signals: SignalQueue) -> Bool {
+  @signal = signals.next(wait: 0s) else return false
+  true
+}
+
+fn Runner.follow(edit self, edit exporter: Exporter, signals: SignalQueue) -> Ending {
   var next_look = Clock.monotonic() + look_interval
   while not exporter.has_ended() {
     @delivery.wait(max(next_look - Clock.monotonic(), 0s))
     @work.hear(edit @progress, short_quiet)
+    if @is_told_to_stop(signals) {
+      @progress.see_stopped()
+      return exporter.stop()
+    }
+
     if Clock.monotonic() >= next_look {
       @look_at(edit exporter)
       next_look = Clock.monotonic() + look_interval
@@ -75,8 +93,8 @@ fn Runner.conclude(edit self, ending: Ending) {
   @progress.end(ending)
 }
 
-fn Runner.finish_checks(edit self) {
-  loop {
+fn Runner.finish_checks(edit self, signals: SignalQueue) {
+  while not @is_told_to_stop(signals) {
     @delivery.advance(edit @work, edit @progress)
     if @delivery.is_idle() { return }
     @delivery.wait(look_interval)

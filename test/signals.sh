@@ -1,0 +1,42 @@
+#!/bin/sh
+# Stops the built program in the middle of its work.
+set -eu
+export helpers="$(dirname "$0")/helpers"
+. "$helpers"
+
+is_gone() { ! kill -0 "$(cat "$1")" 2> /dev/null; }
+
+begin "a signal stops the exporter, and its tidy exit isn't taken for success" a b c
+start_script 'export_set a; export_set b; exec 3> work/b.jpg
+  trap "exec 3>&-; echo good > work/b.txt; exit 0" TERM; touch ready; sleep 600 & wait'
+wait_for test -e ready
+wait_for test -d out/delivered/a
+kill -INT $salvage
+expect_end 130 a b c
+
+begin "an exporter that ignores the signal is killed" a
+start_script 'trap "" TERM; sleep 600 & echo $! > helper; touch ready; wait'
+wait_for test -e ready
+kill -TERM $salvage
+expect_end 143 "" "" a
+is_gone helper
+
+begin "once the exporter has ended, a signal stops the checks" a
+printf '#!/bin/sh\necho $$ > checker; touch ready; sleep 600\n' > check
+start_script 'export_set a' --settle 1h
+wait_for test -e ready
+kill -TERM $salvage
+expect_end 143 "" a ""
+is_gone checker
+
+begin "after salvage is killed, another run finds what was delivered" a b
+start_script 'echo $$ > exporter; export_set a; sleep 600'
+wait_for test -d out/delivered/a
+first=$salvage
+start true
+expect_exit 2  # The first one has the output folder.
+kill -KILL $first
+wait $first || true
+wait_for is_gone exporter
+start true
+expect_end 1 a "" b
