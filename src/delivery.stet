@@ -102,25 +102,47 @@ fn Delivery.end_check(
     return progress.end_check(photo, none)
   }
 
-  if refusal_of(status) is some(reason) { return @refuse(photo, reason, edit progress) }
+  if @publish_if_passed(photo, status, progress) is some(reason) {
+    return @refuse(photo, reason, edit progress)
+  }
 
+  name = @request.photos[photo]
+  @copies.swap_remove(photo)
+  progress.end_check(photo, none)
+  Log.line("salvage: {name}: delivered")
+  @out.discard_withdrawn(name) catch e { Log.line("salvage: {e}") }
+}
+
+// Returns why the set wasn't published, or none if it was.
+fn Delivery.publish_if_passed(
+  self,
+  photo: Size,
+  status: exec.ExitStatus,
+  progress: Progress,
+) -> Text? {
+  proved require photo < progress.photos.size
+  proved require every file in progress.photos[photo].files { file is :finished }
+  claim before OutFolder.publish(_, published) {
+    status is :exited(0) and published == @request.photos[photo]
+  }
+
+  claim (result is none) == (OutFolder.publish returned _)
+
+  if refusal_of(status) is some(reason) { return reason }
   name = @request.photos[photo]
   {
     if @out.copy_stats(name, @request.paths_of(photo)) != @copies[photo] {
-      return @refuse(photo, "the check changed its files", edit progress)
+      return "the check changed its files"
     }
 
     @out.publish(name)
   } catch e {
     // On a failing disk, the rename may have happened even so.
     @out.withdraw(name) catch again { Log.line("salvage: {again}") }
-    return @refuse(photo, "it couldn't be published: {e}", edit progress)
+    return "it couldn't be published: {e}"
   }
 
-  @copies.swap_remove(photo)
-  progress.end_check(photo, none)
-  Log.line("salvage: {name}: delivered")
-  @out.discard_withdrawn(name) catch e { Log.line("salvage: {e}") }
+  none
 }
 
 fn refusal_of(status: exec.ExitStatus) -> Text? {

@@ -16,6 +16,9 @@ import ./request { FileId, Request }
 import ./runner { Report, Runner }
 import ./work_folder { WorkFolder }
 
+// Nothing is published but at the end of a check.
+claim never uses OutFolder.publish except [Delivery.publish_if_passed]
+
 // Runs a batch exporter, and checks and publishes each set of files as soon as it's finished.
 data Options {
   photos: cli.File,      // the photographs' names, one on each line

@@ -106,7 +106,23 @@ pub fn Progress.see_stopped(edit self) { @is_running = false }
 // however many threads it has, and of helpers that take turns.
 fn Progress.is_one_writer(self) -> Bool { @most_processes == 1 or not @has_overlapping_writes }
 
+// Whether the file is open, or was closed with no write heard after it. A crash leaves the files
+// that it closes in one of those states.
+spec fn may_be_cut_short(file: FileState, writes: Int) -> Bool {
+  file is :open(_) or file is :closed(close) and (close.writes_before else writes) >= writes
+}
+
 pub fn Progress.end(edit self, ending: Ending) {
+  claim @photos.size == old @photos.size
+  claim every index, photo in old @photos {
+    @photos[index].files.size == photo.files.size and every part, file in photo.files {
+      // A crash never makes such a file count as finished, and takes away none that already did.
+      (if ending is :crashed and may_be_cut_short(file, @writes) {
+        @photos[index].files[part] == file
+      }) and (if file is :finished { @photos[index].files[part] is :finished })
+    }
+  }
+
   writes = @writes
   settle = @settle
   is_one_writer = @is_one_writer()
