@@ -44,7 +44,7 @@ Options is cli.Cli {
 }
 
 type Patterns = List<Text> where it.size > 0, "is needed at least once"
-type Jobs = Size where it > 0, "has to be 1 or more"
+type Jobs = Size where it >= 1, "has to be 1 or more"
 type Time = Duration where it > 0s, "has to be more than 0s"
 
 table Exit      | code: u8 {
