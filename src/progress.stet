@@ -1,6 +1,6 @@
 // The state of the whole export. It's told what has been seen, and says which sets to check and
 // which to withdraw. It touches nothing outside.
-import ./file_state { Ending, FileState, Look, Sighting }
+import ./file_state { Ending, FileState, Look, Pid, Sighting }
 import ./photo { Photo }
 import ./request { FileId }
 
@@ -15,6 +15,9 @@ pub type Progress {
   writing: FileId? = none,
   has_overlapping_writes: Bool = false,
   most_processes: Size = 0,
+  // The first file that each running process was seen to hold, and those seen with another too.
+  first_held: Map<Pid, FileId> = Map(),
+  workers: Set<Pid> = Set(),
 
   // These list the photographs that may need something done, to save searching them all.
   unsettled: Set<Size> = Set(),
@@ -44,6 +47,12 @@ pub fn Progress.open_files(self) -> List<FileId> {
 // Sightings have to be given in the order that they happened.
 pub fn Progress.observe(edit self, file: FileId, sighting: Sighting, now: MonotonicTime) {
   was_recalled = @photos[file.photo].stage is :recalled
+
+  // A file can be opened and closed between two looks. Any of the workers may have had it then.
+  if sighting is :closed | :found and @state_of(file) == :open([]) {
+    @photos[file.photo].observe(file.part, :held(@workers.keys()), now, @writes)
+  }
+
   @photos[file.photo].observe(file.part, sighting, now, @writes)
   if @photos[file.photo].stage is :recalled and not was_recalled {
     @to_withdraw.push_back(file.photo)
@@ -58,7 +67,9 @@ pub fn Progress.observe(edit self, file: FileId, sighting: Sighting, now: Monoto
       @writing = file
     }
     :closed | :renamed_in | :removed | :found => if @writing == file { @writing = none }
-    :held(_) => {}
+    :held(pids) => for pid in pids {
+      if @first_held.get_or_insert(pid, file) != file { @workers.add(pid) }
+    }
   }
 
   // A rename is counted after its own close, since only a live process could have made it.
@@ -89,6 +100,8 @@ pub fn Progress.forget_order(edit self, now: MonotonicTime) {
 pub fn Progress.see_running(edit self, look: Look) {
   @is_running = true
   @most_processes = max(@most_processes, look.running.size)
+  @first_held.retain((pid, _) => look.running.has(pid))
+  @workers.retain(pid => look.running.has(pid))
   writes = @writes
   settle = @settle
   for photo in @unsettled.keys() {

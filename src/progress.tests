@@ -70,6 +70,21 @@ test "one worker's last write doesn't vouch for a file that another had open" {
   expect bench.deliver() == []
 }
 
+test "a script that outlives its worker doesn't vouch for a file that no look saw open" {
+  var bench = Bench.new()
+  for part in 0..2 {
+    bench.see(0, part, :held([8]))
+    bench.write(0, [part])
+    bench.wait(50ms, running: [exporter, 8])
+  }
+
+  bench.write(1)
+  is_alive = each(true, false)
+  bench.wait(1h, running: if is_alive { [exporter, 8][..] } else { [exporter][..] })
+  bench.progress.end(:crashed)
+  expect bench.deliver() == if is_alive { [0, 1][..] } else { [0][..] }
+}
+
 test "a helper that outlives the exporter vouches for nothing" {
   var bench = Bench.new()
   bench.write(0)
