@@ -77,6 +77,13 @@ test "if the watch fails, the exporter is stopped and the lists are still saved"
   expect io.read_text("out/lists/missing.txt") == "a\nb\nc\n"
 }
 
+test "a set that's rewritten as the watch fails is still withdrawn" {
+  _ = export(["a.jpg", "a.txt"])
+  Exec.register("export", Script { steps: [:sleep(2s)], ignores_signals: true })
+  Watch.read.answer_next(:failed(:other))
+  expect export(["a.jpg"]) == 3 and io.list_names("out/delivered") == []
+}
+
 test "an earlier run's set that has lost a file is no longer delivered" {
   _ = export(["a.jpg", "a.txt"])
   io.remove("out/delivered/a/a.txt")

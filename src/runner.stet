@@ -40,6 +40,9 @@ pub fn Runner.run(edit self, take exporter: Exporter, signals: SignalQueue) -> R
     Log.line("salvage: {e}")
     has_failed = true
     if not exporter.has_ended() { _ = exporter.stop() }
+
+    // It may have rewritten a published set since the last event was heard.
+    @work.compare_all(edit @progress) catch again { Log.line("salvage: {again}") }
   }
 
   @delivery.finish(edit @progress)
