@@ -1,6 +1,6 @@
 # salvage
 Runs a batch exporter and collects each finished set of files as it appears, so a crash costs only
-the work that was unfinished. It needs Linux 5.14 or later. `stet release -o out/salvage` builds it.
+the work that was unfinished. It needs Linux 5.15 or later. `stet release -o out/salvage` builds it.
 
 With `salvage` on your PATH, try it in an empty folder. This exporter dies in the third photograph:
 
