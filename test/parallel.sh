@@ -1,0 +1,73 @@
+#!/bin/sh
+# Runs the built program on exporters that have a helper for each photograph, and a check that passes
+# everything.
+set -eu
+export helpers="$(dirname "$0")/helpers"
+. "$helpers"
+
+# begin_rows TITLE ROWS...: begins a case with photographs a to d, whose pictures have those rows.
+begin_rows() {
+  begin "$1" a b c d
+  mkdir rows
+  for name in a b c d; do shift; echo "$1" > "rows/$name"; done
+  cat > one.sh <<'END'
+# one.sh VICTIM NAME: exports one photograph. Its picture takes a quarter of a second for each row.
+rows=$(seq "$(cat "rows/$2")")
+echo caption > "work/$2.txt"
+exec 3> "work/$2.jpg"
+for row in $rows; do echo "row $row" >&3; sleep 0.25 3>&-; done
+[ "$2" != "$1" ] || kill -KILL $$
+echo END >&3
+END
+}
+
+# run ARGUMENT...: starts salvage on sets of a picture and a caption.
+run() {
+  "$PROGRAM" --photos photos --file '{}.jpg' --file '{}.txt' --work work --out out --check true \
+    "$@" > printed &
+  salvage=$!
+}
+
+# expect_open NAME...: just those sets are said to be doubtful, each because of its picture.
+expect_open() {
+  for name; do echo "doubtful $name: $name.jpg may have been open at the end"; done > expected
+  sed '$d' printed | diff expected -
+}
+
+begin_rows "a helper that finishes doesn't vouch for one that was killed beside it" 2 6 10 2
+run xargs -a photos -P2 -n1 sh one.sh b
+expect_end 1 a "b c" d
+expect_open b c
+expect_same summary "1 delivered, 2 doubtful, 1 missing" "$(tail -n 1 printed)"
+run --photos out/lists/retry.txt xargs -a out/lists/retry.txt -P2 -n1 sh one.sh nobody
+expect_exit 0
+expect_same summary "3 delivered, 0 doubtful, 0 missing" "$(cat printed)"
+
+begin_rows "a crash costs the last set of each helper that ended well beside it" 6 3 11 2
+run xargs -a photos -P3 -n1 sh one.sh b
+expect_end 1 "" "a b c" d
+expect_open a b c
+
+begin_rows "the half picture isn't published while a script takes its time to fail" 2 6 10 2
+run sh -c 'xargs -a photos -P2 -n1 sh one.sh b && exit 0
+  sleep 1
+  [ ! -e out/delivered/b ] || echo "b was published"
+  exit 1'
+expect_end 1 a "b c" d
+expect_open b c
+
+begin_rows "sets are published as more work is handed out" 2 4 12 10
+run sh -c 'xargs -a photos -P2 -n1 sh one.sh nobody &
+  sleep 3
+  ls out/delivered
+  wait'
+expect_end 0 "a b c d" "" ""
+expect_same printed "a b 4 delivered, 0 doubtful, 0 missing" "$(xargs < printed)"
+
+begin_rows "each worker vouches for its own helpers" 2 4 24 24
+run sh -c '(sh one.sh nobody a; sh one.sh nobody c; true) &
+  (sh one.sh nobody b; sh one.sh nobody d; true) &
+  sleep 3
+  kill -KILL 0'
+expect_end 1 "a b" "c d" ""
+expect_open c d
