@@ -54,7 +54,8 @@ pub fn Exporter.has_ended(self) -> Bool { Exec.has_ended(@child) }
 pub fn Exporter.survey(edit self) -> Survey {
   keeper = @keeper else return Survey {}
   now = Clock.monotonic()
-  survey = processes.survey_below(keeper)
+  var survey = processes.survey_below(keeper)
+  survey.parents.swap_remove(@pid)  // Only its orphans are to be seen as the keeper's children.
   if not survey.running.is_empty() { @last_seen = now }
   survey
 }

@@ -30,7 +30,12 @@ pub type Sighting =
   | found                // It has changed, at some time up to now, and may well be closed.
 
 // One look at the exporter's processes.
-pub data Look { at: MonotonicTime, running: List<Pid> }
+pub data Look {
+  at: MonotonicTime,
+  running: List<Pid>,  // A parent comes before its children.
+  // The exporter itself has no parent here, and an orphan has one that isn't in `running`.
+  parents: Map<Pid, Pid> = Map(),
+}
 
 // How the exporter ended.
 pub type Ending =

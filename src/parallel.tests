@@ -124,7 +124,8 @@ fn Studio.end_job(edit self, lane: Int) {
 fn Studio.look(edit self, after: Duration = 50ms) {
   @now += after
   for photo, pid in copy @holders { @see(photo, :held([pid])) }
-  @progress.see_running(Look { at: @now, running: [exporter] + @parents.keys() })
+  running = [exporter] + @parents.keys().sorted()
+  @progress.see_running(Look { at: @now, running, parents: @parents })
   expect @delivered().all(photo => @whole.has(photo))
 }
 

@@ -8,7 +8,8 @@ import ./file_state { Pid }
 pub type Inode = Int
 
 pub data Survey {
-  running: List<Pid> = [],
+  running: List<Pid> = [],  // A parent comes before its children.
+  parents: Map<Pid, Pid> = Map(),
   // Inodes from every disk are mixed here, so a match is only a hint.
   writers: Map<Inode, List<Pid>> = Map(),
 }
@@ -66,15 +67,16 @@ fn children_of(pid: Pid, threads: [Pid]) -> List<Pid> {
 // Looks at all the descendants of `top`, but not at `top` itself.
 pub fn survey_below(top: Pid) -> Survey {
   var survey = Survey {}, seen = Set<Pid>()
-  var waiting = children_of(top, numbers_in("/proc/{top}/task"))
-  while waiting.pop() is some(pid) {
+  var waiting = children_of(top, numbers_in("/proc/{top}/task")).map(child => (child, top))
+  while waiting.pop() is some((pid, parent)) {
     if not seen.add(pid) { continue }  // An orphan may show up under both of its parents.
     threads = numbers_in("/proc/{pid}/task")
-    waiting.append(children_of(pid, threads))
+    waiting.append(children_of(pid, threads).map(child => (child, pid)))
 
     // The first thread may have exited and left the others to work.
     thread = live_thread(pid, threads) else continue
     survey.running.push(pid)
+    survey.parents[pid] = parent
     for descriptor in numbers_in("/proc/{pid}/task/{thread}/fdinfo") {
       info = read_or_empty("/proc/{pid}/task/{thread}/fdinfo/{descriptor}")
       if parse_written_inode(info) is some(inode) {

@@ -17,7 +17,7 @@ fn add_descriptor(pid: Pid, thread: Pid, number: Int, flags: Str, inode: Inode) 
   )
 }
 
-test "it finds every descendant, and what each has open for writing" {
+test "it finds every descendant, its parent, and what each has open for writing" {
   add_thread(5, 5, children: "10 ")
   add_thread(10, 10)
   add_thread(10, 11, children: "20 30 ")  // 30 has just vanished.
@@ -27,7 +27,12 @@ test "it finds every descendant, and what each has open for writing" {
   add_descriptor(10, 10, 4, "02100000", 701)
   add_descriptor(20, 20, 3, "0100002", 700)
   add_descriptor(99, 99, 3, "0100001", 702)
-  expect survey_below(5) == Survey { running: [10, 20], writers: Map.of_pairs([(700, [10, 20])]) }
+  expect survey_below(5) == Survey {
+    running: [10, 20],
+    parents: Map.of_pairs([(10, 5), (20, 10)]),
+    writers: Map.of_pairs([(700, [10, 20])]),
+  }
+
   expect parent_of(10) == 5 and parent_of(30) is none
 }
 

@@ -21,7 +21,8 @@ fn Bench.write(edit self, photo: Size, parts: [Size] = [0, 1]) {
 
 fn Bench.wait(edit self, time: Duration, running: [Int] = [exporter]) {
   @now += time
-  @progress.see_running(Look { at: @now, running })
+  parents = Map.of(running.filter(pid => pid != exporter), pid => (pid, exporter))
+  @progress.see_running(Look { at: @now, running, parents })
 }
 
 // Withdraws and publishes what it's told to, and returns the photographs that are then delivered.

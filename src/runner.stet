@@ -81,7 +81,7 @@ fn Runner.look_at(edit self, edit exporter: Exporter) {
   survey = exporter.survey()
   @work.see_writers(survey.writers, edit @progress)
   if survey.running.has(exporter.pid) {
-    @progress.see_running(Look { at, running: survey.running })
+    @progress.see_running(Look { at, running: survey.running, parents: survey.parents })
   } else {
     @work.hear(edit @progress, short_quiet)  // Its own last writes still count.
     @progress.see_stopped()
