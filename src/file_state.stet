@@ -33,7 +33,8 @@ pub type Sighting =
 pub data Look {
   at: MonotonicTime,
   running: List<Pid>,  // A parent comes before its children.
-  // The exporter itself has no parent here, and an orphan has one that isn't in `running`.
+  // This also has the processes that have died, until their parents wait for them. The exporter
+  // itself has no parent here, and an orphan has one that isn't in `running`.
   parents: Map<Pid, Pid> = Map(),
 }
 

@@ -8,8 +8,8 @@ import ./file_state { Pid }
 pub type Inode = Int
 
 pub data Survey {
-  running: List<Pid> = [],  // A parent comes before its children.
-  parents: Map<Pid, Pid> = Map(),
+  running: List<Pid> = [],         // A parent comes before its children.
+  parents: Map<Pid, Pid> = Map(),  // This has the dead too, until their parents wait for them.
   // Inodes from every disk are mixed here, so a match is only a hint.
   writers: Map<Inode, List<Pid>> = Map(),
 }
@@ -66,26 +66,37 @@ fn children_of(pid: Pid, threads: [Pid]) -> List<Pid> {
 
 // Looks at all the descendants of `top`, but not at `top` itself.
 pub fn survey_below(top: Pid) -> Survey {
-  var survey = Survey {}, seen = Set<Pid>()
-  var waiting = children_of(top, numbers_in("/proc/{top}/task")).map(child => (child, top))
+  var survey = Survey {}
+  survey.add_descendants([top])
+
+  // That takes time, and a process that it found dead may have died after its siblings were listed.
+  // One that was started in between mustn't seem to have come later.
+  survey.add_descendants(Set.of(survey.parents.values()).keys())
+  survey
+}
+
+// Adds those that it doesn't have yet.
+fn Survey.add_descendants(edit self, tops: [Pid]) {
+  var waiting = tops.flat_map(top => {
+    children_of(top, numbers_in("/proc/{top}/task")).map(child => (child, top))
+  })
+
   while waiting.pop() is some((pid, parent)) {
-    if not seen.add(pid) { continue }  // An orphan may show up under both of its parents.
+    if @parents.has(pid) { continue }  // An orphan may show up under both of its parents.
+    @parents[pid] = parent
     threads = numbers_in("/proc/{pid}/task")
     waiting.append(children_of(pid, threads).map(child => (child, pid)))
 
     // The first thread may have exited and left the others to work.
     thread = live_thread(pid, threads) else continue
-    survey.running.push(pid)
-    survey.parents[pid] = parent
+    @running.push(pid)
     for descriptor in numbers_in("/proc/{pid}/task/{thread}/fdinfo") {
       info = read_or_empty("/proc/{pid}/task/{thread}/fdinfo/{descriptor}")
       if parse_written_inode(info) is some(inode) {
-        survey.writers.get_or_insert(inode, []).push_unique(pid)
+        @writers.get_or_insert(inode, []).push_unique(pid)
       }
     }
   }
-
-  survey
 }
 
 fn live_thread(pid: Pid, threads: [Pid]) -> Pid? {

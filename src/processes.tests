@@ -29,7 +29,7 @@ test "it finds every descendant, its parent, and what each has open for writing"
   add_descriptor(99, 99, 3, "0100001", 702)
   expect survey_below(5) == Survey {
     running: [10, 20],
-    parents: Map.of_pairs([(10, 5), (20, 10)]),
+    parents: Map.of_pairs([(10, 5), (20, 10), (30, 10)]),
     writers: Map.of_pairs([(700, [10, 20])]),
   }
 
@@ -43,7 +43,7 @@ test "a process is running until all of its threads have begun to exit" {
   add_descriptor(10, 11, 3, "0100001", 700)
   expect survey_below(5).running == [10] and survey_below(5).writers.has(700)
   add_thread(10, 11, is_exiting: true)
-  expect survey_below(5) == Survey {}
+  expect survey_below(5) == Survey { parents: Map.of_pairs([(10, 5)]) }
 }
 
 test "no text from /proc causes a panic" (text: List<u8>) {
