@@ -1,5 +1,5 @@
 // Plays generated parallel exports, and compares what's delivered with what really happened.
-import ./file_state { Look, Pid, Sighting }
+import ./file_state { Ending, Look, Pid, Sighting }
 import ./progress { Progress }
 import ./request { FileId }
 
@@ -20,6 +20,8 @@ type Step =
   | write(Lane)
   | delegate(Lane)  // It starts a child, which writes an extra photograph until the lane goes on.
   | look
+  | lag           // What happens from now on is heard only after the next look.
+  | dawdle(Lane)  // Like work, but a helper that ends is replaced only after the next look.
 
 type Steps = List<Step> where it.size <= 24
 
@@ -35,12 +37,15 @@ type Studio {
   now: MonotonicTime = MonotonicTime.distant_past(),
   parents: Map<Pid, Pid> = Map(),  // every running process but the exporter
   last_pid: Pid = exporter,
+  last_seen_pid: Pid = exporter,
   starters: List<Pid> = [],
   jobs: Map<Int, Job> = Map(),
   holders: Map<Size, Pid> = Map(),
   begun: Size = 0,
   whole: Set<Size> = Set(),
+  vacant: List<Int> = [],
   has_death: Bool = false,
+  unheard: List<(Size, Sighting)>? = none,
 }
 
 fn Studio.new(layout: Layout) -> Studio {
@@ -61,6 +66,7 @@ fn Studio.start(edit self, parent: Pid) -> Pid {
 }
 
 fn Studio.hand_out(edit self, lane: Int) {
+  if @has_death and @layout is not :chains { return }
   var pids: List<Pid> = [@start(@starters[lane])]
   if @layout is :wrapped { pids.push(@start(pids[0])) }
   @jobs[lane] = Job { pids, photo: none }
@@ -72,27 +78,35 @@ fn Studio.see(edit self, photo: Size, sighting: Sighting) {
   @progress.observe(FileId { photo, part: 0 }, sighting, @now)
 }
 
+fn Studio.report(edit self, photo: Size, event: Sighting) {
+  if edit @unheard is some(events) { events.push((photo, event)) } else { @see(photo, event) }
+}
+
+fn Studio.catch_up(edit self) {
+  for (photo, event) in @unheard.take() else [] { @see(photo, event) }
+}
+
 fn Studio.open(edit self, writer: Pid) -> Size {
   photo = @begun
   @begun += 1
   @holders[photo] = writer
-  @see(photo, :written)
+  @report(photo, :written)
   photo
 }
 
 fn Studio.close(edit self, photo: Size) {
   @holders.swap_remove(photo)
-  @see(photo, :closed)
+  @report(photo, :closed)
 }
 
 fn Studio.finish(edit self, photo: Size) {
-  @see(photo, :written)
+  @report(photo, :written)
   @whole.add(photo)
   @close(photo)
 }
 
 // Does nothing in a lane that has ended.
-fn Studio.work(edit self, lane: Int) {
+fn Studio.work(edit self, lane: Int, is_prompt: Bool = true) {
   job = @jobs.get(lane) else return
   photo = job.photo else {
     opened = @open(job.writer())
@@ -112,7 +126,10 @@ fn Studio.work(edit self, lane: Int) {
   }
 
   @end_job(lane)
-  if @layout is :chains or not @has_death { @hand_out(lane) }
+
+  // If two looks running found a place empty, filling it just before a death would look exactly
+  // like replacing the dead helper. So a helper that no look saw is replaced at once.
+  if is_prompt or job.writer() > @last_seen_pid { @hand_out(lane) } else { @vacant.push(lane) }
 }
 
 fn Studio.end_job(edit self, lane: Int) {
@@ -123,10 +140,22 @@ fn Studio.end_job(edit self, lane: Int) {
 // Every look that delivers a set must find it whole.
 fn Studio.look(edit self, after: Duration = 50ms) {
   @now += after
+  @last_seen_pid = @last_pid
   for photo, pid in copy @holders { @see(photo, :held([pid])) }
+  for file in @progress.open_files() {
+    if not @holders.has(file.photo) { @see(file.photo, :found) }
+  }
+
   running = [exporter] + @parents.keys().sorted()
   @progress.see_running(Look { at: @now, running, parents: @parents })
   expect @delivered().all(photo => @whole.has(photo))
+  @catch_up()
+  while @vacant.pop() is some(lane) { @hand_out(lane) }
+}
+
+fn Studio.end(edit self, ending: Ending) {
+  @catch_up()
+  @progress.end(ending)
 }
 
 fn Studio.delivered(edit self) -> List<Size> {
@@ -143,19 +172,22 @@ fn Studio.play(edit self, steps: [Step]) {
   for step in steps {
     match step {
       :work(lane) => @work(lane)
-      :write(lane) => if @jobs.get(lane)?.photo is some(photo) { @see(photo, :written) }
+      :dawdle(lane) => @work(lane, false)
+      :write(lane) => if @jobs.get(lane)?.photo is some(photo) { @report(photo, :written) }
       :delegate(lane) => if @jobs.get(lane) is some(job) and job.extra is none {
         child = @start(job.writer())
         extra = @open(child)
         @jobs[lane].extra = (child, extra)
       }
       :look => @look()
+      :lag => if @unheard is none { @unheard = [] }
     }
   }
 }
 
 // Has the lane's helper be seen writing a file, and returns its photograph.
 fn Studio.catch_writing(edit self, lane: Int) -> Size {
+  if not @jobs.has(lane) { @look() }
   if @jobs[lane].photo is none { @work(lane) }
   @look()
   @jobs[lane].photo else panic("the lane has just opened a file")
@@ -184,11 +216,11 @@ test "a file that a helper was seen writing as it died is never delivered" (
   var studio = Studio.new(layout)
   studio.play(before)
   photo = studio.catch_writing(0)
-  studio.play(just_before.filter(step => step is not :work(0) | :delegate(0)))
+  studio.play(just_before.filter(step => step is not :work(0) | :dawdle(0) | :delegate(0)))
   studio.kill(0)
   studio.play(after)
   if is_slow_to_fail { studio.look(1h) }
-  studio.progress.end(:crashed)
+  studio.end(:crashed)
   expect not studio.delivered().has(photo)
 }
 
@@ -212,6 +244,6 @@ test "a parallel export's sets are published as it goes" (layout: Layout, steps:
 test "an exit with 0 delivers every file that was closed" (layout: Layout, steps: Steps) {
   var studio = Studio.new(layout)
   studio.play(steps)
-  studio.progress.end(:succeeded)
+  studio.end(:succeeded)
   expect studio.delivered() == studio.whole.keys().sorted()
 }

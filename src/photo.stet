@@ -64,10 +64,10 @@ pub fn Photo.observe(edit self, part: Size, sighting: Sighting, now: MonotonicTi
   }
 }
 
-// Counts each closed file as finished if `is_believed` says so.
-pub fn Photo.confirm(edit self, is_believed: pure fn(Close) -> Bool) {
-  for edit file in @files {
-    if file is :closed(close) and is_believed(close) { file = :finished }
+// Counts each closed file as finished if `is_believed` says so, given its part and its close.
+pub fn Photo.confirm(edit self, is_believed: pure fn(Size, Close) -> Bool) {
+  for part, edit file in @files {
+    if file is :closed(close) and is_believed(part, close) { file = :finished }
   }
 }
 

@@ -5,7 +5,7 @@ fn Photo.see(edit self, part: Size, sighting: Sighting) {
 fn Photo.finish(edit self, part: Size) {
   @see(part, :written)
   @see(part, :closed)
-  @confirm(_ => true)
+  @confirm((_, _) => true)
 }
 
 fn being_checked() -> Photo {
@@ -28,7 +28,7 @@ test "a set is ready only when every file is finished" {
   expect not photo.begin_check() and photo.outcome() == :doubtful(:unwritten(1))
   photo.see(1, :closed)
   expect not photo.begin_check() and photo.outcome() == :doubtful(:left_open(1))
-  photo.confirm(_ => true)
+  photo.confirm((_, _) => true)
   expect photo.begin_check() and photo.outcome() == :doubtful(:unchecked)
   photo.end_check(none)
   expect photo.outcome() == :delivered

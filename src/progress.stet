@@ -1,6 +1,7 @@
 // The state of the whole export. It's told what has been seen, and says which sets to check and
 // which to withdraw. It touches nothing outside.
 import ./file_state { Ending, FileState, Look, Pid, Sighting }
+import ./helpers { Helpers }
 import ./photo { Photo }
 import ./request { FileId }
 
@@ -18,6 +19,7 @@ pub type Progress {
   // The first file that each running process was seen to hold, and those seen with another too.
   first_held: Map<Pid, FileId> = Map(),
   workers: Set<Pid> = Set(),
+  helpers: Helpers = Helpers.new(),
 
   // These list the photographs that may need something done, to save searching them all.
   unsettled: Set<Size> = Set(),
@@ -67,18 +69,22 @@ pub fn Progress.observe(edit self, file: FileId, sighting: Sighting, now: Monoto
       @writing = file
     }
     :closed | :renamed_in | :removed | :found => if @writing == file { @writing = none }
-    :held(pids) => for pid in pids {
-      if @first_held.get_or_insert(pid, file) != file { @workers.add(pid) }
+    :held(pids) => {
+      @helpers.see_held(file, pids)
+      for pid in pids {
+        if @first_held.get_or_insert(pid, file) != file { @workers.add(pid) }
+      }
     }
   }
 
   // A rename is counted after its own close, since only a live process could have made it.
-  if sighting is :written | :renamed_in and @is_running { @count_write(file.photo) }
+  if sighting is :written | :renamed_in and @is_running { @count_write(file) }
 }
 
-fn Progress.count_write(edit self, current: Size) {
+fn Progress.count_write(edit self, file: FileId) {
   @writes += 1
-  for photo in @rewriting.filter(photo => photo != current) {
+  @helpers.see_write(file, @writes)
+  for photo in @rewriting.filter(photo => photo != file.photo) {
     @rewriting.swap_remove(photo)
     @photos[photo].end_rewrite()
     @queue_if_ready(photo)
@@ -102,10 +108,15 @@ pub fn Progress.see_running(edit self, look: Look) {
   @most_processes = max(@most_processes, look.running.size)
   @first_held.retain((pid, _) => look.running.has(pid))
   @workers.retain(pid => look.running.has(pid))
+  @helpers.see_running(look.running, look.parents, @photos, @is_one_writer())
   writes = @writes
   settle = @settle
+  waiting = @helpers.waiting
   for photo in @unsettled.keys() {
-    @photos[photo].confirm(close => close.is_confirmed_by(look, writes, settle))
+    @photos[photo].confirm((part, close) => {
+      not waiting.has(FileId { photo, part }) and close.is_confirmed_by(look, writes, settle)
+    })
+
     if not @photos[photo].is_unsettled() { @unsettled.swap_remove(photo) }
     @queue_if_ready(photo)
   }
@@ -140,8 +151,14 @@ pub fn Progress.end(edit self, ending: Ending) {
   settle = @settle
   is_one_writer = @is_one_writer()
   @is_running = false
+  @helpers.see_running([], Map(), @photos, is_one_writer)
+  waiting = @helpers.waiting
   for photo in 0..@photos.size {
-    @photos[photo].confirm(close => close.survives(ending, writes, is_one_writer, settle))
+    @photos[photo].confirm((part, close) => {
+      is_lost = ending is :crashed and waiting.has(FileId { photo, part })
+      not is_lost and close.survives(ending, writes, is_one_writer, settle)
+    })
+
     if ending is not :crashed { @photos[photo].end_rewrite() }
     @queue_if_ready(photo)
   }

@@ -71,3 +71,19 @@ run sh -c '(sh one.sh nobody a; sh one.sh nobody c; true) &
   kill -KILL 0'
 expect_end 1 "a b" "c d" ""
 expect_open c d
+
+begin_rows "a helper that another worker starts later vouches for nothing" 3 1 2 2
+run sh -c 'sh one.sh b b &
+  (sh one.sh b a; sh one.sh b c; sh one.sh b d; true)
+  exit 1'
+expect_end 1 "a c" "b d" ""
+expect_open b d
+
+begin_rows "the exporter carries on by writing a file itself" 1 2 0 0
+run sh -c 'head -n 2 photos | xargs -P2 -n1 sh one.sh nobody
+  sleep 1
+  echo caption > work/c.txt
+  . "$helpers"
+  wait_for test -d out/delivered/a -a -d out/delivered/b
+  exit 1'
+expect_end 1 "a b" c d
