@@ -102,8 +102,21 @@ pub fn Progress.forget_order(edit self, now: MonotonicTime) {
   }
 }
 
+// Whether none of the files that wait for the export to carry on has come to count as finished.
+spec fn keeps_waiting_files(before: [Photo], after: [Photo], waiting: Set<FileId>) -> Bool {
+  after.size == before.size and every photo, set in before {
+    after[photo].files.size == set.files.size and every part, file in set.files {
+      if waiting.has(FileId { photo, part }) and file is :open(_) | :closed(_) {
+        after[photo].files[part] == file
+      }
+    }
+  }
+}
+
 // Takes a look that found the exporter itself running.
 pub fn Progress.see_running(edit self, look: Look) {
+  claim keeps_waiting_files(old @photos, @photos, @helpers.waiting)
+
   @is_running = true
   @most_processes = max(@most_processes, look.running.size)
   @first_held.retain((pid, _) => look.running.has(pid))
@@ -113,6 +126,8 @@ pub fn Progress.see_running(edit self, look: Look) {
   settle = @settle
   waiting = @helpers.waiting
   for photo in @unsettled.keys() {
+    invariant keeps_waiting_files(old @photos, @photos, waiting)
+
     @photos[photo].confirm((part, close) => {
       not waiting.has(FileId { photo, part }) and close.is_confirmed_by(look, writes, settle)
     })
@@ -138,6 +153,7 @@ spec fn may_be_cut_short(file: FileState, writes: Int) -> Bool {
 
 pub fn Progress.end(edit self, ending: Ending) {
   claim @photos.size == old @photos.size
+  claim if ending is :crashed { keeps_waiting_files(old @photos, @photos, @helpers.waiting) }
   claim every index, photo in old @photos {
     @photos[index].files.size == photo.files.size and every part, file in photo.files {
       // A crash never makes such a file count as finished, and takes away none that already did.
