@@ -1,13 +1,10 @@
 # Notes
 
 ## Open questions about the spec
-- **What's a crash?** Anything but exit code 0, and also being stopped by salvage. So if an exporter
-  exits with 1 just after it closes a file, that file is doubtful. An error handler closes
-  half-written files in just the same way.
-- **Is removing a file a rewrite?** It's taken as one, so the set is withdrawn. An exporter that
-  empties its work folder as it ends would deliver nothing, though the sets stay in withdrawn/.
-- **Is a set with only some of its files doubtful or missing?** Doubtful. Missing means that this
-  run left none of its files. Both are in the list for the second run.
+- **Does a helper's last file wait if it was finished before the helper ended?** No. If a helper
+  closes a file and is still running `--settle` later, the file counts as finished, and the helper's
+  end doesn't take that back (rule 6). So a helper that closes a half picture and is slow to die is
+  left to the check.
 
 ## Rules that must always hold
 1. A client never sees part of a set, even if salvage is killed or the power fails.
@@ -17,8 +14,14 @@
 5. Every photograph that I asked for is in exactly one of the final lists, and the list for the
    second run has all that weren't delivered.
 6. A crash doesn't cost me the sets that were finished before it.
+7. If a helper's death ends the export, the file that it was seen writing is never delivered, even
+   briefly.
+8. A parallel export's sets are published as it goes, and a crash costs only its last few.
 
 ## Other rules
+- Any exit but 0 is a crash, and so is being stopped by salvage.
+- Removing a file is a rewrite, so the set is withdrawn.
+- A set with only some of its files is doubtful. Missing means that this run left none of them.
 - Files that are in the work folder when a run begins don't count until the exporter writes them.
   Salvage never changes that folder, so if an exporter skips files that exist, remove the doubtful
   ones before the second run.
@@ -33,6 +36,9 @@
 - A file that's renamed into place counts as if something had been written after it.
 - A crash also costs the files closed in the last `--settle`, if the exporter was writing from
   several processes at once, if they're in a folder that it had just made, or if events were lost.
+- If events are lost while a helper's last file waits, it may wait until the exporter exits with 0.
+- A helper that has lost its parent before it's first seen counts as started by the exporter, along
+  with all others like it. It shows that the export carried on only after another such helper.
 - A set that fails its check, or can't be copied, is tried again only if it changes. A check that
   changes the files fails the set. A symbolic link or a pipe is never published.
 - Processes that the exporter leaves behind get `--settle` plus a second, and are then killed. One

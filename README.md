@@ -43,12 +43,28 @@ When a process dies, Linux closes its files and reports that like any other clos
 follows the work folder with inotify, and the exporter's processes and their open files in /proc,
 and believes a close only when one of these holds:
 - The exporter is still running 250 ms later (`--settle`). If a helper that had the file open has
-  gone, the exporter must also have gone on to write another.
+  gone, the export must also have carried on.
 - The exporter exits with 0.
 - It crashes, but wrote another file after that close, and wasn't writing from several processes.
 
-Salvage can't see a helper's exit code. If one dies and the exporter carries on or exits with 0,
-only your check can catch its file, so have the check read each picture to its end.
+Salvage can't know why a helper ended. So the last file that a helper had open waits until whatever
+started that helper, directly or not, writes a requested file or starts another helper that does, or
+until the exporter exits with 0. Nothing counts that's done by the other helpers already under way,
+or by what they start. Meanwhile the set isn't published, and if the export fails first, it's
+doubtful. So a crash also costs the last set of each helper that ended well beside the one that
+died.
+
+Salvage looks at the processes every 50 ms. If it can't tell who made a write, that write counts
+only once those other helpers have gone. If a helper ends and another starts between two looks, the
+new one counts as started later only if its parent is running as many children as before.
+
+Only your check can catch the file of a helper that died in these cases, so have it read each
+picture to its end:
+- The exporter hands out more work after the death, or exits with 0. A helper that was started
+  within a look of the death may be taken for more work.
+- The helper held its file too briefly to be seen. That can be several tenths of a second if salvage
+  is falling behind, as with hundreds of thousands of writes a second.
+- The helper closed the file itself, and then ran for longer than `--settle`.
 
 ## What's proved, and what's tested
 Proved:
@@ -59,11 +75,13 @@ Proved:
 - Once a change to a set has been noticed, it no longer counts as delivered, and a check that was
   under way no longer counts. Noticing the change and moving the set out are only tested.
 - The decision made at a crash never counts a file as finished if it was open, or was closed with
-  nothing written after it, and never takes back one that already counted. The decisions made while
-  the exporter runs, and the reading of inotify and /proc, are only tested.
+  nothing written after it, and never takes back one that already counted.
+- While a file is marked as waiting for the export to carry on, neither a look at the processes nor
+  a crash makes it count as finished. Which files are marked and for how long, the other decisions
+  made while the exporter runs, and the reading of inotify and /proc, are only tested.
 
 The tests in src/ cut the power and fail the disk at each step of publishing, to show that a set
-appears whole or not at all, and compare generated exports with what really happened to each file.
-The scripts in test/ use real crashes, signals, parallel workers, lost events and 2,000 photographs.
-In a run by hand, 2,000 sets of 4 MB took 24 s and under 20 MB of memory, with a check that did
-nothing.
+appears whole or not at all, and compare generated exports with what really happened to each file,
+including parallel ones in which a helper is killed. The scripts in test/ use real crashes, signals,
+parallel workers, `xargs -P`, lost events and 2,000 photographs. In a run by hand, 2,000 sets of
+4 MB took 24 s and under 20 MB of memory, with a check that did nothing.

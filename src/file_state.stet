@@ -71,8 +71,8 @@ pub fn Close.is_followed(self, writes: Int) -> Bool {
 }
 
 // Whether a look that found the exporter running confirms the close. A helper that has gone may
-// have crashed, and the script that ran it may take any time to give up. So its files wait until
-// the export goes on.
+// have crashed, and the script that ran it may take any time to give up. So its files need a later
+// write. Helpers decides whose write that has to be.
 pub fn Close.is_confirmed_by(self, look: Look, writes: Int, settle: Duration) -> Bool {
   look.at - @at >= settle and (@is_followed(writes) or @holders.all(pid => look.running.has(pid)))
 }

@@ -1,6 +1,6 @@
 #!/bin/sh
-# Runs the built program on exporters that have a helper for each photograph, and a check that passes
-# everything.
+# Runs the built program on exporters that have a helper for each photograph, and a check that
+# passes everything.
 set -eu
 export helpers="$(dirname "$0")/helpers"
 . "$helpers"
