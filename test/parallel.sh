@@ -72,7 +72,7 @@ run sh -c '(sh one.sh nobody a; sh one.sh nobody c; true) &
 expect_end 1 "a b" "c d" ""
 expect_open c d
 
-begin_rows "a helper that another worker starts later vouches for nothing" 3 1 2 2
+begin_rows "a helper that another worker starts later vouches for nothing" 6 3 3 4
 run sh -c 'sh one.sh b b &
   (sh one.sh b a; sh one.sh b c; sh one.sh b d; true)
   exit 1'
