@@ -11,7 +11,6 @@ pub type FileState =
   | open(holders: List<Pid>)  // The holders are the processes that were last seen writing it.
   | closed(Close)             // It's closed, but perhaps by a crash.
   | finished
-  | superseded  // It's finished, but another file of its set is being rewritten.
 
 pub data Close {
   at: MonotonicTime,
@@ -53,7 +52,7 @@ pub fn FileState.after(self, sighting: Sighting, now: MonotonicTime, writes: Int
   holders: List<Pid> = match self {
     :open(holders) => holders
     :closed(close) => close.holders
-    :unwritten | :finished | :superseded => []
+    :unwritten | :finished => []
   }
 
   match sighting {

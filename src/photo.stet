@@ -1,5 +1,6 @@
 // One photograph's set, on its way from the work folder to the delivered one.
 import ./file_state { Close, FileState, Sighting }
+import ./versions { Versions }
 
 pub type Stage =
   | waiting
@@ -20,10 +21,15 @@ pub type Doubt =
   | unchecked
   | not_withdrawn
 
-pub type Photo { pub readonly files: List<FileState>, pub readonly stage: Stage }
-  // A set is only checked, and only stays published, while all of its files are finished.
+pub type Photo {
+  pub readonly files: List<FileState>,
+  versions: Versions,
+  pub readonly stage: Stage,
+}
+  // A set is only checked, and only stays published, while all of its files are finished, and none
+  // is waiting to be rewritten.
   claim if @stage is :checking | :published {
-    every file in @files { file is :finished }
+    not @versions.is_mixed() and every file in @files { file is :finished }
   }
   // An earlier run's set only stays published while this run has written none of its files.
   claim if @stage is :kept {
@@ -33,14 +39,18 @@ pub type Photo { pub readonly files: List<FileState>, pub readonly stage: Stage 
 pub fn Photo.new(parts: Size, is_kept: Bool) -> Photo {
   Photo {
     files: List.filled(parts, FileState.unwritten),
+    versions: Versions.new(parts),
     stage: if is_kept { :kept } else { :waiting },
   }
 }
 
-pub fn Photo.is_finished(self) -> Bool { @files.all(file => file is :finished) }
+pub fn Photo.is_finished(self) -> Bool {
+  @files.all(file => file is :finished) and not @is_half_rewritten()
+}
+
 pub fn Photo.is_ready(self) -> Bool { @stage is :waiting and @is_finished() }
 pub fn Photo.is_unsettled(self) -> Bool { @files.any(file => file is :open(_) | :closed(_)) }
-pub fn Photo.is_half_rewritten(self) -> Bool { @files.any(file => file is :superseded) }
+pub fn Photo.is_half_rewritten(self) -> Bool { @versions.is_mixed() }
 
 pub fn Photo.observe(edit self, part: Size, sighting: Sighting, now: MonotonicTime, writes: Int) {
   // Any sign of a change recalls a published set, and voids a check that's under way.
@@ -51,11 +61,8 @@ pub fn Photo.observe(edit self, part: Size, sighting: Sighting, now: MonotonicTi
   // Clearing away an earlier run's files changes nothing.
   if sighting is :removed and @files[part] is :unwritten { return }
 
-  // The others may be rewritten next, and a new picture mustn't go out with the old preview.
-  if @is_finished() {
-    for edit file in @files { file = :superseded }
-  }
-
+  if @files[part] is :finished { @versions.settle(part) }
+  @versions.observe(part, sighting)
   @files[part] = @files[part].after(sighting, now, writes)
   @stage = match @stage {
     :waiting | :refused(_) => :waiting
@@ -71,12 +78,14 @@ pub fn Photo.confirm(edit self, is_believed: pure fn(Size, Close) -> Bool) {
   }
 }
 
-// The exporter has moved on, so the files that it didn't rewrite stand as they are.
-pub fn Photo.end_rewrite(edit self) {
+// Makes each close that's still in doubt count as one that was only found.
+pub fn Photo.forget_order(edit self, now: MonotonicTime) {
   for edit file in @files {
-    if file is :superseded { file = :finished }
+    if edit file is :closed(close) { close = Close { ..close, at: now, writes_before: none } }
   }
 }
+
+pub fn Photo.end_rewrite(edit self) { @versions.end_rewrite() }
 
 // Returns false if the set isn't ready for a check.
 pub fn Photo.begin_check(edit self) -> Bool {

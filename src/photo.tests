@@ -65,6 +65,39 @@ test "a half rewritten set waits for the rest, or for the exporter to move on" {
   expect photo.is_ready()
 }
 
+test "a file that's written in pieces is no rewrite, until its set has been whole" {
+  var photo = Photo.new(3, false)
+  for part in [0, 1, 1, 0, 2] { photo.finish(part) }
+  expect photo.is_ready()
+  photo.finish(2)
+  expect photo.outcome() == :doubtful(:half_rewritten)
+}
+
+test "a third version doesn't go out with part of the second" {
+  var photo = Photo.new(3, false)
+  for part in [0, 1, 2, 0, 1, 0, 2] { photo.finish(part) }
+  expect photo.outcome() == :doubtful(:half_rewritten)
+  photo.finish(1)
+  expect photo.is_ready()
+}
+
+test "a write that's heard after its file was found is no rewrite" {
+  var photo = Photo.new(2, false)
+  for part in 0..2 { photo.see(part, :found) }
+  is_settled = each(true, false)
+  if is_settled { photo.confirm((_, _) => true) }
+  photo.finish(0)
+  expect photo.is_half_rewritten() == is_settled
+}
+
+test "a look that's ahead of the events doesn't hide a rewrite" {
+  var photo = Photo.new(2, false)
+  photo.see(0, :closed)
+  photo.see(0, :held([7]))
+  for part in [1, 0] { photo.finish(part) }
+  expect photo.outcome() == :doubtful(:half_rewritten)
+}
+
 test "an earlier run's set stays until this run writes one of its files" {
   var photo = Photo.new(2, true)
   photo.see(0, :removed)

@@ -93,13 +93,7 @@ fn Progress.count_write(edit self, file: FileId) {
 
 // Some writes and closes went unheard, so the order of the others proves nothing.
 pub fn Progress.forget_order(edit self, now: MonotonicTime) {
-  for photo in @unsettled {
-    for part in 0..@photos[photo].files.size {
-      if @photos[photo].files[part] is :closed(_) {
-        @photos[photo].observe(part, :found, now, @writes)
-      }
-    }
-  }
+  for photo in @unsettled { @photos[photo].forget_order(now) }
 }
 
 // Whether none of the files that wait for the export to carry on has come to count as finished.

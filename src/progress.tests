@@ -116,6 +116,25 @@ test "a set with one new file is delivered again once the exporter moves on" {
   expect bench.deliver() == [0]
 }
 
+test "a new picture doesn't go out with the old preview, however soon it comes" {
+  var bench = Bench.new()
+  bench.write(0)
+  bench.wait(each(0ms, 100ms, 1h))
+  bench.write(0, [each(0, 1)])
+  bench.wait(1h)
+  bench.progress.end(:crashed)
+  expect bench.deliver() == []
+}
+
+test "lost events neither begin a rewrite nor end one" {
+  var bench = Bench.new()
+  bench.write(0)
+  bench.write(1, [0, 1, 0])
+  bench.progress.forget_order(bench.now)
+  bench.wait(settle)
+  expect bench.deliver() == [0]
+}
+
 type PhotoNumber = Int where 0 <= it < 3
 type PartNumber = Int where 0 <= it < 2
 
@@ -123,61 +142,142 @@ type Step =
   | write(PhotoNumber, PartNumber)
   | close(PhotoNumber, PartNumber)
   | remove(PhotoNumber, PartNumber)
+  | rename_in(PhotoNumber, PartNumber)
+  | save(PhotoNumber, PartNumber)  // It writes the file and closes it.
   | export(PhotoNumber)
   | wait(ms: u8)
   | deliver
 
-// What has really happened to a file.
-type Truth = absent | open | whole
+// One file as it really is. `change` tells its contents from any that it had before.
+data Draft { version: Int, change: Int, is_open: Bool }
 
-// Plays one process's steps, and returns the truth about each photograph's files.
-fn Bench.play(edit self, steps: [Step]) -> List<List<Truth>> {
-  var truth = List.filled(3, List.filled(2, Truth.absent))
-  @wait(50ms)
-  for step in steps {
-    match step {
-      :write(photo, part) => {
-        truth[photo][part] = :open
-        @see(photo, part, :written)
-      }
-      :close(photo, part) => if truth[photo][part] is :open {
-        truth[photo][part] = :whole
-        @see(photo, part, :closed)
-      }
-      :remove(photo, part) => {
-        truth[photo][part] = :absent
-        @see(photo, part, :removed)
-      }
-      :export(photo) => {
-        truth[photo] = [:whole, :whole]
-        @write(photo)
-      }
-      :wait(ms) => @wait(Duration.from_ms(ms))
-      :deliver => for photo in @deliver() { expect truth[photo] == [:whole, :whole] }
-    }
+// What has really happened to one photograph.
+data Truth {
+  files: List<Draft?> = [none, none],
+  // This goes up each time that the exporter goes back over a set that it had written whole.
+  version: Int = 1,
+  was_whole: Bool = false,
+  // Whether the exporter has gone on to something else since this version began.
+  is_left: Bool = false,
+  delivered: List<Draft?>? = none,
+}
+
+fn Truth.is_open(self, part: Size) -> Bool { @files[part]?.is_open == true }
+fn Truth.is_whole(self) -> Bool { @files.all(file => file?.is_open == false) }
+fn Truth.is_current(self, file: Draft?) -> Bool { @is_left or file?.version == @version }
+fn Truth.is_fit(self) -> Bool { @is_whole() and @files.all(file => @is_current(file)) }
+
+// One process, and the Progress that follows it.
+type Studio {
+  bench: Bench = Bench.new(),
+  photos: List<Truth> = List.filled(3, Truth {}),
+  changes: Int = 0,
+}
+
+fn Studio.act(edit self, photo: Size, part: Size, sighting: Sighting) {
+  @bench.see(photo, part, sighting)
+  @changes += 1
+  edit truth = @photos[photo]
+  if truth.was_whole
+      and truth.files[part]?.is_open == false
+      and truth.is_current(truth.files[part]) {
+    truth.version += 1
+    truth.is_left = false
   }
 
-  truth
+  draft = Draft { version: truth.version, change: @changes, is_open: sighting is :written }
+  truth.files[part] = if sighting is :removed { none } else { draft }
+  if truth.is_whole() { truth.was_whole = true }
+  if sighting is :written | :renamed_in {
+    for other in 0..3 {
+      if other != photo { @photos[other].is_left = true }
+    }
+  }
+}
+
+fn Studio.open_files(self) -> List<FileId> {
+  files = [0, 1, 2].flat_map(photo => [0, 1].map(part => FileId { photo, part }))
+  files.filter(file => @photos[file.photo].is_open(file.part))
+}
+
+fn Studio.look(edit self, after: Duration) {
+  for file in @open_files() { @bench.see(file.photo, file.part, :held([exporter])) }
+  @bench.wait(after)
+}
+
+// Returns the photographs that are delivered. Each must be the latest version, and all of it.
+fn Studio.deliver(edit self) -> List<Int> {
+  while @bench.progress.next_to_withdraw() is some(photo) {
+    @photos[photo].delivered = none
+    @bench.progress.mark_withdrawn(photo)
+  }
+
+  while @bench.progress.begin_check() is some(photo) {
+    @photos[photo].delivered = @photos[photo].files
+    @bench.progress.end_check(photo, none)
+  }
+
+  for photo, truth in @photos {
+    if truth.delivered is some(files) { expect files == truth.files and truth.is_fit() }
+    expect (@bench.progress.photos[photo].outcome() is :delivered) == (truth.delivered is not none)
+  }
+
+  [0, 1, 2].filter(photo => @photos[photo].delivered is not none)
+}
+
+fn Studio.fit_sets(self) -> List<Int> { [0, 1, 2].filter(photo => @photos[photo].is_fit()) }
+
+fn Studio.play(edit self, steps: [Step]) {
+  for step in steps {
+    match step {
+      :write(photo, part) => @act(photo, part, :written)
+      :close(photo, part) => if @photos[photo].is_open(part) { @act(photo, part, :closed) }
+      :remove(photo, part) => @act(photo, part, :removed)
+      :rename_in(photo, part) => @act(photo, part, :renamed_in)
+      :save(photo, part) => @play([:write(photo, part), :close(photo, part)])
+      :export(photo) => @play([:save(photo, 0), :save(photo, 1)])
+      :wait(ms) => @look(Duration.from_ms(ms))
+      :deliver => _ = @deliver()
+    }
+  }
+}
+
+fn Studio.crash(edit self) -> List<Int> {
+  // Linux closes a dead process's files.
+  for file in @open_files() { @bench.see(file.photo, file.part, :closed) }
+  @bench.progress.end(:crashed)
+  @deliver()
 }
 
 test "a crash delivers just the whole sets, if the exporter had begun another file" (
   steps: List<Step>,
 ) {
-  var bench = Bench.new()
-  truth = bench.play(steps + [:write(2, 1)])
-  for photo, files in truth {
-    for part, file in files {
-      if file is :open { bench.see(photo, part, :closed) }  // Linux closes a dead process's files.
-    }
-  }
+  var studio = Studio {}
+  studio.look(50ms)
+  studio.play(steps + [:write(2, 1)])
+  expect studio.crash() == studio.fit_sets()
+}
 
-  bench.progress.end(:crashed)
-  expect bench.deliver() == [0, 1, 2].filter(photo => truth[photo] == [:whole, :whole])
+test "a crash at any moment delivers nothing that's cut short or of two versions" (
+  steps: List<Step>,
+) {
+  var studio = Studio {}
+  studio.play(steps)
+  expect studio.crash().all(photo => studio.photos[photo].is_fit())
+}
+
+test "an exporter that pauses has just its whole sets delivered" (steps: List<Step>) {
+  var studio = Studio {}
+  studio.play(steps)
+  studio.look(settle)
+  expect studio.deliver() == studio.fit_sets()
+  expect studio.crash() == studio.fit_sets()
 }
 
 test "a clean exit delivers just the whole sets" (steps: List<Step>) {
-  var bench = Bench.new()
-  truth = bench.play(steps)
-  bench.progress.end(:succeeded)
-  expect bench.deliver() == [0, 1, 2].filter(photo => truth[photo] == [:whole, :whole])
+  var studio = Studio {}
+  studio.play(steps)
+  studio.bench.progress.end(:succeeded)
+  for edit truth in studio.photos { truth.is_left = true }
+  expect studio.deliver() == [0, 1, 2].filter(photo => studio.photos[photo].is_whole())
 }

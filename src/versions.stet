@@ -1,0 +1,52 @@
+// Which of a set's files belong together. A new picture mustn't go out with the old preview.
+//
+// This is kept apart from whether each file is finished, since a rewrite can begin before the old
+// files' closes are believed.
+import ./file_state { Sighting }
+
+pub type Version =
+  | partial  // It's absent, or being written.
+  | found    // It seems whole, but the events of its writing may be yet to come.
+  | whole
+  | superseded  // It's whole, but another file of its set has been rewritten since.
+
+pub type Versions { pub readonly parts: List<Version>, was_whole: Bool = false }
+
+pub fn Versions.new(parts: Size) -> Versions {
+  Versions { parts: List.filled(parts, Version.partial) }
+}
+
+pub fn Versions.is_mixed(self) -> Bool { @parts.any(version => version is :superseded) }
+
+pub fn Versions.observe(edit self, part: Size, sighting: Sighting) {
+  next: Version = match sighting {
+    // A look can be ahead of the events, so this waits for the write or the close.
+    :held(_) => return
+    :written | :removed => :partial
+    :found => :found
+    :closed | :renamed_in => :whole
+  }
+
+  if @was_whole and @parts[part] is :whole {
+    for edit version in @parts {
+      if version is not :partial { version = :superseded }
+    }
+  }
+
+  @parts[part] = next
+  if not @parts.has(:partial) { @was_whole = true }
+}
+
+// The file counts as finished, so any event from now on is a new change.
+pub fn Versions.settle(edit self, part: Size) {
+  if @parts[part] is :found { @parts[part] = :whole }
+}
+
+// The exporter has moved on, so the files that it didn't rewrite stand as they are.
+pub fn Versions.end_rewrite(edit self) {
+  claim not @is_mixed()
+
+  for edit version in @parts {
+    if version is :superseded { version = :whole }
+  }
+}
