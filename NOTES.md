@@ -37,6 +37,8 @@
 - A file that's renamed into place counts as if something had been written after it.
 - A crash also costs the files closed in the last `--settle`, if the exporter was writing from
   several processes at once, if they're in a folder that it had just made, or if events were lost.
+  An exporter that crashes before the first look, 50 ms in, counts as several processes from when it
+  first wrote two files at once.
 - If events are lost while a helper's last file waits, it may wait until the exporter exits with 0.
 - A helper that has lost its parent before it's first seen counts as started by the exporter, along
   with all others like it. It shows that the export carried on only after another such helper.

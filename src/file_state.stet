@@ -77,16 +77,10 @@ pub fn Close.is_confirmed_by(self, look: Look, writes: Int, settle: Duration) ->
 }
 
 // Whether a close that no look confirmed can be believed now that the exporter has ended. A later
-// write shows that the exporter outlived the close only if `is_one_writer`, since one worker may
-// write a little after another has died.
-pub fn Close.survives(
-  self,
-  ending: Ending,
-  writes: Int,
-  is_one_writer: Bool,
-  settle: Duration,
-) -> Bool {
-  was_outlived = is_one_writer and @is_followed(writes)
+// write shows that the exporter outlived the close only if it's among the first `writes_in_turn`,
+// since one worker may write a little after another has died.
+pub fn Close.survives(self, ending: Ending, writes_in_turn: Int, settle: Duration) -> Bool {
+  was_outlived = @is_followed(writes_in_turn)
   match ending {
     :succeeded => true
     :left_processes(last_seen) => was_outlived or last_seen - @at >= settle

@@ -25,19 +25,19 @@ test "a file whose writer has gone waits until the export goes on" {
 
 test "after a crash, a close counts only if a lone writer wrote something later" {
   close = close_after([:written, :closed])
-  expect close.survives(:crashed, 6, true, settle)
-  expect not close.survives(:crashed, 5, true, settle)
-  expect not close.survives(:crashed, 6, false, settle)
+  expect close.survives(:crashed, 6, settle)
+  expect not close.survives(:crashed, 5, settle)
+  expect not close.survives(:crashed, 0, settle)
 }
 
 test "later writes say nothing about a file that was only found" {
   close = close_after([:found])
-  expect not close.survives(:crashed, 6, true, settle)
-  expect close.survives(:succeeded, 5, false, settle)
+  expect not close.survives(:crashed, 6, settle)
+  expect close.survives(:succeeded, 0, settle)
 }
 
 test "a close that came as the leftover processes were killed doesn't count" {
   close = close_after([:written, :closed])
-  expect not close.survives(:left_processes(at(1s)), 5, true, settle)
-  expect close.survives(:left_processes(at(2s)), 5, true, settle)
+  expect not close.survives(:left_processes(at(1s)), 5, settle)
+  expect close.survives(:left_processes(at(2s)), 5, settle)
 }

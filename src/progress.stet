@@ -14,7 +14,8 @@ pub type Progress {
   is_running: Bool = true,
   // The file that was written last, until it's closed.
   writing: FileId? = none,
-  has_overlapping_writes: Bool = false,
+  // How many writes had been heard when two files were first being written at once.
+  first_overlap: Int? = none,
   most_processes: Size = 0,
   // The first file that each running process was seen to hold, and those seen with another too.
   first_held: Map<Pid, FileId> = Map(),
@@ -65,7 +66,7 @@ pub fn Progress.observe(edit self, file: FileId, sighting: Sighting, now: Monoto
 
   match sighting {
     :written => {
-      if @writing is some(other) and other != file { @has_overlapping_writes = true }
+      if @writing is some(other) and other != file { @first_overlap = @first_overlap else @writes }
       @writing = file
     }
     :closed | :renamed_in | :removed | :found => if @writing == file { @writing = none }
@@ -137,7 +138,14 @@ pub fn Progress.see_stopped(edit self) { @is_running = false }
 
 // Whether nothing can have been written after a crash closed a file. That's so of one process,
 // however many threads it has, and of helpers that take turns.
-fn Progress.is_one_writer(self) -> Bool { @most_processes == 1 or not @has_overlapping_writes }
+fn Progress.is_one_writer(self) -> Bool { @most_processes == 1 or @first_overlap is none }
+
+// How many of the writes were made by one writer at a time, as far as can be told. If no look ever
+// saw the exporter, an overlap may have been the start of its workers.
+fn Progress.writes_in_turn(self) -> Int {
+  if @is_one_writer() { return @writes }
+  if @most_processes == 0 and @first_overlap is some(writes) { writes } else { 0 }
+}
 
 // Whether the file is open, or was closed with no write heard after it. A crash leaves the files
 // that it closes in one of those states.
@@ -157,16 +165,15 @@ pub fn Progress.end(edit self, ending: Ending) {
     }
   }
 
-  writes = @writes
+  writes_in_turn = @writes_in_turn()
   settle = @settle
-  is_one_writer = @is_one_writer()
   @is_running = false
-  @helpers.see_running([], Map(), @photos, is_one_writer)
+  @helpers.see_running([], Map(), @photos, @is_one_writer())
   waiting = @helpers.waiting
   for photo in 0..@photos.size {
     @photos[photo].confirm((part, close) => {
       is_lost = ending is :crashed and waiting.has(FileId { photo, part })
-      not is_lost and close.survives(ending, writes, is_one_writer, settle)
+      not is_lost and close.survives(ending, writes_in_turn, settle)
     })
 
     if ending is not :crashed { @photos[photo].end_rewrite() }

@@ -71,6 +71,17 @@ test "one worker's last write doesn't vouch for a file that another had open" {
   expect bench.deliver() == []
 }
 
+test "writes that overlap before the first look may be several workers'" {
+  var bench = Bench.new()
+  bench.write(0, [0])
+  bench.see(0, 1, :written)
+  bench.see(1, 0, :written)
+  bench.see(0, 1, :closed)
+  bench.see(1, 0, :written)
+  bench.progress.end(:crashed)
+  expect bench.deliver() == []
+}
+
 test "a script that outlives its worker doesn't vouch for a file that no look saw open" {
   var bench = Bench.new()
   for part in 0..2 {
@@ -255,6 +266,16 @@ test "a crash delivers just the whole sets, if the exporter had begun another fi
   var studio = Studio {}
   studio.look(50ms)
   studio.play(steps + [:write(2, 1)])
+  expect studio.crash() == studio.fit_sets()
+}
+
+test "a crash before the first look delivers the sets that were written a file at a time" (
+  steps: List<Step>,
+) {
+  var studio = Studio {}
+  studio.play(steps.filter(step => step is not :wait(_) | :write(_, _)))
+  studio.play([:write(2, 1)])
+  if each(false, true) { studio.play([:write(2, 0)]) }
   expect studio.crash() == studio.fit_sets()
 }
 
