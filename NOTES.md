@@ -33,7 +33,8 @@
 - Opening a file to write counts as a rewrite, and so does changing its time. Reading it doesn't.
 - A set that's only partly rewritten waits until the exporter writes another photograph's file or
   exits with 0. If it crashes first, the set is doubtful. That's so however soon the rewrite comes,
-  once the set has been whole.
+  once the set has been whole. If a look saw which helper was rewriting it, the write has to be that
+  helper's, or one that shows that the export carried on from it.
 - A file that's renamed into place counts as if something had been written after it.
 - A crash also costs the files closed in the last `--settle`, if the exporter was writing from
   several processes at once, if they're in a folder that it had just made, or if events were lost.

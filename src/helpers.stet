@@ -1,4 +1,5 @@
-// Makes the last file of each helper that has ended wait until the export is seen to carry on.
+// Makes the last file of each helper that has ended wait until the export is seen to carry on. A
+// partly rewritten set waits in the same way, whether or not its helper has ended.
 //
 // Events don't say who wrote a file. So a write shows that the export carried on only if it would
 // whoever made it, of all the processes that could have.
@@ -56,7 +57,8 @@ pub fn Helpers.see_running(
   writes = @writes()
   @holds = @holds.filter(hold => {
     state = state_of(hold.file, photos)
-    if state is not :open(_) | :closed(_) { return false }
+    is_in_rewrite = state is :finished and photos[hold.file.photo].is_half_rewritten()
+    if state is not :open(_) | :closed(_) and not is_in_rewrite { return false }
     if hold.seen_at < @tree.look and moved_on.has(hold.holder) { return false }
     not @has_carried_on(hold, state, writes, is_one_writer)
   })
@@ -64,6 +66,11 @@ pub fn Helpers.see_running(
   @waiting = Set.of(@holds.filter(hold => hold.end is not none).map(hold => hold.file))
   @held = []
   @written = Map()
+}
+
+// Whether a process was seen at the set, and the export isn't known to have carried on from there.
+pub fn Helpers.is_busy_with(self, photo: Size) -> Bool {
+  @holds.any(hold => hold.file.photo == photo)
 }
 
 fn state_of(file: FileId, photos: [Photo]) -> FileState { photos[file.photo].files[file.part] }
@@ -134,7 +141,8 @@ fn Helpers.has_carried_on(
   is_alone = is_all_known and not @tree.processes.any((_, process) => hold.is_beside(process))
   writes.any(write => {
     if not write.holders.all(writer => hold.is_vouched_for_by(writer)) { return false }
-    is_after_close = state is :closed(close) and close.is_followed(write.number)
+    is_after_close =
+      state is :finished or state is :closed(close) and close.is_followed(write.number)
     if write.is_seen { is_after_close or is_long_gone } else { is_after_close and is_alone }
   })
 }

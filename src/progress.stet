@@ -24,9 +24,11 @@ pub type Progress {
 
   // These list the photographs that may need something done, to save searching them all.
   unsettled: Set<Size> = Set(),
-  rewriting: Set<Size> = Set(),
   to_check: Deque<Size> = Deque(),
   to_withdraw: Deque<Size> = Deque(),
+  // The partly rewritten sets, before and after another photograph's file has been written.
+  rewriting: Set<Size> = Set(),
+  overtaken: Set<Size> = Set(),
 }
 
 // `kept` says, for each photograph, whether an earlier run delivered it.
@@ -62,6 +64,7 @@ pub fn Progress.observe(edit self, file: FileId, sighting: Sighting, now: Monoto
   }
 
   @unsettled.add(file.photo)
+  @overtaken.swap_remove(file.photo)
   if @photos[file.photo].is_half_rewritten() { @rewriting.add(file.photo) }
 
   match sighting {
@@ -87,6 +90,19 @@ fn Progress.count_write(edit self, file: FileId) {
   @helpers.see_write(file, @writes)
   for photo in @rewriting.filter(photo => photo != file.photo) {
     @rewriting.swap_remove(photo)
+    @overtaken.add(photo)
+  }
+
+  // With more processes, it takes a look to tell whether the rewriter is the one that moved on.
+  if @most_processes == 1 { @end_rewrites() }
+}
+
+// Lets each overtaken set stand as it is, unless its rewriter may have more to write.
+fn Progress.end_rewrites(edit self) {
+  for photo in @overtaken.filter(
+    photo => @most_processes == 1 or not @helpers.is_busy_with(photo)
+  ) {
+    @overtaken.swap_remove(photo)
     @photos[photo].end_rewrite()
     @queue_if_ready(photo)
   }
@@ -117,6 +133,7 @@ pub fn Progress.see_running(edit self, look: Look) {
   @first_held.retain((pid, _) => look.running.has(pid))
   @workers.retain(pid => look.running.has(pid))
   @helpers.see_running(look.running, look.parents, @photos, @is_one_writer())
+  @end_rewrites()
   writes = @writes
   settle = @settle
   waiting = @helpers.waiting
@@ -169,6 +186,7 @@ pub fn Progress.end(edit self, ending: Ending) {
   settle = @settle
   @is_running = false
   @helpers.see_running([], Map(), @photos, @is_one_writer())
+  @end_rewrites()
   waiting = @helpers.waiting
   for photo in 0..@photos.size {
     @photos[photo].confirm((part, close) => {

@@ -170,6 +170,8 @@ data Truth {
   was_whole: Bool = false,
   // Whether the exporter has gone on to something else since this version began.
   is_left: Bool = false,
+  // The same, but perhaps in another process, for all that can be told before the first look.
+  seems_left: Bool = false,
   delivered: List<Draft?>? = none,
 }
 
@@ -183,12 +185,14 @@ type Studio {
   bench: Bench = Bench.new(),
   photos: List<Truth> = List.filled(3, Truth {}),
   changes: Int = 0,
+  has_looked: Bool = false,
 }
 
 fn Studio.act(edit self, photo: Size, part: Size, sighting: Sighting) {
   @bench.see(photo, part, sighting)
   @changes += 1
   edit truth = @photos[photo]
+  truth.seems_left = false
   if truth.was_whole
       and truth.files[part]?.is_open == false
       and truth.is_current(truth.files[part]) {
@@ -201,8 +205,16 @@ fn Studio.act(edit self, photo: Size, part: Size, sighting: Sighting) {
   if truth.is_whole() { truth.was_whole = true }
   if sighting is :written | :renamed_in {
     for other in 0..3 {
-      if other != photo { @photos[other].is_left = true }
+      if other != photo { @photos[other].seems_left = true }
     }
+  }
+
+  if @has_looked { @leave_sets() }
+}
+
+fn Studio.leave_sets(edit self) {
+  for edit truth in @photos {
+    if truth.seems_left { truth.is_left = true }
   }
 }
 
@@ -212,8 +224,14 @@ fn Studio.open_files(self) -> List<FileId> {
 }
 
 fn Studio.look(edit self, after: Duration) {
-  for file in @open_files() { @bench.see(file.photo, file.part, :held([exporter])) }
+  for file in @open_files() {
+    @bench.see(file.photo, file.part, :held([exporter]))
+    @photos[file.photo].seems_left = false
+  }
+
   @bench.wait(after)
+  @has_looked = true
+  @leave_sets()
 }
 
 // Returns the photographs that are delivered. Each must be the latest version, and all of it.
@@ -257,6 +275,7 @@ fn Studio.crash(edit self) -> List<Int> {
   // Linux closes a dead process's files.
   for file in @open_files() { @bench.see(file.photo, file.part, :closed) }
   @bench.progress.end(:crashed)
+  @leave_sets()
   @deliver()
 }
 

@@ -79,6 +79,26 @@ run sh -c 'sh one.sh b b &
 expect_end 1 "a c" "b d" ""
 expect_open b d
 
+begin_rows "another helper's writes don't send out a set that's being rewritten" 1 16 0 0
+cat > again.sh <<'END'
+exec 3> work/a.jpg
+echo new >&3
+sleep 0.5 3>&-
+exec 3>&-
+sleep 1
+[ ! -e out/delivered/a ] || echo "a was published"
+kill -KILL $$
+END
+run sh -c '. "$helpers"
+  sh one.sh nobody a
+  sh one.sh nobody b &
+  wait_for test -d out/delivered/a
+  sh again.sh
+  wait
+  exit 1'
+expect_end 1 "" "a b" "c d"
+expect_same reason "doubtful a: the exporter ended as it was rewriting the set" "$(head -n 1 printed)"
+
 begin_rows "the exporter carries on by writing a file itself" 1 2 0 0
 run sh -c 'head -n 2 photos | xargs -P2 -n1 sh one.sh nobody
   sleep 1
