@@ -44,7 +44,8 @@
 - A helper that has lost its parent before it's first seen counts as started by the exporter, along
   with all others like it. It shows that the export carried on only after another such helper.
 - A set that fails its check, or can't be copied, is tried again only if it changes. A check that
-  changes the files fails the set. A symbolic link or a pipe is never published.
+  changes the files fails the set, and anything that it leaves beside them is removed. A symbolic
+  link or a pipe is never published.
 - Processes that the exporter leaves behind get `--settle` plus a second, and are then killed. One
   that's told to stop gets five seconds. SIGTERM and SIGHUP act as Ctrl-C does, and salvage then
   ends by that signal.

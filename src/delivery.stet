@@ -102,7 +102,7 @@ fn Delivery.end_check(
     return progress.end_check(photo, none)
   }
 
-  if @publish_if_passed(photo, status, progress) is some(reason) {
+  if @publish_if_passed(photo, status, work.top, progress) is some(reason) {
     return @refuse(photo, reason, edit progress)
   }
 
@@ -118,6 +118,7 @@ fn Delivery.publish_if_passed(
   self,
   photo: Size,
   status: exec.ExitStatus,
+  work: Path,
   progress: Progress,
 ) -> Text? {
   proved require photo < progress.photos.size
@@ -126,13 +127,22 @@ fn Delivery.publish_if_passed(
     status is :exited(0) and published == @request.photos[photo]
   }
 
+  claim before OutFolder.publish(_, published) {
+    last OutFolder.is_true_copy(_, compared, paths, _) returned true
+      and compared == published
+      and paths == @request.paths_of(photo)
+  }
+
   claim (result is none) == (OutFolder.publish returned _)
 
   if refusal_of(status) is some(reason) { return reason }
   name = @request.photos[photo]
+  files = @request.paths_of(photo)
   {
-    if @out.copy_stats(name, @request.paths_of(photo)) != @copies[photo] {
-      return "the check changed its files"
+    @out.remove_strays(name, files)
+    if @out.copy_stats(name, files) != @copies[photo] { return "the check changed its files" }
+    if not @out.is_true_copy(name, files, work) {
+      return "the check changed its files, or the exporter did"
     }
 
     @out.publish(name)

@@ -1,5 +1,6 @@
 import clock { FakeRandom }
 import exec { FakeExec, FakeStreams, Script, Scripts }
+import file_details
 import net
 import system { Disks, FakeDisk, FakeEnv, FakeLog }
 import unix { FakeWatch }
@@ -99,6 +100,62 @@ test "a set isn't published if the check has changed it" {
   bench.export("a", "good")
   io.remove("out/checking/a/a.txt")
   expect bench.finish() == :doubtful(:refused("the check changed its files"))
+}
+
+// Changes a file's last byte and puts its times back, as a tool that edits tags in place may.
+fn edit_quietly(path: Path) {
+  before = file_details.metadata(path, false) else panic("the file should be there")
+  io.open_to_write(path).write_at(before.size - 1, "!")
+  file_details.set_times(path, before.modified, before.accessed)
+}
+
+test "a set isn't published if the check has changed it and kept its stats" {
+  var bench = Bench.new()
+  bench.export("a", "x".repeat(each(1, 65_536, 65_537, 200_000)))
+  edit_quietly("out/checking/a/a.{each("jpg", "txt")}")
+  expect bench.finish() is :doubtful(:refused(_)) and delivered() == []
+}
+
+test "a set isn't published if the exporter has changed it unheard, and kept its stats" {
+  var bench = Bench.new()
+  bench.export("a", "good")
+  edit_quietly("work/a.txt")
+  expect bench.finish() is :doubtful(_) and delivered() == []
+}
+
+test "a set isn't published if the check has put anything else in a file's place" {
+  var bench = Bench.new()
+  bench.export("a", "good")
+  path: Path = "out/checking/a/a.jpg"
+  io.remove(path)
+  match each(0..4) {
+    0 => io.save(path, "evil")
+    1 => io.make_folders(path)
+    2 => file_details.make_hard_link("work/a.jpg", path)
+    else => file_details.make_symlink("/here/work/a.jpg", path)
+  }
+
+  expect bench.finish() is :doubtful(:refused(_)) and delivered() == []
+}
+
+test "what a check leaves beside the files isn't delivered" {
+  var bench = Bench.new()
+  bench.export("a", "good")
+  io.make_folders("out/checking/a/a")
+  for stray in ["a.jpg.bak", ".hidden"] { io.save("out/checking/a/{stray}", "unchecked") }
+  io.save("out/checking/a/a/a.jpg", "unchecked")
+  expect bench.finish() == :delivered and io.list_names("out/delivered/a") == ["a.jpg", "a.txt"]
+}
+
+test "a set that changes between its close and its copy isn't checked" {
+  var bench = Bench.new()
+  for extension in ["jpg", "txt"] { io.save("work/a.{extension}", "good") }
+  bench.work.hear(edit bench.progress, 5ms)
+  bench.progress.end(:succeeded)
+  file = io.open_to_write("work/a.jpg")
+  if each(true, false) { file.add("more") }
+  bench.delivery.advance(edit bench.work, edit bench.progress)
+  expect Exec.calls == [] and bench.finish() == :doubtful(:left_open(0))
 }
 
 test "whichever change to the disk fails, a set is in delivered/ only if it's listed so" {

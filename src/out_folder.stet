@@ -3,6 +3,7 @@
 import file_changes
 import file_details
 import io
+import ./contents
 import ./lists { Lists }
 
 pub type OutFolder { top: Path, lock: io.Lock }
@@ -67,6 +68,23 @@ pub fn OutFolder.copy_in(self, photo: Str, paths: [Text], work: Path) {
 
 pub fn OutFolder.copy_stats(self, photo: Str, paths: [Text]) -> List<io.Stat?> {
   paths.map(path => io.stat_no_follow(@copy_path(photo, path)))
+}
+
+// Whether the copy has the same bytes as the set has in the work folder.
+pub fn OutFolder.is_true_copy(self, photo: Str, paths: [Text], work: Path) -> Bool {
+  paths.all(path => contents.are_same(@copy_path(photo, path), inside(work, path)))
+}
+
+// Removes whatever a check has left beside the copy's files.
+pub fn OutFolder.remove_strays(self, photo: Str, paths: [Text]) {
+  for entry in io.walk(@checking(photo), folder => has_any_below(folder, paths)) {
+    is_folder_of_set = entry.stat.kind is :folder and has_any_below(entry.name, paths)
+    if not is_folder_of_set and not paths.has(entry.name) { io.remove_tree(entry.path) }
+  }
+}
+
+fn has_any_below(folder: Str, paths: [Text]) -> Bool {
+  paths.any(path => path.starts_with("{folder}/"))
 }
 
 pub fn OutFolder.discard_copy(self, photo: Str) { io.remove_tree(@checking(photo), durable: false) }

@@ -30,6 +30,18 @@ test "a published set is a copy, which the exporter can't change" {
   expect io.list_names("out/checking") == []
 }
 
+test "strays are removed from a copy's folders, and so is a link in a folder's place" {
+  out = OutFolder.open("out", patterns)
+  out.copy_in("a", paths, "work")
+  io.save("out/checking/a/large/a.txt", "stray")
+  out.remove_strays("a", paths)
+  expect io.list_names("out/checking/a/large") == ["a.jpg"] and out.is_true_copy("a", paths, "work")
+  io.rename("out/checking/a/large", "elsewhere")
+  file_details.make_symlink("/here/elsewhere", "out/checking/a/large")
+  out.remove_strays("a", paths)
+  expect io.list_names("out/checking/a") == ["a.txt"] and io.exists("elsewhere/a.jpg")
+}
+
 test "a withdrawn set is kept aside" {
   out = OutFolder.open("out", patterns)
   for _ in 0..2 {

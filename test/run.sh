@@ -26,6 +26,16 @@ start_script 'export_set a first; wait_for test -d out/delivered/a
 expect_end 0 a "" ""
 expect_same picture "first second" "$(xargs < out/delivered/a/a.jpg)"
 
+begin "a check that edits a file in place and puts its time back fails the set" a b
+cat > check <<'END'
+#!/bin/sh
+echo notes > "$1.log"
+case $1 in */b.jpg) printf G 1<> "$1"; touch -r work/b.jpg "$1"; esac
+END
+start_script 'export_set a; export_set b'
+expect_end 1 a b ""
+expect_same files "a-small.jpg a.jpg a.txt" "$(LC_ALL=C ls -A out/delivered/a | xargs)"
+
 begin "mistakes are found before the exporter starts" a
 for mistake in '--check ./nothing' '--out work/out' '--file plain.jpg' '--jobs 0' '--photos none'; do
   start $mistake touch started

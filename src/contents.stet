@@ -1,0 +1,41 @@
+// Compares files by their bytes. Their stats can't tell, since a program may put a time back.
+import file_details
+import io
+
+const piece_bytes = 65_536
+
+pub fn are_same(one: Path, other: Path) -> Bool {
+  have_same_bytes(file_details.open_regular_file(one), file_details.open_regular_file(other))
+}
+
+fn have_same_bytes(one: io.File, other: io.File) -> Bool {
+  claim never uses files except [files.read]
+  claim every first: List<u8> {
+    every second: List<u8> {
+      if succeeds and io.holds(one.name, first) and io.holds(other.name, second) {
+        result == (first == second)
+      }
+    }
+  }
+
+  size = one.size()
+  if other.size() != size { return false }
+  var at = 0
+  while at < size {
+    invariant 0 <= at <= size
+    invariant every first: List<u8> {
+      every second: List<u8> {
+        if io.holds(one.name, first) and io.holds(other.name, second) {
+          first.size == size and second.size == size and first[..at] == second[..at]
+        }
+      }
+    }
+
+    count = min(size - at, piece_bytes)
+    piece = one.read_exact(at, count) else return false
+    if other.read_exact(at, count) != piece { return false }
+    at += count
+  }
+
+  true
+}
