@@ -26,7 +26,9 @@
   Salvage never changes that folder, so if an exporter skips files that exist, remove the doubtful
   ones before the second run.
 - A set that an earlier run delivered stays delivered, with no new check, until the exporter writes
-  one of its files. It's withdrawn at the start if it has lost a file.
+  one of its files. It's withdrawn at the start if it has lost a file, or if one of its files in the
+  work folder has changed since the delivered one did, and is different. Clearing the work folder
+  between runs, or retouching a delivered file, withdraws nothing.
 - The lists cover only the run's own photographs, and replace the last run's when it ends. If
   salvage is killed, the exporter dies too, and running it with `true` as the exporter makes lists.
 - If the lists can't be saved, every photograph is printed with its outcome.

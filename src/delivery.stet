@@ -44,6 +44,16 @@ pub fn Delivery.advance(edit self, edit work: WorkFolder, edit progress: Progres
   }
 }
 
+// Reports the delivered files that were rewritten with no event and no change to their stats.
+pub fn Delivery.find_outdated(self, work: Path, edit progress: Progress) {
+  delivered = @request.files().filter(file => progress.photos[file.photo].outcome() is :delivered)
+  for file in delivered {
+    if @out.is_outdated(@request.photos[file.photo], @request.path_of(file), work) {
+      progress.observe(file, :found, Clock.monotonic())
+    }
+  }
+}
+
 // Abandons the checks that are running, and tries once more to withdraw what couldn't be.
 pub fn Delivery.finish(edit self, edit progress: Progress) {
   @checks.stop_all()

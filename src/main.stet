@@ -78,8 +78,11 @@ fn prepare(options: Options, wanted: Request) -> Runner {
   out = OutFolder.open(out_path, wanted.patterns)
   var kept = List<Bool>()
   for photo, name in wanted.photos {
-    kept.push(out.has_delivered(name, wanted.paths_of(photo)))
-    if not kept[photo] { out.withdraw(name) }  // It may be there, with some of its files removed.
+    // The set may have lost a file, or the last run may have ended before it could withdraw it.
+    paths = wanted.paths_of(photo)
+    is_whole = out.has_delivered(name, paths)
+    kept.push(is_whole and not paths.any(path => out.is_outdated(name, path, work_path)))
+    if not kept[photo] { out.withdraw(name) }
   }
 
   check = CheckOptions {

@@ -2,6 +2,7 @@
 // exporter doesn't show in the fake /proc, so its sets are delivered only once it has ended.
 import clock { FakeRandom }
 import exec { FakeExec, FakeStreams, Script, Scripts }
+import file_details
 import net
 import sockets { FakeSignals }
 import system { Disks, FakeDisk, FakeEnv, FakeLog, FakeStdout }
@@ -88,6 +89,28 @@ test "an earlier run's set that has lost a file is no longer delivered" {
   _ = export(["a.jpg", "a.txt"])
   io.remove("out/delivered/a/a.txt")
   expect export([]) == 1 and io.list_names("out/delivered") == []
+}
+
+test "a rewrite that the last run couldn't withdraw is withdrawn by the next" {
+  _ = export(["a.jpg", "a.txt"])
+  _ = tasks.sleep(1s)
+  io.save("work/a.jpg", "newer")
+  expect export([]) == 1 and io.list_names("out/delivered") == []
+  expect io.read_text("out/lists/retry.txt") == "a\nb\nc\n"
+}
+
+test "an earlier run's set stays if it's retouched, or its originals are cleared away or touched" {
+  _ = export(["a.jpg", "a.txt"])
+  _ = tasks.sleep(1s)
+  match each(0..4) {
+    0 => io.save("out/delivered/a/a.jpg", "retouched")
+    1 => io.remove_tree("work")
+    2 => io.save("work/a.jpg", "a.jpg")
+    else => file_details.chmod("work/a.jpg", 0)
+  }
+
+  _ = export([])
+  expect io.read_text("out/lists/delivered.txt") == "a\n"
 }
 
 test "whenever the power fails, no set is left in part, and another run finishes the job" {

@@ -51,6 +51,21 @@ pub fn OutFolder.has_delivered(self, photo: Str, paths: [Text]) -> Bool {
   paths.all(path => io.stat_no_follow(inside(@delivered(photo), path))?.kind == :file)
 }
 
+// Whether a delivered file's original has been changed since the copy last was, and differs from
+// it. This goes by the time of the last change, which a program can't put back.
+pub fn OutFolder.is_outdated(self, photo: Str, path: Str, work: Path) -> Bool {
+  original = inside(work, path)
+  delivered = inside(@delivered(photo), path)
+  {
+    theirs = file_details.metadata(original, false) else return false
+    ours = file_details.metadata(delivered, false) else return false
+    is_newer = theirs.kind is :file and ours.kind is :file and theirs.changed >= ours.changed
+    is_newer and not contents.are_same(original, delivered)
+  } catch io.Error { reason: :denied | :invalid | :missing, .. } {
+    false
+  }
+}
+
 // Copies a set for its check. A link wouldn't do, since the exporter may rewrite a file in place.
 pub fn OutFolder.copy_in(self, photo: Str, paths: [Text], work: Path) {
   @discard_copy(photo)

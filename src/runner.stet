@@ -93,6 +93,7 @@ fn Runner.conclude(edit self, ending: Ending) {
   @work.hear(edit @progress, long_quiet)
   @work.see_writers(Map(), edit @progress)
   @work.compare_all(edit @progress)
+  @delivery.find_outdated(@work.top, edit @progress)
   @progress.end(ending)
 }
 

@@ -29,6 +29,12 @@ start_script 'for name in a b; do
   mv work/b work/elsewhere; wait_for test ! -e out/delivered/b' --file '{}/web/page'
 expect_end 1 a b ""
 
+begin "a rewrite that makes no event and keeps the file's stats is found at the end" a
+start_script 'export_set a; ln work/a.jpg link; touch -r link time; wait_for test -d out/delivered/a
+  echo best 1<> link; touch -r time link'
+expect_end 0 a "" ""
+expect_same picture best "$(cat out/delivered/a/a.jpg)"
+
 begin "a name may have spaces, dashes and accents" '-n é $(x)'
 start_script 'read -r name; export_set "$name"' --check-timeout 1m --settle 10ms
 expect_exit 0

@@ -40,3 +40,15 @@ wait $first || true
 wait_for is_gone exporter
 start true
 expect_end 1 a "" b
+
+begin "a rewrite that salvage was killed too soon to hear is found by the next run" a b
+start_script 'export_set a; export_set b; wait_for test -e paused
+  echo new > work/b.jpg; touch rewritten; sleep 600'
+wait_for test -d out/delivered/a -a -d out/delivered/b
+kill -STOP $salvage
+touch paused
+wait_for test -e rewritten
+kill -KILL $salvage
+wait $salvage || true
+start true
+expect_end 1 a "" b
