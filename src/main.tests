@@ -1,5 +1,6 @@
-// These run the real main with fakes, for the failures that the scripts in test/ can't cause. The
-// exporter doesn't show in the fake /proc, so its sets are delivered only once it has ended.
+// These run the real main with fakes. The first are for the failures that the scripts in test/
+// can't cause. Their exporter doesn't show in the fake /proc, so its sets are delivered once it has
+// ended.
 import clock { FakeRandom }
 import exec { FakeExec, FakeStreams, Script, Scripts }
 import file_details
@@ -126,4 +127,203 @@ test "whenever the power fails, no set is left in part, and another run finishes
   }
 
   expect export(files) == 0
+}
+
+// The rest plays generated runs on the same folders, with an exporter that shows in /proc.
+table Name | text: Str {
+  a        | "a"
+  b        | "b"
+  c        | "c"
+}
+
+table Pause | time: Duration {
+  brief     | 20ms
+  unsettled | 150ms
+  mid_check | 350ms
+  long      | 1s
+}
+
+type Step =
+  | export(Name)
+  | spoil(Name)     // It writes a whole set that the check will refuse.
+  | touch_up(Name)  // It writes just the picture.
+  | pause(Pause)
+
+type Start =
+  | again
+  | retry             // It asks only for what the last run left.
+  | after_kill(Name)  // The last run's exporter rewrote this picture, and salvage never heard.
+
+type Finish = succeed | crash_idle | crash_in_picture(Name) | crash_in_caption(Name)
+
+data Run { start: Start, steps: Steps, finish: Finish }
+type Steps = List<Step> where it.size <= 8
+type Runs = List<Run> where 2 <= it.size <= 3
+
+// What has really happened to one photograph. Its files are in the fake disk.
+data Truth {
+  is_kept: Bool = false,      // An earlier run delivered it, and it hasn't been touched since.
+  is_exported: Bool = false,  // This run has written all of it, and left none of it open.
+  is_waiting: Bool = false,   // Its picture is new, and nothing else has been written since.
+}
+
+type Studio {
+  photos: Map<Text, Truth> = Map.of(Name.all, name => (copy name.text, Truth {})),
+  asked: List<Text> = [],
+  runs: Int = 0,
+  version: Int = 0,
+  // Every pair of files that has ever been fit to deliver.
+  fit_versions: Set<List<Text?>> = Set(),
+}
+
+// This reads the fake disk directly, so that salvage can't act between two files.
+fn set_in(folder: Str, name: Str) -> List<Text?> {
+  ["jpg", "txt"].map(extension => Fs.files.get("{folder}/{name}.{extension}")?.utf8_lossy())
+}
+
+fn is_spoiled(name: Str) -> Bool {
+  set_in("work", name).any(file => file?.starts_with("bad") == true)
+}
+
+fn Studio.is_fit(self, name: Str) -> Bool {
+  truth = @photos[name]
+  truth.is_kept or truth.is_exported and not truth.is_waiting and not is_spoiled(name)
+}
+
+fn Studio.fit_sets(self) -> List<Text> { @photos.keys().filter(name => @is_fit(name)) }
+
+fn Studio.note_fit_versions(edit self) {
+  for name in @fit_sets() { @fit_versions.add(set_in("work", name)) }
+}
+
+// Leaves a file open with half of its contents. All versions have the same size.
+fn Studio.begin_file(edit self, name: Str, extension: Str, word: Str = "new") -> io.File {
+  for other, edit truth in @photos {
+    if other == name { truth.is_kept = false } else { truth.is_waiting = false }
+  }
+
+  @version += 1
+  file = io.open_to_write("work/{name}.{extension}")
+  file.resize(0)
+  file.add("{word} {@version.zero_pad(3)}")
+  copies = ["jpg", "txt"].map(each => "./out/checking/{name}/{name}.{each}")
+  check = Script { steps: [:sleep(100ms)], code: if is_spoiled(name) { 1 } else { 0 } }
+  Exec.register("check", check, copies)
+  file
+}
+
+fn Studio.write(edit self, name: Str, extension: Str, word: Str = "new") {
+  file = @begin_file(name, extension, word)
+  file.add(" END")
+  file.close()
+}
+
+// What a client finds in delivered/ was once fit, and doesn't stay long after a rewrite.
+fn Studio.expect_sound(self, is_up_to_date: Bool) {
+  for name in @photos.keys().filter(name => Fs.is_folder("out/delivered/{name}")) {
+    files = set_in("out/delivered/{name}", name)
+    expect @fit_versions.has(files)
+    if is_up_to_date { expect files == set_in("work", name) }
+  }
+}
+
+fn Studio.take_step(edit self, step: Step) {
+  match step {
+    :export(name) | :spoil(name) => if @asked.has(name.text) {
+      @write(name.text, "jpg")
+      @write(name.text, "txt", if step is :spoil(_) { "bad" } else { "new" })
+      @photos[name.text] = Truth { is_exported: true }
+    }
+    :touch_up(name) => if @asked.has(name.text) {
+      @write(name.text, "jpg")
+      @photos[name.text].is_waiting = true
+    }
+    :pause(pause) => {
+      _ = tasks.sleep(pause.time)
+      @expect_sound(pause is :long)
+      if pause is :long { expect io.list_names("out/delivered") == @fit_sets() }
+    }
+  }
+
+  @note_fit_versions()
+}
+
+fn show_exporter(is_running: Bool) {
+  Fs.files["/proc/99/task/99/children"] = if is_running { copy "100 ".bytes } else { [] }
+  Fs.files["/proc/100/task/100/stat"] = copy "100 (export) S 99 100 9 0 -1 4194304 0".bytes
+}
+
+fn exports_started() -> Int { Exec.calls.count(call => call == ["export"]) }
+
+// Plays the exporter's part in a run.
+fn Studio.act(edit self, steps: [Step], finish: Finish) {
+  while exports_started() < @runs { _ = tasks.sleep(5ms) }
+  for step in steps { @take_step(step) }
+  match finish {
+    :succeed => for _, edit truth in @photos { truth.is_waiting = false }
+    :crash_idle => {}
+    :crash_in_picture(name) | :crash_in_caption(name) => if @asked.has(name.text) {
+      if finish is :crash_in_caption(_) { @write(name.text, "jpg") }
+      file = @begin_file(name.text, if finish is :crash_in_caption(_) { "txt" } else { "jpg" })
+      @photos[name.text].is_exported = false
+      show_exporter(false)
+      file.close()  // Linux closes a dead process's files.
+    }
+  }
+
+  show_exporter(false)
+  @note_fit_versions()
+}
+
+fn Studio.prepare(edit self, start: Start) {
+  for name in @photos.keys() { @photos[name] = Truth { is_kept: @is_fit(name) } }
+  if start is :after_kill(name) and io.exists("work") { @write(name.text, "jpg") }
+  is_retry = start is :retry and io.exists("out/lists")
+  @asked = if is_retry { listed("retry") } else { @photos.keys() }
+  io.save("photos", @asked.join("\n"))
+}
+
+fn listed(list: Str) -> List<Text> {
+  io.read_text("out/lists/{list}.txt").lines().map(name => copy name)
+}
+
+fn Studio.run(edit self, run: Run) {
+  @runs += 1
+  @prepare(run.start)
+
+  // A crash with no file open comes late enough to cost nothing.
+  is_idle = match run.finish {
+    :succeed => false
+    :crash_idle => true
+    :crash_in_picture(name) | :crash_in_caption(name) => not @asked.has(name.text)
+  }
+
+  var steps = copy run.steps
+  if is_idle { steps.push(:pause(:long)) }
+
+  // The fakes' calls take time too.
+  var time = 100ms * (steps.size + 1)
+  for step in steps {
+    if step is :pause(pause) { time += pause.time }
+  }
+
+  code = if run.finish is :succeed { 0 } else { 1 }
+  Exec.register("export", Script { steps: [:sleep(time)], code })
+  Exec.pid.answer_next(100)
+  show_exporter(true)
+  (_, exit) = tasks.all(() => @act(steps, run.finish), () => main())
+
+  @expect_sound(true)
+  left = @asked.filter(name => not @is_fit(name))
+  expect io.list_names("out/delivered") == @fit_sets()
+  expect listed("delivered") == @asked.filter(name => @is_fit(name))
+  expect listed("retry") == left and (listed("doubtful") + listed("missing")).sorted() == left
+  expect exit == if left.is_empty() { 0 } else { 1 }
+}
+
+test "run after run, just the latest whole and passed version of each set is delivered" (
+  runs: Runs,
+) {
+  var studio = Studio {}
+  for run in runs { studio.run(run) }
 }

@@ -137,6 +137,17 @@ test "a new picture doesn't go out with the old preview, however soon it comes" 
   expect bench.deliver() == []
 }
 
+test "a rewrite that's found ahead of its events isn't ended by an earlier write" {
+  var bench = Bench.new()
+  bench.write(0)
+  bench.wait(settle)
+  bench.see(0, 0, :found)
+  bench.write(1)
+  bench.write(0, [0])
+  bench.wait(settle)
+  expect bench.deliver() == [1]
+}
+
 test "lost events neither begin a rewrite nor end one" {
   var bench = Bench.new()
   bench.write(0)

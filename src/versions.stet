@@ -46,7 +46,10 @@ pub fn Versions.settle(edit self, part: Size) {
 pub fn Versions.end_rewrite(edit self) {
   claim not @is_mixed()
 
+  // If the rewrite was only found, the write that ends it may really have come first. So its own
+  // events have to begin it again.
+  if not @is_mixed() { return }
   for edit version in @parts {
-    if version is :superseded { version = :whole }
+    if version is :superseded | :found { version = :whole }
   }
 }
