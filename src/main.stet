@@ -9,7 +9,7 @@ import ./delivery { CheckOptions, Delivery }
 import ./exporter { CannotRun, Exporter, Invocation }
 import ./lists { Lists }
 import ./out_folder { OutFolder }
-import ./photo { Doubt }
+import ./photo { Doubt, Photo }
 import ./processes
 import ./progress { Progress }
 import ./request { FileId, Request }
@@ -18,6 +18,9 @@ import ./work_folder { WorkFolder }
 
 // Nothing is published but at the end of a check.
 claim never uses OutFolder.publish except [Delivery.publish_if_passed]
+
+// Only a look or the exporter's end makes a file count as finished.
+claim never uses Photo.confirm except [Progress.see_running, Progress.end]
 
 // Runs a batch exporter, and checks and publishes each set of files as soon as it's finished.
 data Options {

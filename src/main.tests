@@ -129,7 +129,39 @@ test "whenever the power fails, no set is left in part, and another run finishes
   expect export(files) == 0
 }
 
-// The rest plays generated runs on the same folders, with an exporter that shows in /proc.
+// From here on, the exporter shows in /proc.
+fn show_exporter(is_running: Bool) {
+  Fs.files["/proc/99/task/99/children"] = if is_running { copy "100 ".bytes } else { [] }
+  Fs.files["/proc/100/task/100/stat"] = copy "100 (export) S 99 100 9 0 -1 4194304 0".bytes
+}
+
+fn register_exporter(time: Duration, code: Int) {
+  Exec.register("export", Script { steps: [:sleep(time)], code })
+  Exec.pid.answer_next(100)
+  show_exporter(true)
+}
+
+test "a set is published once the exporter itself has outlived it by --settle" {
+  Env.arguments = ["--settle", "2s"] + Env.arguments
+  register_exporter(10s, 1)
+  is_alive = each(true, false)
+  _ = tasks.all(
+    () => {
+      _ = tasks.sleep(1s)
+      for file in ["a.jpg", "a.txt"] { _ = Fs.write("work/{file}", file) }
+      _ = tasks.sleep(1900ms)
+      expect Exec.calls == [["export"]]
+      show_exporter(is_alive)
+      _ = tasks.sleep(600ms)
+      expect Fs.is_folder("out/delivered/a") == is_alive
+    },
+    () => main(),
+  )
+
+  expect listed("delivered").has("a") == is_alive
+}
+
+// The rest plays generated runs on the same folders.
 table Name | text: Str {
   a        | "a"
   b        | "b"
@@ -248,11 +280,6 @@ fn Studio.take_step(edit self, step: Step) {
   @note_fit_versions()
 }
 
-fn show_exporter(is_running: Bool) {
-  Fs.files["/proc/99/task/99/children"] = if is_running { copy "100 ".bytes } else { [] }
-  Fs.files["/proc/100/task/100/stat"] = copy "100 (export) S 99 100 9 0 -1 4194304 0".bytes
-}
-
 fn exports_started() -> Int { Exec.calls.count(call => call == ["export"]) }
 
 // Plays the exporter's part in a run.
@@ -307,10 +334,7 @@ fn Studio.run(edit self, run: Run) {
     if step is :pause(pause) { time += pause.time }
   }
 
-  code = if run.finish is :succeed { 0 } else { 1 }
-  Exec.register("export", Script { steps: [:sleep(time)], code })
-  Exec.pid.answer_next(100)
-  show_exporter(true)
+  register_exporter(time, if run.finish is :succeed { 0 } else { 1 })
   (_, exit) = tasks.all(() => @act(steps, run.finish), () => main())
 
   @expect_sound(true)

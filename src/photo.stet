@@ -73,6 +73,12 @@ pub fn Photo.observe(edit self, part: Size, sighting: Sighting, now: MonotonicTi
 
 // Counts each closed file as finished if `is_believed` says so, given its part and its close.
 pub fn Photo.confirm(edit self, is_believed: pure fn(Size, Close) -> Bool) {
+  claim @files.size == old @files.size
+  claim every part, file in old @files {
+    @files[part]
+      == if file is :closed(close) and is_believed(part, close) { :finished } else { file }
+  }
+
   for part, edit file in @files {
     if file is :closed(close) and is_believed(part, close) { file = :finished }
   }
@@ -85,7 +91,11 @@ pub fn Photo.forget_order(edit self, now: MonotonicTime) {
   }
 }
 
-pub fn Photo.end_rewrite(edit self) { @versions.end_rewrite() }
+pub fn Photo.end_rewrite(edit self) {
+  claim @files == old @files
+
+  @versions.end_rewrite()
+}
 
 // Returns false if the set isn't ready for a check.
 pub fn Photo.begin_check(edit self) -> Bool {

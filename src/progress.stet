@@ -30,6 +30,11 @@ pub type Progress {
   rewriting: Set<Size> = Set(),
   overtaken: Set<Size> = Set(),
 }
+  claim 0 <= (@first_overlap else 0) <= @writes
+  // No look overlooks a closed file.
+  claim every index, photo in @photos {
+    @unsettled.has(index) or every file in photo.files { file is not :closed(_) }
+  }
 
 // `kept` says, for each photograph, whether an earlier run delivered it.
 pub fn Progress.new(kept: [Bool], parts: Size, settle: Duration) -> Progress {
@@ -51,6 +56,17 @@ pub fn Progress.open_files(self) -> List<FileId> {
 
 // Sightings have to be given in the order that they happened.
 pub fn Progress.observe(edit self, file: FileId, sighting: Sighting, now: MonotonicTime) {
+  // No sighting finishes a file, and the settling time starts again with each close.
+  claim @photos.size == old @photos.size
+  claim every photo, set in old @photos {
+    @photos[photo].files.size == set.files.size and every part, state in set.files {
+      if file != (FileId { photo, part }) { @photos[photo].files[part] == state }
+    }
+  }
+
+  claim @state_of(file) is not :finished
+  claim if @state_of(file) is :closed(close) { close.at == now }
+
   was_recalled = @photos[file.photo].stage is :recalled
 
   // A file can be opened and closed between two looks. Any of the workers may have had it then.
@@ -99,6 +115,9 @@ fn Progress.count_write(edit self, file: FileId) {
 
 // Lets each overtaken set stand as it is, unless its rewriter may have more to write.
 fn Progress.end_rewrites(edit self) {
+  claim @photos.size == old @photos.size
+  claim every photo, set in old @photos { @photos[photo].files == set.files }
+
   for photo in @overtaken.filter(
     photo => @most_processes == 1 or not @helpers.is_busy_with(photo)
   ) {
@@ -111,6 +130,32 @@ fn Progress.end_rewrites(edit self) {
 // Some writes and closes went unheard, so the order of the others proves nothing.
 pub fn Progress.forget_order(edit self, now: MonotonicTime) {
   for photo in @unsettled { @photos[photo].forget_order(now) }
+}
+
+// Whether the look shows that the exporter outlived the file's close: the settling time has gone
+// by, and either something was written later, or all that were seen holding the file are still
+// running.
+spec fn is_outlived(file: FileState, look: Look, writes: Int, settle: Duration) -> Bool {
+  :closed(close) = file else return false
+  has_later_write = close.writes_before is some(before) and before < writes
+  has_holders = every pid in close.holders { look.running.has(pid) }
+  look.at - close.at >= settle and (has_later_write or has_holders)
+}
+
+// Whether a look has finished just those of the set's files that were outlived and not waiting.
+spec fn is_looked_over(
+  photo: Size,
+  before: Photo,
+  after: Photo,
+  look: Look,
+  writes: Int,
+  settle: Duration,
+  waiting: Set<FileId>,
+) -> Bool {
+  after.files.size == before.files.size and every part, file in before.files {
+    is_due = is_outlived(file, look, writes, settle) and not waiting.has(FileId { photo, part })
+    after.files[part] == if is_due { :finished } else { file }
+  }
 }
 
 // Whether none of the files that wait for the export to carry on has come to count as finished.
@@ -128,17 +173,39 @@ spec fn keeps_waiting_files(before: [Photo], after: [Photo], waiting: Set<FileId
 pub fn Progress.see_running(edit self, look: Look) {
   claim keeps_waiting_files(old @photos, @photos, @helpers.waiting)
 
+  // It finishes every outlived file that isn't waiting, and changes no other.
+  claim every photo, set in old @photos {
+    is_looked_over(photo, set, @photos[photo], look, old @writes, old @settle, @helpers.waiting)
+  }
+
   @is_running = true
   @most_processes = max(@most_processes, look.running.size)
   @first_held.retain((pid, _) => look.running.has(pid))
   @workers.retain(pid => look.running.has(pid))
   @helpers.see_running(look.running, look.parents, @photos, @is_one_writer())
   @end_rewrites()
+  @confirm_outlived(look)
+}
+
+fn Progress.confirm_outlived(edit self, look: Look) {
+  claim @photos.size == old @photos.size
+  claim every photo, set in old @photos {
+    is_looked_over(photo, set, @photos[photo], look, @writes, @settle, @helpers.waiting)
+  }
+
   writes = @writes
   settle = @settle
   waiting = @helpers.waiting
-  for photo in @unsettled.keys() {
-    invariant keeps_waiting_files(old @photos, @photos, waiting)
+  photos = @unsettled.keys()
+  for at, photo in photos {
+    invariant @photos.size == old @photos.size
+    invariant every index, set in old @photos {
+      if photos[..at].has(index) {
+        is_looked_over(index, set, @photos[index], look, writes, settle, waiting)
+      } else {
+        @photos[index].files == set.files
+      }
+    }
 
     @photos[photo].confirm((part, close) => {
       not waiting.has(FileId { photo, part }) and close.is_confirmed_by(look, writes, settle)
@@ -182,11 +249,38 @@ pub fn Progress.end(edit self, ending: Ending) {
     }
   }
 
-  writes_in_turn = @writes_in_turn()
-  settle = @settle
+  // An exit with 0 loses no closed file. Nor does a lone writer's crash, if it wrote after the
+  // close.
+  claim every photo, set in old @photos {
+    every part, file in set.files {
+      if file is :closed(close) {
+        is_safe = old @first_overlap is none or old @most_processes == 1
+        is_followed = (close.writes_before else old @writes) < old @writes
+        is_waiting = @helpers.waiting.has(FileId { photo, part })
+        if ending is :succeeded or is_safe and is_followed and not is_waiting {
+          @photos[photo].files[part] is :finished
+        }
+      }
+    }
+  }
+
   @is_running = false
   @helpers.see_running([], Map(), @photos, @is_one_writer())
   @end_rewrites()
+  @confirm_survivors(ending, @writes_in_turn())
+}
+
+fn Progress.confirm_survivors(edit self, ending: Ending, writes_in_turn: Int) {
+  claim @photos.size == old @photos.size
+  claim every photo, set in old @photos {
+    @photos[photo].files.size == set.files.size and every part, file in set.files {
+      is_lost = ending is :crashed and @helpers.waiting.has(FileId { photo, part })
+      is_kept = file is :closed(close) and close.survives(ending, writes_in_turn, @settle)
+      @photos[photo].files[part] == if is_kept and not is_lost { :finished } else { file }
+    }
+  }
+
+  settle = @settle
   waiting = @helpers.waiting
   for photo in 0..@photos.size {
     @photos[photo].confirm((part, close) => {

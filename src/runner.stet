@@ -76,6 +76,8 @@ fn Runner.follow(edit self, edit exporter: Exporter, signals: SignalQueue) -> En
 }
 
 fn Runner.look_at(edit self, edit exporter: Exporter) {
+  claim before Progress.see_running(_, look) { look.running.has(old exporter.pid) }
+
   // The time is read first, so that whatever is found running was still running then.
   at = Clock.monotonic()
   survey = exporter.survey()
