@@ -95,9 +95,27 @@ test "an earlier run's set that has lost a file is no longer delivered" {
 test "a rewrite that the last run couldn't withdraw is withdrawn by the next" {
   _ = export(["a.jpg", "a.txt"])
   _ = tasks.sleep(1s)
-  io.save("work/a.jpg", "newer")
+  before = file_details.metadata("work/a.jpg", false) else panic("it was just exported")
+  io.open_to_write("work/a.jpg").write_at(0, "newer")
+  if each(true, false) {
+    file_details.set_times("work/a.jpg", before.modified, before.accessed)
+  }
+
   expect export([]) == 1 and io.list_names("out/delivered") == []
   expect io.read_text("out/lists/retry.txt") == "a\nb\nc\n"
+}
+
+test "files that come with no write or close are found at the end" {
+  (code, _) = tasks.all(
+    () => main(),
+    () => {
+      _ = tasks.sleep(1s)
+      Fs.files["work/a.jpg"] = copy "unheard".bytes
+      file_details.make_hard_link("photos", "work/a.txt")
+    },
+  )
+
+  expect code == 1 and listed("delivered") == ["a"]
 }
 
 test "an earlier run's set stays if it's retouched, or its originals are cleared away or touched" {
@@ -159,6 +177,26 @@ test "a set is published once the exporter itself has outlived it by --settle" {
   )
 
   expect listed("delivered").has("a") == is_alive
+}
+
+test "what's written after the exporter's death vouches for nothing" {
+  register_exporter(3s, 1)
+  _ = tasks.all(
+    () => {
+      _ = tasks.sleep(1s)
+      _ = Fs.write("work/a.txt", "whole")
+      picture = io.open_to_write("work/a.jpg")
+      picture.add("half")
+      _ = tasks.sleep(500ms)
+      show_exporter(false)
+      picture.close()
+      _ = tasks.sleep(500ms)
+      _ = Fs.write("work/b.txt", "from a helper that lives on")
+    },
+    () => main(),
+  )
+
+  expect listed("doubtful") == ["a", "b"]
 }
 
 // The rest plays generated runs on the same folders.

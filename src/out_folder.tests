@@ -90,6 +90,12 @@ test "the lists are replaced on a disk that can't swap" {
   expect io.read_text("out/lists/delivered.txt") == "a\n"
 }
 
+test "the copies that a killed run left are cleared away" {
+  OutFolder.open("out", patterns).copy_in("a", paths, "work")
+  _ = OutFolder.open("out", patterns)
+  expect io.list_names("out/checking") == []
+}
+
 test "a folder is refused if it's in use or has other files" {
   expect OutFolder.open("work", patterns) fails Unavailable.not_ours
   {

@@ -82,6 +82,22 @@ test "writes that overlap before the first look may be several workers'" {
   expect bench.deliver() == []
 }
 
+test "no write vouches at a crash once there have been several workers, or may have been" {
+  var bench = Bench.new()
+  is_seen = each(true, false)
+  if is_seen {
+    bench.wait(50ms, running: [exporter, 8, 9])
+  } else {
+    for part in 0..2 { bench.see(2, part, :written) }
+    bench.see(2, 1, :closed)
+  }
+
+  bench.write(0)
+  for part in 0..2 { bench.see(1, part, :written) }
+  bench.progress.end(:crashed)
+  expect bench.deliver() == []
+}
+
 test "a script that outlives its worker doesn't vouch for a file that no look saw open" {
   var bench = Bench.new()
   for part in 0..2 {
@@ -146,6 +162,18 @@ test "a rewrite that's found ahead of its events isn't ended by an earlier write
   bench.write(0, [0])
   bench.wait(settle)
   expect bench.deliver() == [1]
+}
+
+test "a set that a helper touched up goes out once its script has written another" {
+  var bench = Bench.new()
+  bench.write(0)
+  for sighting in [Sighting.written, :held([8]), :closed] { bench.see(0, 0, sighting) }
+  bench.wait(settle, running: [exporter, 8])
+  bench.wait(1h)
+  expect bench.deliver() == []
+  bench.write(1, [0])
+  bench.wait(50ms)
+  expect bench.deliver() == [0]
 }
 
 test "lost events neither begin a rewrite nor end one" {

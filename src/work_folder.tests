@@ -88,6 +88,35 @@ test "a change whose events were lost is found" {
   expect bench.state_of(caption) is :closed(_)
 }
 
+test "a close loses its place among the writes when events are lost" {
+  var bench = Bench.new()
+  write("work/a.txt")
+  expect bench.state_of(caption) is :closed(heard) and heard.writes_before is not none
+  Watch.emit(-1, :events_lost, false, 0, [])
+  expect bench.state_of(caption) is :closed(close) and close.writes_before is none
+}
+
+test "changing a file's time is a rewrite, and changing its mode isn't" {
+  var bench = Bench.new()
+  write("work/a.txt")
+  _ = bench.state_of(caption)
+  bench.progress.end(:succeeded)
+  file_details.chmod("work/a.txt", 0o600)
+  expect bench.state_of(caption) is :finished
+  long_ago = system.FileTime.from_seconds(1)
+  file_details.set_times("work/a.txt", long_ago, long_ago)
+  expect bench.state_of(caption) is :closed(_)
+}
+
+test "a rename into place counts as followed by a write" {
+  var bench = Bench.new()
+  write("work/draft")
+  io.rename("work/draft", "work/a.txt")
+  expect bench.state_of(caption) is :closed(_)
+  bench.progress.end(:crashed)
+  expect bench.state_of(caption) is :finished
+}
+
 test "the watch goes on when the work folder is removed and made again" {
   var bench = Bench.new()
   write("work/a.txt")

@@ -14,6 +14,13 @@ wait_for test -d out/delivered/a
 kill -INT $salvage
 expect_end 130 a b c
 
+begin "what a stopped exporter goes on to write doesn't vouch for the file that it gave up" a b
+start_script 'echo good > work/a.txt; echo good > work/a-small.jpg; exec 3> work/a.jpg; echo half >&3
+  trap "exec 3>&-; echo good > work/b.txt; exit 0" TERM; sleep 600 3>&- & touch ready; wait'
+wait_for test -e ready
+kill -INT $salvage
+expect_end 130 "" "a b" ""
+
 begin "an exporter that ignores the signal is killed" a
 start_script 'trap "" TERM; sleep 600 & echo $! > helper; touch ready; wait'
 wait_for test -e ready
