@@ -5,6 +5,11 @@
   closes a file and is still running `--settle` later, the file counts as finished, and the helper's
   end doesn't take that back (rule 6). So a helper that closes a half picture and is slow to die is
   left to the check.
+- **Is adding to a file of a set that has just become whole a rewrite?** Yes, since it can't be told
+  from the start of a new version. So if an exporter reopens a set's last file to add to it, the set
+  waits for the next photograph's first write, and a crash before that makes it doubtful.
+- **What if an original changes between two runs?** Salvage can't tell that from a rewrite that the
+  last run was killed too soon to hear, so it withdraws the set (rule 4).
 
 ## Rules that must always hold
 1. A client never sees part of a set, even if salvage is killed or the power fails.

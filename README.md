@@ -26,7 +26,7 @@ run album/lists/retry.txt     # 2 delivered, 0 doubtful, 0 missing
 
 `--photos` has one name on each line. Each `--file` is a path in the work folder, with `{}` for the
 name. The check gets copies of a set's files as its arguments, in that order, and passes the set by
-exiting with 0. `salvage --help` has the other options.
+exiting with 0. It mustn't change them. `salvage --help` has the other options.
 
 | In the output folder | |
 |-|-|
@@ -66,22 +66,53 @@ picture to its end:
   is falling behind, as with hundreds of thousands of writes a second.
 - The helper closed the file itself, and then ran for longer than `--settle`.
 
+## When a set is rewritten
+A delivered set is withdrawn as soon as the exporter touches it. If only some of a whole set's files
+are rewritten, it waits until the exporter writes another photograph's file or exits with 0. In a
+parallel export, that has to show that the rewriting helper moved on, in the same way as above. At
+the start and end of each run, a delivered file is also compared with its original, if that has
+changed since.
+
+A new picture can still go out beside an old preview in these cases:
+- The exporter goes on to another photograph between the two, as when it redoes all pictures first.
+- No look saw which helper was rewriting the set, so another helper's write ended the wait. Salvage
+  may then take the start of that set's next rewrite for the end of this one.
+- The rewrite came within `--settle` of a file whose close wasn't heard, as in a folder that had
+  just been made, or it came while events were being lost.
+
 ## What's proved, and what's tested
-Proved:
+Proved, with where each proof stops:
 - Each requested photograph goes in exactly one of the three lists, and in the retry list unless it
   was delivered. Writing the lists to their files is only tested.
-- The call that publishes a set is made only for a check that exited with 0, and only while all of
-  the set's files count as finished. That the check was given the same bytes is only tested.
-- Once a change to a set has been noticed, it no longer counts as delivered, and a check that was
-  under way no longer counts. Noticing the change and moving the set out are only tested.
-- The decision made at a crash never counts a file as finished if it was open, or was closed with
-  nothing written after it, and never takes back one that already counted.
-- While a file is marked as waiting for the export to carry on, neither a look at the processes nor
-  a crash makes it count as finished. Which files are marked and for how long, the other decisions
-  made while the exporter runs, and the reading of inotify and /proc, are only tested.
+- The call that publishes a set is made only for a check that exited with 0, only while all of the
+  set's files count as finished, and only after its copy was found to match the work folder. The
+  comparison of two files says yes exactly when their bytes are the same, if neither changes
+  meanwhile. That the check and the comparison are given the right files is only tested.
+- Once a change to a published set has been noticed, it no longer counts as delivered, and a check
+  that was under way no longer counts. Noticing the change and moving the set out are only tested.
+- A set that's marked as partly rewritten is neither checked nor counted as newly delivered. Which
+  sets are marked, and for how long, is only tested.
+- A file comes to count as finished only at a look that found the exporter running, or at its end.
+- A look finishes exactly those closed files for which `--settle` has gone by since the close was
+  heard, which aren't marked as waiting for the export to carry on, and which either were followed
+  by a write or still have every process that was seen holding them. A file that nobody was seen
+  holding needs only the time.
+- The decision made at a crash never counts a file as finished if it was open, was closed with
+  nothing written after it, or is marked as waiting, and never takes back one that already counted.
+  If there was one writer, it finishes every other closed file. An exit with 0 that leaves no
+  process behind finishes every closed file.
+
+The last three are about what salvage has recorded. Reading inotify and /proc, counting the writes,
+telling one writer from several, and which files are marked as waiting are only tested. So is all
+that's said of a kill, a power cut or a second run.
+
+Checked as it runs: when a check ends, its copy must have the stats that it had before, and the same
+bytes as the work folder. A check that changes a file and then restores it exactly isn't noticed.
 
 The tests in src/ cut the power and fail the disk at each step of publishing, to show that a set
-appears whole or not at all, and compare generated exports with what really happened to each file,
-including parallel ones in which a helper is killed. The scripts in test/ use real crashes, signals,
-parallel workers, `xargs -P`, lost events and 2,000 photographs. In a run by hand, 2,000 sets of
-4 MB took 24 s and under 20 MB of memory, with a check that did nothing.
+appears whole or not at all. Others compare generated exports with what really happened to each
+version of each file: by one process, by parallel helpers that rewrite sets and are killed, and in
+two or three runs of the whole program on the same folders. The scripts in test/ use real crashes,
+signals, parallel workers, `xargs -P`, lost events and 2,000 photographs. In runs by hand, 2,000
+sets of 4 MB from four workers took 24 s and under 20 MB of memory, with a check that did nothing.
+About 4 s of that is comparing bytes.
