@@ -92,15 +92,16 @@ Proved, with where each proof stops:
   that was under way no longer counts. Noticing the change and moving the set out are only tested.
 - A set that's marked as partly rewritten is neither checked nor counted as newly delivered. Which
   sets are marked, and for how long, is only tested.
-- A file comes to count as finished only at a look that found the exporter running, or at its end.
+- No event makes a file count as finished. The call that does is made only at a look that found the
+  exporter running, or at its end.
 - A look finishes exactly those closed files for which `--settle` has gone by since the close was
   heard, which aren't marked as waiting for the export to carry on, and which either were followed
   by a write or still have every process that was seen holding them. A file that nobody was seen
   holding needs only the time.
 - The decision made at a crash never counts a file as finished if it was open, was closed with
   nothing written after it, or is marked as waiting, and never takes back one that already counted.
-  If there was one writer, it finishes every other closed file. An exit with 0 that leaves no
-  process behind finishes every closed file.
+  If there was one writer, it finishes every other file whose close was heard before a write. An
+  exit with 0 that leaves no process behind finishes every closed file.
 
 The last three are about what salvage has recorded. Reading inotify and /proc, counting the writes,
 telling one writer from several, and which files are marked as waiting are only tested. So is all
