@@ -133,3 +133,13 @@ test "a helper's last write doesn't vouch for it by being heard late" {
   bench.see(0, [:written, :closed])
   expect not bench.is_released([])
 }
+
+test "a child's last write doesn't vouch for its dead parent, though no look came between" {
+  is_exporter = each(true, false)
+  var bench = helper_among([(2, 1), (3, 2)], holders: [if is_exporter { exporter } else { 2 }])
+  bench.see(0, [:closed])
+  bench.see(1, [:renamed_in])
+  if not is_exporter { bench.look([], 20) }
+  bench.progress.end(:crashed)
+  expect not bench.progress.photos[0].is_finished()
+}

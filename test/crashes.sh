@@ -72,3 +72,18 @@ os.kill(os.getpid(), 9)
 END
 start python3 exporter.py
 expect_end 1 a b ""
+
+# The previewer writes its file as soon as its input ends, as it does when render.py is killed.
+for exporter in 'exec python3 render.py' 'python3 render.py || { sleep 1; exit 1; }'; do
+  begin "a child that finishes up doesn't vouch for its dead parent's file: $exporter" a
+  cat > render.py <<'END'
+import os, subprocess, time
+previewer = subprocess.Popen("cat > draft; mv draft work/a-small.jpg", shell=True, stdin=subprocess.PIPE)
+picture = open("work/a.jpg", "wb", buffering=0)
+picture.write(b"half")
+time.sleep(1)
+os.kill(os.getpid(), 9)
+END
+  start_script "echo good > work/a.txt; $exporter"
+  expect_end 1 "" a ""
+done

@@ -107,3 +107,17 @@ run sh -c 'head -n 2 photos | xargs -P2 -n1 sh one.sh nobody
   wait_for test -d out/delivered/a -a -d out/delivered/b
   exit 1'
 expect_end 1 "a b" c d
+
+begin_rows "a worker's writes don't send out a set that the exporter itself is rewriting" 0 0 0 0
+run sh -c '. "$helpers"
+  export_set a
+  wait_for test -d out/delivered/a
+  (wait_for test -e closed; sleep 0.3; export_set b; sleep 600) &
+  exec 3> work/a.jpg
+  echo new >&3
+  sleep 0.5 3>&-
+  exec 3>&-
+  touch closed
+  wait_for test -d out/delivered/b
+  kill -KILL 0'
+expect_end 1 b a "c d"
