@@ -57,10 +57,10 @@ pub fn Helpers.see_running(
   writes = @writes()
   @holds = @holds.filter(hold => {
     state = state_of(hold.file, photos)
-    is_in_rewrite = state is :finished and photos[hold.file.photo].is_half_rewritten()
-    if state is not :open(_) | :closed(_) and not is_in_rewrite { return false }
+    is_in_rewrite = photos[hold.file.photo].is_half_rewritten()
+    if state is :unwritten or state is :finished and not is_in_rewrite { return false }
     if hold.seen_at < @tree.look and moved_on.has(hold.holder) { return false }
-    not @has_carried_on(hold, state, writes, is_one_writer)
+    not @has_carried_on(hold, state, is_in_rewrite, writes, is_one_writer)
   })
 
   @waiting = Set.of(@holds.filter(hold => hold.end is not none).map(hold => hold.file))
@@ -131,6 +131,7 @@ fn Helpers.has_carried_on(
   self,
   hold: Hold,
   state: FileState,
+  is_in_rewrite: Bool,
   writes: [Write],
   is_one_writer: Bool,
 ) -> Bool {
@@ -138,13 +139,32 @@ fn Helpers.has_carried_on(
 
   // A parallel export may also have had a helper under way that came and went between two looks.
   is_all_known = is_one_writer or is_long_gone
-  is_alone = is_all_known and not @tree.processes.any((_, process) => hold.is_beside(process))
+
+  // A holder that's still running has outlived its close, whichever of its children wrote.
+  minds_children = hold.end is not none or is_in_rewrite
+  is_alone = is_all_known and not @tree.processes.any((_, process) => {
+    hold.is_beside(process) or minds_children and @is_child_at_other_work(hold, process)
+  })
+
   writes.any(write => {
     if not write.holders.all(writer => hold.is_vouched_for_by(writer)) { return false }
     is_after_close =
       state is :finished or state is :closed(close) and close.is_followed(write.number)
     if write.is_seen { is_after_close or is_long_gone } else { is_after_close and is_alone }
   })
+}
+
+// Whether the process comes of a child that was under way when the holder was last seen with the
+// file, and didn't share the file. It may write after the holder's death, and be gone by the next
+// look.
+fn Helpers.is_child_at_other_work(self, hold: Hold, process: Process) -> Bool {
+  child = process.lineage.get(hold.holder.size) else return false
+  is_within(process.lineage, hold.holder)
+    and child.look <= hold.seen_at
+    and not process.had_gone_by(hold.seen_at)
+    and not @holds.any(other => {
+      other.file == hold.file and other.holder == process.lineage and other.seen_at == hold.seen_at
+    })
 }
 
 // Whether the writer is the holder, or started it, or comes of a helper that one of those started
@@ -155,7 +175,7 @@ fn Hold.is_vouched_for_by(self, writer: Lineage) -> Bool {
 }
 
 // Whether the process is another helper that was under way, or was started by one. The holder's own
-// children are part of it, unless they outlive it.
+// children count here only if they're seen to outlive it.
 fn Hold.is_beside(self, process: Process) -> Bool {
   if is_within(process.lineage, @holder) {
     return @end is some(end) and not process.had_gone_by(end.missed_at)

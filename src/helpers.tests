@@ -79,11 +79,30 @@ test "a write that no look saw counts once the other helpers have gone" {
 }
 
 test "helpers that take turns lose nothing in a crash" {
-  var bench = helper_among([(2, 1), (3, 2)])
+  // The file is held by a child alone, or also by the shells that started it.
+  var bench = helper_among([(2, 1), (3, 2)], holders: [1, 2, 3].last_items(each(1..=3)))
   bench.see(0, [:closed])
   bench.see(1, [:written, :closed])
   bench.progress.end(:crashed)
   expect bench.progress.photos[0].is_finished()
+}
+
+test "a process that's seen to outlive its close needs no write of its own, whatever its children" {
+  var bench = helper_among([(2, 1), (3, 2)])
+  bench.see(0, [:closed])
+  bench.see(1, [:written, :closed])
+  bench.look([(2, 1), (3, 2)])
+  bench.progress.end(:crashed)
+  expect bench.progress.photos[0].is_finished()
+}
+
+test "a write that no look saw counts once an ended helper's children have gone" {
+  var bench = helper_among([(2, 1), (3, 2)])
+  bench.see(0, [:closed])
+  looks_since = each(0..=3)
+  bench.look([], looks_since)
+  bench.see(1, [:written, :closed])
+  expect bench.is_released([]) == (looks_since >= 2)
 }
 
 test "a crash before the next look doesn't let another helper's write vouch" {
