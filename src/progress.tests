@@ -71,6 +71,20 @@ test "one worker's last write doesn't vouch for a file that another had open" {
   expect bench.deliver() == []
 }
 
+test "a worker that renames its files into place is a second writer too" {
+  var bench = Bench.new()
+  bench.wait(1s, running: [exporter, 8])
+  bench.see(0, 0, :written)
+  bench.see(1, 0, :renamed_in)
+  bench.see(0, 0, :closed)
+
+  // The exporter dies in this file, and the worker goes on for a moment.
+  bench.write(0, [1])
+  bench.see(2, 0, :renamed_in)
+  bench.progress.end(:crashed)
+  expect bench.deliver() == []
+}
+
 test "writes that overlap before the first look may be several workers'" {
   var bench = Bench.new()
   bench.write(0, [0])
