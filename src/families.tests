@@ -134,3 +134,22 @@ test "whoever else writes, a set that a process was seen rewriting waits for it"
   family.progress.end(:crashed)
   expect not family.progress.photos[0].is_finished()
 }
+
+test "once two have written at once, no write at a crash vouches for a file that wasn't seen" (
+  starters: Starters,
+  writer: Pick,
+  meanwhile: Steps,
+  after: Steps,
+) {
+  var family = Family.new(starters, writer)
+  family.look()
+  family.see(preview, [:written])
+  family.play(meanwhile)
+  has_overlap = family.begun > 1
+  family.see(preview, [:closed])
+  family.see(picture, [:written, :closed])
+  family.leave(family.writer)
+  family.play(after.filter(step => step is :save(_) | :rename(_) | :leave(_)))
+  family.progress.end(:crashed)
+  if has_overlap { expect family.progress.state_of(picture) is not :finished }
+}
