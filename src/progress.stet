@@ -83,11 +83,13 @@ pub fn Progress.observe(edit self, file: FileId, sighting: Sighting, now: Monoto
   @overtaken.swap_remove(file.photo)
   if @photos[file.photo].is_half_rewritten() { @rewriting.add(file.photo) }
 
+  is_write = sighting is :written | :renamed_in
+  if is_write and @writing is some(other) and other != file {
+    @first_overlap = @first_overlap else @writes
+  }
+
   match sighting {
-    :written => {
-      if @writing is some(other) and other != file { @first_overlap = @first_overlap else @writes }
-      @writing = file
-    }
+    :written => @writing = file
     :closed | :renamed_in | :removed | :found => if @writing == file { @writing = none }
     :held(pids) => {
       @helpers.see_held(file, pids)
@@ -98,7 +100,7 @@ pub fn Progress.observe(edit self, file: FileId, sighting: Sighting, now: Monoto
   }
 
   // A rename is counted after its own close, since only a live process could have made it.
-  if sighting is :written | :renamed_in and @is_running { @count_write(file) }
+  if is_write and @is_running { @count_write(file) }
 }
 
 fn Progress.count_write(edit self, file: FileId) {
