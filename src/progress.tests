@@ -167,6 +167,18 @@ test "a new picture doesn't go out with the old preview, however soon it comes" 
   expect bench.deliver() == []
 }
 
+test "nor does one whose old picture was removed before the exporter wrote other sets" {
+  var bench = Bench.new()
+  bench.write(0)
+  bench.wait(settle)
+  bench.see(0, 0, :removed)
+  bench.write(1)
+  bench.write(0, [0])
+  bench.wait(1h)
+  bench.progress.end(:crashed)
+  expect bench.deliver() == [1]
+}
+
 test "a rewrite that's found ahead of its events isn't ended by an earlier write" {
   var bench = Bench.new()
   bench.write(0)

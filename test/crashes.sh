@@ -40,6 +40,13 @@ begin "nor does one that comes before the old preview has settled" a
 start_script 'export_set a; echo new > work/a.jpg; sleep 1; kill -KILL $$'
 expect_end 1 "" a ""
 
+begin "nor does one whose old picture was cleared away earlier" a b
+start_script 'export_set a; export_set b; wait_for test -d out/delivered/b
+  rm work/a.jpg work/b.jpg; wait_for test ! -e out/delivered/b
+  export_set a new; wait_for test -d out/delivered/a
+  echo new > work/b.jpg; sleep 1; kill -KILL $$'
+expect_end 1 a b ""
+
 begin "a script that outlives its crashed helper doesn't vouch for the helper's file" a b
 echo "$half; sleep 2; kill -KILL \$\$" > helper
 start_script 'export_set a; sh helper || { sleep 1; exit 1; }'
