@@ -28,7 +28,7 @@ const picture = FileId { photo: 0, part: 0 }
 const preview = FileId { photo: 0, part: 1 }
 
 type Family {
-  progress: Progress = Progress.new([false; 17], 2, 250ms),
+  progress: Progress = Progress.new([false; 25], 2, 250ms),
   now: MonotonicTime = MonotonicTime.distant_past(),
   running: List<Pid> = [exporter],
   parents: Map<Pid, Pid> = Map(),
@@ -120,12 +120,18 @@ test "whoever else writes, a file that its writer was seen to die with is never 
 test "whoever else writes, a set that a process was seen rewriting waits for it" (
   starters: Starters,
   writer: Pick,
+  once_removed: Steps?,
   before: Steps,
   after: Steps,
 ) {
   var family = Family.new(starters, writer)
   for file in [picture, preview] { family.see(file, [:written, :closed]) }
   family.look(1s)
+  if once_removed is some(steps) {
+    family.see(picture, [:removed])
+    family.play(steps)
+  }
+
   family.see_writing_picture()
   family.see(picture, [:closed])
   family.play(before)

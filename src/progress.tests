@@ -233,7 +233,7 @@ data Truth {
   // This goes up each time that the exporter goes back over a set that it had written whole.
   version: Int = 1,
   was_whole: Bool = false,
-  // Whether the exporter has gone on to something else since this version began.
+  // Whether the exporter has gone on to something else, with none of this version still to come.
   is_left: Bool = false,
   // The same, but perhaps in another process, for all that can be told before the first look.
   seems_left: Bool = false,
@@ -279,7 +279,7 @@ fn Studio.act(edit self, photo: Size, part: Size, sighting: Sighting) {
 
 fn Studio.leave_sets(edit self) {
   for edit truth in @photos {
-    if truth.seems_left { truth.is_left = true }
+    if truth.seems_left and truth.is_whole() { truth.is_left = true }
   }
 }
 
