@@ -42,13 +42,15 @@ pub fn Versions.settle(edit self, part: Size) {
   if @parts[part] is :found { @parts[part] = :whole }
 }
 
-// The exporter has moved on, so the files that it didn't rewrite stand as they are.
+// The exporter has moved on, so the files that it didn't rewrite stand as they are. But while a
+// file is absent or being written, it has yet to come back to the set.
 pub fn Versions.end_rewrite(edit self) {
-  claim not @is_mixed()
+  claim @is_mixed() == (old @is_mixed() and old @parts.has(:partial))
+
+  if not @is_mixed() or @parts.has(:partial) { return }
 
   // If the rewrite was only found, the write that ends it may really have come first. So its own
   // events have to begin it again.
-  if not @is_mixed() { return }
   for edit version in @parts {
     if version is :superseded | :found { version = :whole }
   }
