@@ -57,8 +57,14 @@ echo "$half; touch ready; exec sleep 600" > helper
 start_script 'export_set a; sh helper & wait_for test -e ready'
 expect_end 1 a b ""
 
+begin "a set is doubtful if its rewriter was left running and had to be killed" a
+start_script 'export_set a; wait_for test -d out/delivered/a
+  (exec 3> work/a.jpg; echo new >&3; sleep 0.5 3>&-; exec 3>&-; touch ready; sleep 600) &
+  wait_for test -e ready'
+expect_end 1 "" a ""
+
 begin "a leftover process that writes nothing costs nothing" a
-start_script 'sleep 600 & export_set a'
+start_script 'sleep 600 & export_set a; echo more >> work/a.txt'
 expect_end 0 a "" ""
 
 begin "a file that's written through a mapping is open until that ends" a b
