@@ -159,3 +159,39 @@ test "once two have written at once, no write at a crash vouches for a file that
   family.progress.end(:crashed)
   if has_overlap { expect family.progress.state_of(picture) is not :finished }
 }
+
+// When a rewriter that the exporter leaves behind writes the new picture.
+type Timing = seen_before_exit | seen_after_exit | unseen_after_exit
+
+test "an exit with 0 ends a rewrite, unless the rewriter is left behind and has to be killed" (
+  starters: Starters,
+  writer: Pick,
+  timing: Timing,
+  is_left_behind: Bool,
+  steps: Steps,
+) {
+  var family = Family.new(starters, writer)
+  for file in [picture, preview] { family.see(file, [:written, :closed]) }
+  family.look(1s)
+  is_killed = is_left_behind and family.writer != exporter
+  if is_killed and timing is not :seen_before_exit {
+    family.leave(exporter)
+    family.look()
+  }
+
+  if timing is :unseen_after_exit {
+    family.see(picture, [:written])
+  } else {
+    family.see_writing_picture()
+  }
+
+  family.see(picture, [:closed])
+  if not is_killed {
+    for pid in family.running.filter(pid => not family.others.has(pid)) { family.leave(pid) }
+  }
+
+  family.leave(exporter)
+  family.play(steps + [:pause])
+  family.progress.end(:left_processes(family.now))
+  expect family.progress.photos[0].is_finished() == not is_killed
+}
