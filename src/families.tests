@@ -64,7 +64,7 @@ fn Family.look(edit self, after: Duration = 50ms) {
   if @running.has(exporter) {
     @progress.see_running(Look { at: @now, running: @running, parents: @parents })
   } else {
-    @progress.see_stopped()
+    @progress.see_stopped(@running)
   }
 }
 

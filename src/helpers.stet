@@ -73,6 +73,11 @@ pub fn Helpers.is_busy_with(self, photo: Size) -> Bool {
   @holds.any(hold => hold.file.photo == photo)
 }
 
+// Returns the sets that these processes, or any that they started, may still be busy with.
+pub fn Helpers.photos_in_hands_of(self, pids: [Pid]) -> List<Size> {
+  @holds.filter(hold => hold.holder.any(birth => pids.has(birth.pid))).map(hold => hold.file.photo)
+}
+
 fn state_of(file: FileId, photos: [Photo]) -> FileState { photos[file.photo].files[file.part] }
 
 // Returns the processes that hold a file that they didn't before.

@@ -29,6 +29,9 @@ pub type Progress {
   // The partly rewritten sets, before and after another photograph's file has been written.
   rewriting: Set<Size> = Set(),
   overtaken: Set<Size> = Set(),
+
+  // The sets that a process which outlived the exporter has worked on.
+  with_survivors: Set<Size> = Set(),
 }
   claim 0 <= (@first_overlap else 0) <= @writes
   // No look overlooks a closed file.
@@ -101,6 +104,7 @@ pub fn Progress.observe(edit self, file: FileId, sighting: Sighting, now: Monoto
 
   // A rename is counted after its own close, since only a live process could have made it.
   if is_write and @is_running { @count_write(file) }
+  if is_write and not @is_running { @with_survivors.add(file.photo) }
 }
 
 fn Progress.count_write(edit self, file: FileId) {
@@ -219,8 +223,11 @@ fn Progress.confirm_outlived(edit self, look: Look) {
 }
 
 // The exporter has died or is about to be stopped. What its helpers write from now on vouches for
-// nothing.
-pub fn Progress.see_stopped(edit self) { @is_running = false }
+// nothing. `survivors` are the processes that were found running without it.
+pub fn Progress.see_stopped(edit self, survivors: [Pid] = []) {
+  @is_running = false
+  @with_survivors.extend(@helpers.photos_in_hands_of(survivors))
+}
 
 // Whether nothing can have been written after a crash closed a file. That's so of one process,
 // however many threads it has, and of helpers that take turns.
@@ -290,7 +297,11 @@ fn Progress.confirm_survivors(edit self, ending: Ending, writes_in_turn: Int) {
       not is_lost and close.survives(ending, writes_in_turn, settle)
     })
 
-    if ending is not :crashed { @photos[photo].end_rewrite() }
+    // A process that had to be killed may have had more of the set to rewrite.
+    if ending is :succeeded or ending is :left_processes(_) and not @with_survivors.has(photo) {
+      @photos[photo].end_rewrite()
+    }
+
     @queue_if_ready(photo)
   }
 }

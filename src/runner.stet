@@ -86,7 +86,7 @@ fn Runner.look_at(edit self, edit exporter: Exporter) {
     @progress.see_running(Look { at, running: survey.running, parents: survey.parents })
   } else {
     @work.hear(edit @progress, short_quiet)  // Its own last writes still count.
-    @progress.see_stopped()
+    @progress.see_stopped(survey.running)
   }
 }
 
