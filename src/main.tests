@@ -105,6 +105,17 @@ test "a rewrite that the last run couldn't withdraw is withdrawn by the next" {
   expect io.read_text("out/lists/retry.txt") == "a\nb\nc\n"
 }
 
+test "a smaller second run follows the sets that it didn't ask for" {
+  _ = export(["a.jpg", "a.txt"])
+  io.save("photos", "b")
+  is_whole = each(true, false)
+  code = export(["b.jpg", "b.txt", "a.jpg", "a.txt"].first_items(if is_whole { 4 } else { 3 }))
+  expect Exec.calls.count(call => call.has("./out/checking/a/a.jpg"))
+    == if is_whole { 2 } else { 1 }
+  expect io.exists("out/delivered/a") == is_whole and code == if is_whole { 0 } else { 1 }
+  expect listed("delivered") == ["b"] and listed("retry").has("a") == not is_whole
+}
+
 test "files that come with no write or close are found at the end" {
   (code, _) = tasks.all(
     () => main(),

@@ -25,6 +25,13 @@ expect_exit 0
 expect_same delivered "a b c" "$(ls out/delivered | xargs)"
 expect_same picture good "$(cat out/delivered/b/b.jpg)"
 
+begin "a second run withdraws a set that its exporter rewrites unasked" a b
+start_script 'export_set a'
+expect_end 1 a "" b
+start_script "export_set b; exec 3> work/a.jpg; echo half >&3; kill -KILL \$\$" \
+  --photos out/lists/retry.txt
+expect_end 1 b a ""
+
 begin "a crash in a rewrite withdraws the set" a b
 start_script 'export_set a; export_set b; wait_for test -d out/delivered/b
   exec 3> work/b.jpg; kill -KILL $$'
