@@ -232,7 +232,7 @@ type Step =
 
 type Start =
   | again
-  | retry             // It asks only for what the last run left.
+  | retry             // It asks only for what the last run left, but its exporter may write more.
   | after_kill(Name)  // The last run's exporter rewrote this picture, and salvage never heard.
 
 type Finish = succeed | crash_idle | crash_in_picture(Name) | crash_in_caption(Name)
@@ -310,12 +310,12 @@ fn Studio.expect_sound(self, is_up_to_date: Bool) {
 
 fn Studio.take_step(edit self, step: Step) {
   match step {
-    :export(name) | :spoil(name) => if @asked.has(name.text) {
+    :export(name) | :spoil(name) => {
       @write(name.text, "jpg")
       @write(name.text, "txt", if step is :spoil(_) { "bad" } else { "new" })
       @photos[name.text] = Truth { is_exported: true }
     }
-    :touch_up(name) => if @asked.has(name.text) {
+    :touch_up(name) => {
       @write(name.text, "jpg")
       @photos[name.text].is_waiting = true
     }
@@ -338,7 +338,7 @@ fn Studio.act(edit self, steps: [Step], finish: Finish) {
   match finish {
     :succeed => for _, edit truth in @photos { truth.is_waiting = false }
     :crash_idle => {}
-    :crash_in_picture(name) | :crash_in_caption(name) => if @asked.has(name.text) {
+    :crash_in_picture(name) | :crash_in_caption(name) => {
       if finish is :crash_in_caption(_) { @write(name.text, "jpg") }
       file = @begin_file(name.text, if finish is :crash_in_caption(_) { "txt" } else { "jpg" })
       @photos[name.text].is_exported = false
@@ -368,14 +368,8 @@ fn Studio.run(edit self, run: Run) {
   @prepare(run.start)
 
   // A crash with no file open comes late enough to cost nothing.
-  is_idle = match run.finish {
-    :succeed => false
-    :crash_idle => true
-    :crash_in_picture(name) | :crash_in_caption(name) => not @asked.has(name.text)
-  }
-
   var steps = copy run.steps
-  if is_idle { steps.push(:pause(:long)) }
+  if run.finish is :crash_idle { steps.push(:pause(:long)) }
 
   // The fakes' calls take time too.
   var time = 100ms * (steps.size + 1)
@@ -387,10 +381,12 @@ fn Studio.run(edit self, run: Run) {
   (_, exit) = tasks.all(() => @act(steps, run.finish), () => main())
 
   @expect_sound(true)
-  left = @asked.filter(name => not @is_fit(name))
+  left = @photos.keys().filter(name => not @is_fit(name))
   expect io.list_names("out/delivered") == @fit_sets()
   expect listed("delivered") == @asked.filter(name => @is_fit(name))
-  expect listed("retry") == left and (listed("doubtful") + listed("missing")).sorted() == left
+  expect listed("retry")
+    == @asked.filter(name => left.has(name)) + left.filter(name => not @asked.has(name))
+  expect (listed("doubtful") + listed("missing")).sorted() == left
   expect exit == if left.is_empty() { 0 } else { 1 }
 }
 
