@@ -14,7 +14,7 @@ pub data CheckOptions { program: cli.Setting, max_running: Size, time_limit: Dur
 
 pub type Delivery {
   pub readonly out: OutFolder,
-  request: Request,
+  pub readonly request: Request,
   options: CheckOptions,
   checks: children.Children<Size> = children.Children<Size>.new(0),
   // The stats of each copy that's being checked, from before its check began.
@@ -44,9 +44,15 @@ pub fn Delivery.advance(edit self, edit work: WorkFolder, edit progress: Progres
   }
 }
 
-// Reports the delivered files that were rewritten with no event and no change to their stats.
+// Reports the delivered files that were rewritten with no event and no change to their stats. A
+// set that this run has had nothing to do with is left alone, as its originals may be another
+// job's.
 pub fn Delivery.find_outdated(self, work: Path, edit progress: Progress) {
-  delivered = @request.files().filter(file => progress.photos[file.photo].outcome() is :delivered)
+  delivered = @request.files().filter(file => {
+    stage = progress.photos[file.photo].stage
+    stage is :published or stage is :kept and file.photo < @request.asked
+  })
+
   for file in delivered {
     if @out.is_outdated(@request.photos[file.photo], @request.path_of(file), work) {
       progress.observe(file, :found, Clock.monotonic())

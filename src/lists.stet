@@ -14,18 +14,19 @@ spec fn times_listed(lists: Lists, name: Text) -> Int {
   times_in(lists.delivered, name) + times_in(lists.doubtful, name) + times_in(lists.missing, name)
 }
 
-pub fn Lists.of(names: [Text], outcomes: [Outcome]) -> Lists {
+// The names after the first `asked` are earlier runs', and are listed only if they've been lost.
+pub fn Lists.of(names: [Text], outcomes: [Outcome], asked: Size) -> Lists {
   require outcomes.size == names.size
 
-  // A name is in the three lists as often as it was requested, which is once or never.
-  claim every name: Text { times_listed(result, name) == times_in(names, name) }
+  // A name is in the three lists no more often than it was given, which is once or never.
+  claim every name: Text { times_listed(result, name) <= times_in(names, name) }
   claim every name: Text {
-    times_in(result.retry, name) == times_in(names, name) - times_in(result.delivered, name)
+    times_in(result.retry, name) == times_listed(result, name) - times_in(result.delivered, name)
   }
 
   claim every at, name in names {
     match outcomes[at] {
-      :delivered => result.delivered.has(name)
+      :delivered => result.delivered.has(name) or at >= asked
       :doubtful(_) => result.doubtful.has(name)
       :missing => result.missing.has(name)
     }
@@ -34,7 +35,7 @@ pub fn Lists.of(names: [Text], outcomes: [Outcome]) -> Lists {
   var lists = Lists {}
   for at, name in names {
     match outcomes[at] {
-      :delivered => lists.delivered.push(name)
+      :delivered => if at < asked { lists.delivered.push(name) }
       :doubtful(_) => lists.doubtful.push(name)
       :missing => lists.missing.push(name)
     }

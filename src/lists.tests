@@ -1,7 +1,8 @@
 import ./request { Request }
 
 test "each photograph goes in the list for its outcome" {
-  lists = Lists.of(["d", "c", "b", "a"], [:missing, :delivered, :doubtful(:unchecked), :delivered])
+  outcomes: List<Outcome> = [:missing, :delivered, :doubtful(:unchecked), :delivered]
+  lists = Lists.of(["d", "c", "b", "a"], outcomes, 4)
   expect lists.summary() == "2 delivered, 1 doubtful, 1 missing"
   expect lists.files() == [
     ("delivered.txt", "c\na\n"),
@@ -9,6 +10,12 @@ test "each photograph goes in the list for its outcome" {
     ("missing.txt", "d\n"),
     ("retry.txt", "d\nb\n"),
   ]
+}
+
+test "an earlier run's set is listed only if it's been lost" {
+  lists =
+    Lists.of(["a", "b", "c", "d"], [:delivered, :delivered, :doubtful(:unchecked), :missing], 1)
+  expect lists == Lists { delivered: ["a"], doubtful: ["c"], missing: ["d"], retry: ["c", "d"] }
 }
 
 test "a second run reads back the names that the first one wrote" (list: Text) {

@@ -66,7 +66,8 @@ NestedFolders is Shown {
 }
 
 // Finds every mistake that it can before the exporter starts.
-fn prepare(options: Options, wanted: Request) -> Runner {
+fn prepare(options: Options) -> Runner {
+  asked = Request.parse(io.read_text(options.photos.path()), options.patterns)
   work_path = options.work.path()
   out_path = options.out.path()
   if io.is_within(work_path, out_path) or io.is_within(out_path, work_path) {
@@ -78,13 +79,14 @@ fn prepare(options: Options, wanted: Request) -> Runner {
     fail CannotRun { program: options.check.text(), reason: "{cause}" }
   }
 
-  out = OutFolder.open(out_path, wanted.patterns)
-  var kept = List<Bool>()
-  for photo, name in wanted.photos {
+  out = OutFolder.open(out_path, asked.patterns)
+  wanted = asked.with_earlier(out.delivered_sets(asked))
+  var kept = List.filled(wanted.photos.size, true)
+  for photo, name in asked.photos {
     // The set may have lost a file, or the last run may have ended before it could withdraw it.
     paths = wanted.paths_of(photo)
     is_whole = out.has_delivered(name, paths)
-    kept.push(is_whole and not paths.any(path => out.is_outdated(name, path, work_path)))
+    kept[photo] = is_whole and not paths.any(path => out.is_outdated(name, path, work_path))
     if not kept[photo] { out.withdraw(name) }
   }
 
@@ -114,7 +116,7 @@ fn explain(doubt: Doubt, photo: Size, wanted: Request) -> Text {
 
 // Saves the lists, and prints what's doubtful and why.
 fn announce(report: Report, wanted: Request, out: OutFolder) -> Exit {
-  lists = Lists.of(wanted.photos, report.outcomes)
+  lists = Lists.of(wanted.photos, report.outcomes, wanted.asked)
   var is_saved = true
   out.save_lists(lists) catch e {
     Log.line("salvage: the lists couldn't be saved, so they're printed in full: {e}")
@@ -123,7 +125,7 @@ fn announce(report: Report, wanted: Request, out: OutFolder) -> Exit {
 
   for photo, name in wanted.photos {
     match report.outcomes[photo] {
-      :delivered => if not is_saved { Console.line("delivered {name}") }
+      :delivered => if not is_saved and photo < wanted.asked { Console.line("delivered {name}") }
       :missing => if not is_saved { Console.line("missing {name}") }
       :doubtful(doubt) => {
         Console.line("doubtful {name}: {system.unquoted_line(explain(doubt, photo, wanted))}")
@@ -139,12 +141,11 @@ fn announce(report: Report, wanted: Request, out: OutFolder) -> Exit {
 
 // Fails only if the exporter wasn't started.
 fn salvage(options: Options) -> Exit {
-  wanted = Request.parse(io.read_text(options.photos.path()), options.patterns)
-  var job = prepare(options, wanted)
+  var job = prepare(options)
   invocation = Invocation { program: options.exporter, arguments: options.arguments.texts() }
   exit = sockets.receive_signals([:int, :term, :hup], signals => {
     report = job.run(Exporter.start(invocation, options.settle), signals)
-    announce(report, wanted, job.delivery.out)
+    announce(report, job.delivery.request, job.delivery.out)
   })
 
   // Ending by the signal tells a shell's retry loop to stop too.

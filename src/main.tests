@@ -116,6 +116,17 @@ test "a smaller second run follows the sets that it didn't ask for" {
   expect listed("delivered") == ["b"] and listed("retry").has("a") == not is_whole
 }
 
+test "a run leaves alone the sets that it neither asks for nor writes, and anything else there" {
+  _ = export(["a.jpg", "a.txt"])
+  _ = tasks.sleep(1s)
+  io.save("work/a.jpg", "another wedding's")
+  io.save("out/delivered/.DS_Store", "")
+  io.make_folders("out/delivered/favorites")
+  io.save("photos", "b")
+  expect export(["b.jpg", "b.txt"]) == 0 and listed("delivered") == ["b"]
+  expect io.list_names("out/delivered") == [".DS_Store", "a", "b", "favorites"]
+}
+
 test "files that come with no write or close are found at the end" {
   (code, _) = tasks.all(
     () => main(),

@@ -5,6 +5,7 @@ import file_details
 import io
 import ./contents
 import ./lists { Lists }
+import ./request { Request }
 
 pub type OutFolder { top: Path, lock: io.Lock }
 
@@ -49,6 +50,18 @@ pub fn OutFolder.copy_path(self, photo: Str, path: Str) -> Path { inside(@checki
 // Whether an earlier run delivered the set, and it still has all its files.
 pub fn OutFolder.has_delivered(self, photo: Str, paths: [Text]) -> Bool {
   paths.all(path => io.stat_no_follow(inside(@delivered(photo), path))?.kind == :file)
+}
+
+// Returns the whole sets in delivered/, and passes over whatever else someone has put there.
+pub fn OutFolder.delivered_sets(self, request: Request) -> List<Text> {
+  io.list_names("{@top}/delivered").filter(name => {
+    @has_delivered(name, request.paths_for(name)) catch io.Error {
+      reason: :denied | :invalid | :not_folder,
+      ..,
+    } {
+      false
+    }
+  })
 }
 
 // Whether a delivered file's original has been changed since the copy last was, and differs from

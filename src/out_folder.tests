@@ -71,8 +71,8 @@ test "a set is there whole or not at all, whenever the power fails" {
 
 test "the lists are all old or all new, whenever the power fails" {
   out = OutFolder.open("out", patterns)
-  old_lists = Lists.of(["a"], [:missing])
-  new_lists = Lists.of(["a"], [:delivered])
+  old_lists = Lists.of(["a"], [:missing], 1)
+  new_lists = Lists.of(["a"], [:delivered], 1)
   out.save_lists(old_lists)
   changes = each(0..=50)
   Disk.power_loss_after = changes
@@ -85,8 +85,8 @@ test "the lists are all old or all new, whenever the power fails" {
 test "the lists are replaced on a disk that can't swap" {
   Fs.supports_swaps = false
   out = OutFolder.open("out", patterns)
-  out.save_lists(Lists.of(["a"], [:missing]))
-  out.save_lists(Lists.of(["a"], [:delivered]))
+  out.save_lists(Lists.of(["a"], [:missing], 1))
+  out.save_lists(Lists.of(["a"], [:delivered], 1))
   expect io.read_text("out/lists/delivered.txt") == "a\n"
 }
 

@@ -4,7 +4,9 @@
 pub data FileId { photo: Size, part: Size }
 
 pub type Request {
+  // The first `asked` are the user's. The rest are earlier runs' sets, in case they're rewritten.
   pub readonly photos: List<Text>,
+  pub readonly asked: Size,
   pub readonly patterns: List<Text>,
   by_path: Map<Text, FileId>,
   by_folder: Map<Text, List<FileId>>,
@@ -60,6 +62,26 @@ pub fn Request.parse(list: Str, patterns: [Text]) -> Request {
   }
 
   photos = parse_photos(list)
+  Request.of(photos, photos.size, patterns)
+}
+
+// Adds sets that earlier runs delivered. One that shares a path with another is left out, as a
+// write there can't be told from the other's.
+pub fn Request.with_earlier(self, delivered: [Text]) -> Request {
+  var names = Set.of(@photos)
+  earlier = delivered.filter(name => not names.has(name))
+  var uses = Map<Text, Int>()
+  for path in (@photos + earlier).flat_map(name => @paths_for(name)) { uses.increment(path) }
+  for name in earlier {
+    if @paths_for(name).all(path => uses[path] == 1) { names.add(name) }
+  }
+
+  Request.of(names.keys(), @asked, @patterns) catch _ { panic("no two of these share a path") }
+}
+
+fn Request.of(photos: [Text], asked: Size, patterns: [Text]) -> Request {
+  proved require every name in photos { photos.count(each => each == name) == 1 }
+
   var by_path = Map<Text, FileId>(), by_folder = Map<Text, List<FileId>>()
   for photo, name in photos {
     for part, pattern in patterns {
@@ -73,7 +95,7 @@ pub fn Request.parse(list: Str, patterns: [Text]) -> Request {
     }
   }
 
-  Request { photos, patterns, by_path, by_folder }
+  Request { photos, asked, patterns, by_path, by_folder }
 }
 
 // Returns the file's path, relative to the work folder.
@@ -91,6 +113,8 @@ pub fn Request.files_of(self, photo: Size) -> List<FileId> {
   List.filled_by(@patterns.size, part => FileId { photo, part })
 }
 
-pub fn Request.paths_of(self, photo: Size) -> List<Text> {
-  @files_of(photo).map(file => @path_of(file))
+pub fn Request.paths_of(self, photo: Size) -> List<Text> { @paths_for(@photos[photo]) }
+
+pub fn Request.paths_for(self, name: Str) -> List<Text> {
+  @patterns.map(pattern => pattern.replace(placeholder, name))
 }
