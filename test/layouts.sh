@@ -39,3 +39,10 @@ begin "a name may have spaces, dashes and accents" '-n é $(x)'
 start_script 'read -r name; export_set "$name"' --check-timeout 1m --settle 10ms
 expect_exit 0
 test -f 'out/delivered/-n é $(x)/-n é $(x).jpg'
+
+begin "a file in the place of one set's folder costs only that set" a b
+for _ in first second; do
+  start_script 'echo failed > work/a; export_set a
+    export_set b; mkdir -p work/b; echo good > work/b/page' --file '{}/page'
+  expect_end 1 b a ""
+done
