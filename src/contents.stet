@@ -1,9 +1,15 @@
-// Compares files by their bytes. Their stats can't tell, since a program may put a time back.
+// Finds what's at a path, and compares files.
 import file_details
 import io
 
 const piece_bytes = 65_536
 
+// Returns none if nothing is there, even if that's because a file has taken a folder's place.
+pub fn stat_of(path: Path) -> io.Stat? {
+  io.stat_no_follow(path) catch io.Error { reason: :not_folder, .. } { none }
+}
+
+// This goes by their bytes. Their stats can't tell, since a program may put a time back.
 pub fn are_same(one: Path, other: Path) -> Bool {
   have_same_bytes(file_details.open_regular_file(one), file_details.open_regular_file(other))
 }

@@ -49,18 +49,14 @@ pub fn OutFolder.copy_path(self, photo: Str, path: Str) -> Path { inside(@checki
 
 // Whether an earlier run delivered the set, and it still has all its files.
 pub fn OutFolder.has_delivered(self, photo: Str, paths: [Text]) -> Bool {
-  paths.all(path => io.stat_no_follow(inside(@delivered(photo), path))?.kind == :file)
+  paths.all(path => contents.stat_of(inside(@delivered(photo), path))?.kind == :file)
 }
 
 // Returns the whole sets in delivered/, and passes over whatever else someone has put there.
 pub fn OutFolder.delivered_sets(self, request: Request) -> List<Text> {
   io.list_names("{@top}/delivered").filter(name => {
-    @has_delivered(name, request.paths_for(name)) catch io.Error {
-      reason: :denied | :invalid | :not_folder,
-      ..,
-    } {
-      false
-    }
+    paths = request.paths_for(name)
+    @has_delivered(name, paths) catch io.Error { reason: :denied | :invalid, .. } { false }
   })
 }
 
@@ -74,7 +70,7 @@ pub fn OutFolder.is_outdated(self, photo: Str, path: Str, work: Path) -> Bool {
     ours = file_details.metadata(delivered, false) else return false
     is_newer = theirs.kind is :file and ours.kind is :file and theirs.changed >= ours.changed
     is_newer and not contents.are_same(original, delivered)
-  } catch io.Error { reason: :denied | :invalid | :missing, .. } {
+  } catch io.Error { reason: :denied | :invalid | :missing | :not_folder, .. } {
     false
   }
 }
@@ -95,7 +91,7 @@ pub fn OutFolder.copy_in(self, photo: Str, paths: [Text], work: Path) {
 }
 
 pub fn OutFolder.copy_stats(self, photo: Str, paths: [Text]) -> List<io.Stat?> {
-  paths.map(path => io.stat_no_follow(@copy_path(photo, path)))
+  paths.map(path => contents.stat_of(@copy_path(photo, path)))
 }
 
 // Whether the copy has the same bytes as the set has in the work folder.

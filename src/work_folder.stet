@@ -7,6 +7,7 @@ import io
 import system
 import tasks
 import unix
+import ./contents
 import ./file_state { Pid }
 import ./processes { Inode }
 import ./progress { Progress }
@@ -26,7 +27,7 @@ pub type WorkFolder {
 pub fn WorkFolder.open(top: Path, request: Request) -> WorkFolder {
   io.make_folders(top)
   var work = WorkFolder { top, request, watch: file_watch.watch_tree(top, []) }
-  for file in request.files() { work.remember(file, io.stat_no_follow(work.path_of(file))) }
+  for file in request.files() { work.remember(file, contents.stat_of(work.path_of(file))) }
   work
 }
 
@@ -36,7 +37,7 @@ fn WorkFolder.path_of(self, file: FileId) -> Path {
 
 // One file that's out of reach can't be delivered, but that's no reason to give up on the rest.
 fn WorkFolder.stat(self, file: FileId) -> io.Stat? {
-  io.stat_no_follow(@path_of(file)) catch e {
+  contents.stat_of(@path_of(file)) catch e {
     if e.reason is not :denied | :invalid { fail e }
     Log.line("salvage: {e}")
     none
@@ -45,7 +46,13 @@ fn WorkFolder.stat(self, file: FileId) -> io.Stat? {
 
 // Returns none if Linux can't tell, as on a network disk.
 fn WorkFolder.is_open(self, file: FileId) -> Bool? {
-  io.is_open_for_writing(@path_of(file)) catch io.Error { reason: :denied | :invalid, .. } { none }
+  io.is_open_for_writing(@path_of(file)) catch e {
+    match e.reason {
+      :not_folder => false
+      :denied | :invalid => none
+      else => fail e
+    }
+  }
 }
 
 fn WorkFolder.remember(edit self, file: FileId, stat: io.Stat?) {
@@ -62,7 +69,10 @@ pub fn WorkFolder.is_regular_file(self, file: FileId) -> Bool { @known.get(file)
 // Passes on events until none has come for the time `quiet`.
 pub fn WorkFolder.hear(edit self, edit progress: Progress, quiet: Duration) {
   if @watch is none {
-    @watch = file_watch.watch_tree(@top, []) catch io.Error { reason: :missing, .. } { return }
+    @watch = file_watch.watch_tree(@top, []) catch io.Error { reason: :missing | :not_folder, .. } {
+      return
+    }
+
     @recover(edit progress)
   }
 
