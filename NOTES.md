@@ -1,6 +1,16 @@
 # Notes
 
 ## Open questions about the spec
+- **Should a set from an earlier run come back if only some of its files are rewritten?** It
+  doesn't, as files from before the run don't count. So an exporter that ends by retagging every
+  picture in the work folder makes all the earlier sets doubtful on each retry, unless that folder
+  is cleared between runs. The alternative is to trust the originals that match the delivered files.
+- **Should a retry's lists name an earlier set that it withdrew, though it wasn't asked for?** They
+  do, as doubtful or missing, or else it would be in no list and no longer delivered.
+- **Is it acceptable that only the check stops some half-written files, and nothing stops some mixed
+  sets?** README.md lists the cases, which are exceptions to rules 3 and 4. In each, what salvage
+  sees is also what a healthy export looks like. Closing them would mean holding more sets until an
+  exit with 0, against rules 6 and 8, or having the exporter say when a set is done.
 - **Does a helper's last file wait if it was finished before the helper ended?** No. If a helper
   closes a file and is still running `--settle` later, the file counts as finished, and the helper's
   end doesn't take that back (rule 6). So a helper that closes a half picture and is slow to die is
@@ -34,31 +44,37 @@
   one of its files. It's withdrawn at the start if it has lost a file, or if one of its files in the
   work folder has changed since the delivered one did, and is different. Clearing the work folder
   between runs, or retouching a delivered file, withdraws nothing.
-- The lists cover only the run's own photographs, and replace the last run's when it ends. If
-  salvage is killed, the exporter dies too, and running it with `true` as the exporter makes lists.
+- A set that the run didn't ask for is withdrawn only for what happens during the run, and not at
+  all if one of its files has the same path as another set's.
+- The lists cover the run's own photographs, and any earlier set that it withdrew and didn't deliver
+  again. They replace the last run's when it ends. If salvage is killed, the exporter dies too, and
+  running it with `true` as the exporter makes lists.
 - If the lists can't be saved, every photograph is printed with its outcome.
 - Opening a file to write counts as a rewrite, and so does changing its time. Reading it doesn't.
-- A set that's only partly rewritten waits until the exporter writes another photograph's file or
-  exits with 0. If it crashes first, the set is doubtful. That's so however soon the rewrite comes,
-  once the set has been whole. If a look saw which helper was rewriting it, the write has to be that
-  helper's, or one that shows that the export carried on from it.
+- A partly rewritten set that's still waiting at a crash is doubtful, however soon the rewrite came.
+  So is one that's waiting at an exit with 0, if leftover processes had to be killed, and one that
+  outlived the exporter had worked on the set.
 - A file that's renamed into place counts as if something had been written after it.
 - A crash also costs the files closed in the last `--settle`, if the exporter was writing from
   several processes at once, if they're in a folder that it had just made, or if events were lost.
   An exporter that crashes before the first look, 50 ms in, counts as several processes from when it
-  first wrote two files at once.
+  first wrote two files at once. Renaming one into place while another is being written counts too.
+- A crash also costs a file that the last look saw open, if its writer had a child that didn't
+  share it.
 - If events are lost while a helper's last file waits, it may wait until the exporter exits with 0.
 - A helper that has lost its parent before it's first seen counts as started by the exporter, along
   with all others like it. It shows that the export carried on only after another such helper.
 - A set that fails its check, or can't be copied, is tried again only if it changes. A check that
   changes the files fails the set, and anything that it leaves beside them is removed. A symbolic
   link or a pipe is never published.
+- A file in the place of a set's folder costs only that set. A run doesn't start if a set's path is
+  out of reach, as through a link that leaves the work folder.
 - Processes that the exporter leaves behind get `--settle` plus a second, and are then killed. One
   that's told to stop gets five seconds. SIGTERM and SIGHUP act as Ctrl-C does, and salvage then
   ends by that signal.
 - The exporter and the check share salvage's output. The exporter also gets its input, unless
   that's a terminal.
 - In the list, blank lines, repeats and spaces around a name are ignored. A name with a slash or a
-  control character is refused, and so is a request in which two files have the same path.
+  control character below U+0020 is refused, and so is a request in which two files share a path.
 - The output folder has to be empty or from a run with the same `--file` patterns, and apart from
   the work folder. One run uses it at a time.

@@ -55,26 +55,36 @@ doubtful. So a crash also costs the last set of each helper that ended well besi
 died.
 
 Salvage looks at the processes every 50 ms. If it can't tell who made a write, that write counts
-only once those other helpers have gone. If a helper ends and another starts between two looks, the
-new one counts as started later only if its parent is running as many children as before.
+only once those other helpers have gone, along with any child that was running beside the file's
+writer, since that may finish up after its parent has died. If a helper ends and another starts
+between two looks, the new one counts as started later only if its parent is running as many
+children as before.
 
-Only your check can catch the file of a helper that died in these cases, so have it read each
-picture to its end:
-- The exporter hands out more work after the death, or exits with 0. A helper that was started
-  within a look of the death may be taken for more work.
-- The helper held its file too briefly to be seen. That can be several tenths of a second if salvage
-  is falling behind, as with hundreds of thousands of writes a second.
-- The helper closed the file itself, and then ran for longer than `--settle`.
+Only your check can catch a half-written file in these cases, so have it read each picture to its
+end:
+- The exporter hands out more work after a helper's death, or exits with 0. A helper that was
+  started within a look of the death may be taken for more work.
+- A helper held its file too briefly to be seen. That can be several tenths of a second or more if
+  salvage is falling behind, or is copying a very large set.
+- The exporter itself died in a file that no look had seen, and a helper that had never written at
+  the same time as it wrote a file just afterward.
+- The exporter or a helper closed the file itself, as after an error, and then wrote another file or
+  ran for longer than `--settle`.
 
 ## When a set is rewritten
-A delivered set is withdrawn as soon as the exporter touches it. If only some of a whole set's files
-are rewritten, it waits until the exporter writes another photograph's file or exits with 0. In a
-parallel export, that has to show that the rewriting helper moved on, in the same way as above. At
-the start and end of each run, a delivered file is also compared with its original, if that has
-changed since.
+A delivered set is withdrawn as soon as the exporter touches it. That goes for an earlier run's set
+too, even if this run didn't ask for it, and if it isn't delivered again it's added to the lists. At
+the start and end of each run, a requested set's delivered files are also compared with their
+originals, if those have changed since.
+
+If only some of a whole set's files are rewritten, it waits until it's whole again and the exporter
+then writes another photograph's file or exits with 0. In a parallel export, that write has to show
+that the rewriting helper moved on, in the same way as above.
 
 A new picture can still go out beside an old preview in these cases:
 - The exporter goes on to another photograph between the two, as when it redoes all pictures first.
+  A write by another of its threads looks the same.
+- The set had never been whole, so the new picture was taken for part of the first version.
 - No look saw which helper was rewriting the set, so another helper's write ended the wait. Salvage
   may then take the start of that set's next rewrite for the end of this one.
 - The rewrite came within `--settle` of a file whose close wasn't heard, as in a folder that had
@@ -83,7 +93,8 @@ A new picture can still go out beside an old preview in these cases:
 ## What's proved, and what's tested
 Proved, with where each proof stops:
 - Each requested photograph goes in exactly one of the three lists, and in the retry list unless it
-  was delivered. Writing the lists to their files is only tested.
+  was delivered. Writing the lists to their files is only tested, and so is that a set that's listed
+  as delivered is in delivered/.
 - The call that publishes a set is made only for a check that exited with 0, only while all of the
   set's files count as finished, and only after its copy was found to match the work folder. The
   comparison of two files says yes exactly when their bytes are the same, if neither changes
@@ -104,16 +115,17 @@ Proved, with where each proof stops:
   exit with 0 that leaves no process behind finishes every closed file.
 
 The last three are about what salvage has recorded. Reading inotify and /proc, counting the writes,
-telling one writer from several, and which files are marked as waiting are only tested. So is all
-that's said of a kill, a power cut or a second run.
+telling one writer from several, telling a crash from an exit with 0, and which files are marked as
+waiting are only tested. So is all that's said of a kill, a power cut, a second run or processes
+that the exporter leaves behind.
 
 Checked as it runs: when a check ends, its copy must have the stats that it had before, and the same
 bytes as the work folder. A check that changes a file and then restores it exactly isn't noticed.
 
 The tests in src/ cut the power and fail the disk at each step of publishing, to show that a set
 appears whole or not at all. Others compare generated exports with what really happened to each
-version of each file: by one process, by parallel helpers that rewrite sets and are killed, and in
-two or three runs of the whole program on the same folders. The scripts in test/ use real crashes,
-signals, parallel workers, `xargs -P`, lost events and 2,000 photographs. In runs by hand, 2,000
-sets of 4 MB from four workers took 24 s and under 20 MB of memory, with a check that did nothing.
-About 4 s of that is comparing bytes.
+version of each file: by one process, by parallel helpers that rewrite sets and are killed, by
+families of processes in which any one dies, and in two or three runs of the whole program on the
+same folders. The scripts in test/ use real crashes, signals, parallel workers, `xargs -P`, lost
+events and 2,000 photographs. In runs by hand, 2,000 sets of 4 MB from four workers took 24 s and
+under 20 MB of memory, with a check that did nothing. About 4 s of that is comparing bytes.
