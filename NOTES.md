@@ -5,21 +5,6 @@
   doesn't, as files from before the run don't count. So an exporter that ends by retagging every
   picture in the work folder makes all the earlier sets doubtful on each retry, unless that folder
   is cleared between runs. The alternative is to trust the originals that match the delivered files.
-- **Should a retry's lists name an earlier set that it withdrew, though it wasn't asked for?** They
-  do, as doubtful or missing, or else it would be in no list and no longer delivered.
-- **Is it acceptable that only the check stops some half-written files, and nothing stops some mixed
-  sets?** README.md lists the cases, which are exceptions to rules 3 and 4. In each, what salvage
-  sees is also what a healthy export looks like. Closing them would mean holding more sets until an
-  exit with 0, against rules 6 and 8, or having the exporter say when a set is done.
-- **Does a helper's last file wait if it was finished before the helper ended?** No. If a helper
-  closes a file and is still running `--settle` later, the file counts as finished, and the helper's
-  end doesn't take that back (rule 6). So a helper that closes a half picture and is slow to die is
-  left to the check.
-- **Is adding to a file of a set that has just become whole a rewrite?** Yes, since it can't be told
-  from the start of a new version. So if an exporter reopens a set's last file to add to it, the set
-  waits for the next photograph's first write, and a crash before that makes it doubtful.
-- **What if an original changes between two runs?** Salvage can't tell that from a rewrite that the
-  last run was killed too soon to hear, so it withdraws the set (rule 4).
 
 ## Rules that must always hold
 1. A client never sees part of a set, even if salvage is killed or the power fails.
@@ -34,6 +19,7 @@
 8. A parallel export's sets are published as it goes, and a crash costs only its last few.
 
 ## Other rules
+- The half-written files and mixed sets that README.md lists are accepted limits on rules 3 and 4.
 - Any exit but 0 is a crash, and so is being stopped by salvage.
 - Removing a file is a rewrite, so the set is withdrawn.
 - A set with only some of its files is doubtful. Missing means that this run left none of them.
@@ -51,6 +37,9 @@
   running it with `true` as the exporter makes lists.
 - If the lists can't be saved, every photograph is printed with its outcome.
 - Opening a file to write counts as a rewrite, and so does changing its time. Reading it doesn't.
+- Adding to a file of a whole set is a rewrite, even if the set has only just become whole.
+- If a helper closes a file and is still running `--settle` later, the file stays finished when the
+  helper ends.
 - A partly rewritten set that's still waiting at a crash is doubtful, however soon the rewrite came.
   So is one that's waiting at an exit with 0, if leftover processes had to be killed, and one that
   outlived the exporter had worked on the set.
