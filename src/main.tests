@@ -164,10 +164,9 @@ test "a smaller second run follows the sets that it didn't ask for" {
   io.save("photos", "b")
   is_whole = each(true, false)
   code = export(["b.jpg", "b.txt", "a.jpg", "a.txt"].first_items(if is_whole { 4 } else { 3 }))
-  expect Exec.calls.count(call => call.has("./out/checking/a/a.jpg"))
-    == if is_whole { 2 } else { 1 }
-  expect io.exists("out/delivered/a") == is_whole and code == if is_whole { 0 } else { 1 }
-  expect listed("delivered") == ["b"] and listed("retry").has("a") == not is_whole
+  expect Exec.calls.count(call => call.has("./out/checking/a/a.jpg")) == 2
+  expect code == 0 and io.list_names("out/delivered") == ["a", "b"]
+  expect listed("delivered") == ["b"] and listed("retry") == []
 }
 
 test "a run leaves alone the sets that it neither asks for nor writes, and anything else there" {
