@@ -292,6 +292,8 @@ type Step =
   | export(Name)
   | spoil(Name)     // It writes a whole set that the check will refuse.
   | touch_up(Name)  // It writes just the picture.
+  | retag           // It touches up every picture in the work folder.
+  | remove_caption(Name)
   | pause(Pause)
 
 type Start =
@@ -301,15 +303,21 @@ type Start =
 
 type Finish = succeed | crash_idle | crash_in_picture(Name) | crash_in_caption(Name)
 
-data Run { start: Start, steps: Steps, finish: Finish }
+// What someone does to the files before a run.
+type Meddling = clear_work | change_caption(Name) | retouch_delivered_caption(Name)
+
+data Run { start: Start, meddling: Meddling?, steps: Steps, finish: Finish }
 type Steps = List<Step> where it.size <= 8
 type Runs = List<Run> where 2 <= it.size <= 3
 
 // What has really happened to one photograph. Its files are in the fake disk.
 data Truth {
-  is_kept: Bool = false,      // An earlier run delivered it, and it hasn't been touched since.
-  is_exported: Bool = false,  // This run has written all of it, and left none of it open.
-  is_waiting: Bool = false,   // Its picture is new, and nothing else has been written since.
+  // What an earlier run delivered, until the exporter touches the set.
+  kept: List<Text?>? = none,
+  // Each of its files is either whole and this run's, or the same as the one that was delivered.
+  is_exported: Bool = false,
+  is_waiting: Bool = false,  // Its picture is new, and nothing else has been written since.
+  is_changed: Bool = false,  // Its original caption has changed since it was delivered.
 }
 
 type Studio {
@@ -332,19 +340,21 @@ fn is_spoiled(name: Str) -> Bool {
 
 fn Studio.is_fit(self, name: Str) -> Bool {
   truth = @photos[name]
-  truth.is_kept or truth.is_exported and not truth.is_waiting and not is_spoiled(name)
+  truth.kept is not none or truth.is_exported and not truth.is_waiting and not is_spoiled(name)
 }
+
+fn Studio.latest(self, name: Str) -> List<Text?> { @photos[name].kept else set_in("work", name) }
 
 fn Studio.fit_sets(self) -> List<Text> { @photos.keys().filter(name => @is_fit(name)) }
 
 fn Studio.note_fit_versions(edit self) {
-  for name in @fit_sets() { @fit_versions.add(set_in("work", name)) }
+  for name in @fit_sets() { @fit_versions.add(@latest(name)) }
 }
 
 // Leaves a file open with half of its contents. All versions have the same size.
 fn Studio.begin_file(edit self, name: Str, extension: Str, word: Str = "new") -> io.File {
   for other, edit truth in @photos {
-    if other == name { truth.is_kept = false } else { truth.is_waiting = false }
+    if other == name { truth.kept = none } else { truth.is_waiting = false }
   }
 
   @version += 1
@@ -368,7 +378,7 @@ fn Studio.expect_sound(self, is_up_to_date: Bool) {
   for name in @photos.keys().filter(name => Fs.is_folder("out/delivered/{name}")) {
     files = set_in("out/delivered/{name}", name)
     expect @fit_versions.has(files)
-    if is_up_to_date { expect files == set_in("work", name) }
+    if is_up_to_date { expect files == @latest(name) }
   }
 }
 
@@ -380,8 +390,19 @@ fn Studio.take_step(edit self, step: Step) {
       @photos[name.text] = Truth { is_exported: true }
     }
     :touch_up(name) => {
+      if @photos[name.text].kept is some(delivered) {
+        @photos[name.text].is_exported = set_in("work", name.text)[1] == delivered[1]
+      }
+
       @write(name.text, "jpg")
       @photos[name.text].is_waiting = true
+    }
+    :retag => for name in Name.all {
+      if Fs.files.has("work/{name.text}.jpg") { @take_step(:touch_up(name)) }
+    }
+    :remove_caption(name) => {
+      io.remove("work/{name.text}.txt")
+      @photos[name.text].is_exported = false
     }
     :pause(pause) => {
       _ = tasks.sleep(pause.time)
@@ -415,12 +436,37 @@ fn Studio.act(edit self, steps: [Step], finish: Finish) {
   @note_fit_versions()
 }
 
-fn Studio.prepare(edit self, start: Start) {
-  for name in @photos.keys() { @photos[name] = Truth { is_kept: @is_fit(name) } }
+fn Studio.meddle(edit self, meddling: Meddling) {
+  match meddling {
+    :clear_work => io.remove_tree("work")
+    :change_caption(name) => if io.exists("work/{name.text}.txt") {
+      io.save("work/{name.text}.txt", "changed before run {@runs}")
+      @photos[name.text].is_changed = true
+    }
+    :retouch_delivered_caption(name) => if edit @photos[name.text].kept is some(delivered) {
+      delivered[1] = "retouched before run {@runs}"
+      io.save("out/delivered/{name.text}/{name.text}.txt", "retouched before run {@runs}")
+      @photos[name.text].is_changed = false
+    }
+  }
+}
+
+fn Studio.prepare(edit self, start: Start, meddling: Meddling?) {
+  for name, truth in copy @photos {
+    kept = if @is_fit(name) { @latest(name) } else { none }
+    @photos[name] = Truth { kept, is_changed: truth.kept is not none and truth.is_changed }
+  }
+
+  if meddling is some(deed) { @meddle(deed) }
   if start is :after_kill(name) and io.exists("work") { @write(name.text, "jpg") }
   is_retry = start is :retry and io.exists("out/lists")
   @asked = if is_retry { listed("retry") } else { @photos.keys() }
   io.save("photos", @asked.join("\n"))
+  for name in @asked {
+    if @photos[name].is_changed and io.exists("work/{name}.txt") { @photos[name].kept = none }
+  }
+
+  @note_fit_versions()
 }
 
 fn listed(list: Str) -> List<Text> {
@@ -429,7 +475,7 @@ fn listed(list: Str) -> List<Text> {
 
 fn Studio.run(edit self, run: Run) {
   @runs += 1
-  @prepare(run.start)
+  @prepare(run.start, run.meddling)
 
   // A crash with no file open comes late enough to cost nothing.
   var steps = copy run.steps
@@ -439,6 +485,7 @@ fn Studio.run(edit self, run: Run) {
   var time = 100ms * (steps.size + 1)
   for step in steps {
     if step is :pause(pause) { time += pause.time }
+    if step is :retag { time += 200ms }
   }
 
   register_exporter(time, if run.finish is :succeed { 0 } else { 1 })
@@ -458,5 +505,14 @@ test "run after run, just the latest whole and passed version of each set is del
   runs: Runs,
 ) {
   var studio = Studio {}
+  for run in runs { studio.run(run) }
+}
+
+type LaterRuns = List<Run> where 1 <= it.size <= 2
+
+test "the same holds after a run that has delivered every set" (runs: LaterRuns) {
+  var studio = Studio {}
+  steps: List<Step> = Name.all.map(name => Step.export(name))
+  studio.run(Run { start: :again, meddling: none, steps, finish: :succeed })
   for run in runs { studio.run(run) }
 }

@@ -1,3 +1,5 @@
+import ./photo { Outcome }
+
 const settle = 250ms
 const exporter = 7
 
@@ -385,4 +387,55 @@ test "a clean exit delivers just the whole sets" (steps: List<Step>) {
   studio.bench.progress.end(:succeeded)
   for edit truth in studio.photos { truth.is_left = true }
   expect studio.deliver() == [0, 1, 2].filter(photo => studio.photos[photo].is_whole())
+}
+
+type Event =
+  | step(Step)
+  | find(PhotoNumber, PartNumber)
+  | hold(PhotoNumber, PartNumber, by_helper: Bool)
+  | look_with_helper(ms: u8)
+
+fn Studio.undergo(edit self, event: Event) {
+  helper = 8
+  match event {
+    :step(:deliver) => _ = @bench.deliver()
+    :step(step) => @play([step])
+    :find(photo, part) => @bench.see(photo, part, :found)
+    :hold(photo, part, by_helper) => {
+      @bench.see(photo, part, :held([if by_helper { helper } else { exporter }]))
+    }
+    :look_with_helper(ms) => @bench.wait(Duration.from_ms(ms), running: [exporter, helper])
+  }
+}
+
+fn Studio.outcomes(edit self) -> List<Outcome> {
+  _ = @bench.deliver()
+  @bench.progress.photos.map(set => set.outcome())
+}
+
+test "touching up an earlier run's set goes just as if this run had delivered it" (
+  events: List<Event>,
+) {
+  var same_run = Studio {}, retry = Studio {}
+  for photo in 0..3 { same_run.bench.write(photo) }
+  retry.bench.progress = Progress.new([true; 3], 2, settle)
+  same_run.look(settle)
+  retry.look(settle)
+  expect retry.outcomes() == same_run.outcomes()
+
+  for event in events {
+    // Only this may differ, since clearing away an earlier run's originals withdraws nothing.
+    if event is :step(:remove(photo, _)) and retry.bench.progress.photos[photo].stage is :kept {
+      continue
+    }
+
+    same_run.undergo(event)
+    retry.undergo(event)
+    if event is :step(:deliver) { expect retry.outcomes() == same_run.outcomes() }
+  }
+
+  ending = each(Ending.succeeded, :crashed, :left_processes(retry.bench.now))
+  same_run.bench.progress.end(ending)
+  retry.bench.progress.end(ending)
+  expect retry.outcomes() == same_run.outcomes()
 }
