@@ -1,10 +1,7 @@
 # Notes
 
 ## Open questions about the spec
-- **Should a set from an earlier run come back if only some of its files are rewritten?** It
-  doesn't, as files from before the run don't count. So an exporter that ends by retagging every
-  picture in the work folder makes all the earlier sets doubtful on each retry, unless that folder
-  is cleared between runs. The alternative is to trust the originals that match the delivered files.
+None.
 
 ## Rules that must always hold
 1. A client never sees part of a set, even if salvage is killed or the power fails.
@@ -17,26 +14,34 @@
 7. If a helper's death ends the export, the file that it was seen writing is never delivered, even
    briefly.
 8. A parallel export's sets are published as it goes, and a crash costs only its last few.
+9. Touching up a set that an earlier run delivered costs no more than if this run had delivered it,
+   so long as its other originals are unchanged.
+10. A file that this run didn't write goes out only if it has the very bytes that were delivered
+    before.
 
 ## Other rules
 - The half-written files and mixed sets that README.md lists are accepted limits on rules 3 and 4.
 - Any exit but 0 is a crash, and so is being stopped by salvage.
 - Removing a file is a rewrite, so the set is withdrawn.
-- A set with only some of its files is doubtful. Missing means that this run left none of them.
-- Files that are in the work folder when a run begins don't count until the exporter writes them.
-  Salvage never changes that folder, so if an exporter skips files that exist, remove the doubtful
-  ones before the second run.
+- A set with only some of its files is doubtful. Missing means that it has none that count.
+- If a set isn't in delivered/ when a run begins, its old files don't count until the exporter
+  writes them. Salvage never changes the work folder, so if an exporter skips files that exist,
+  remove the doubtful ones before the second run.
 - A set that an earlier run delivered stays delivered, with no new check, until the exporter writes
   one of its files. It's withdrawn at the start if it has lost a file, or if one of its files in the
-  work folder has changed since the delivered one did, and is different. Clearing the work folder
-  between runs, or retouching a delivered file, withdraws nothing.
+  work folder has changed since the delivered one did, and is different. Clearing away its
+  originals, before or during a run, or retouching a delivered file, withdraws nothing.
+- Once the exporter has touched such a set, it's this run's, so removing any of its files is a
+  rewrite. If an untouched file was retouched in delivered/, its original differs, so the set is
+  doubtful and stays in withdrawn/.
 - A set that the run didn't ask for is withdrawn only for what happens during the run, and not at
   all if one of its files has the same path as another set's.
 - The lists cover the run's own photographs, and any earlier set that it withdrew and didn't deliver
   again. They replace the last run's when it ends. If salvage is killed, the exporter dies too, and
   running it with `true` as the exporter makes lists.
 - If the lists can't be saved, every photograph is printed with its outcome.
-- Opening a file to write counts as a rewrite, and so does changing its time. Reading it doesn't.
+- Opening a file to write counts as writing it, and so does changing its time, for rule 10 too.
+  Reading it doesn't.
 - Adding to a file of a whole set is a rewrite, even if the set has only just become whole.
 - If a helper closes a file and is still running `--settle` later, the file stays finished when the
   helper ends.

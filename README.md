@@ -81,6 +81,10 @@ If only some of a whole set's files are rewritten, it waits until it's whole aga
 then writes another photograph's file or exits with 0. In a parallel export, that write has to show
 that the rewriting helper moved on, in the same way as above.
 
+An earlier run's set goes the same way, so a retry can end by retagging every picture. Each file
+that the exporter didn't touch counts as finished if its original has the same bytes as the
+delivered one. If that original is absent or different, the set is doubtful.
+
 A new picture can still go out beside an old preview in these cases:
 - The exporter goes on to another photograph between the two, as when it redoes all pictures first.
   A write by another of its threads looks the same.
@@ -96,11 +100,14 @@ Proved, with where each proof stops:
   was delivered. Writing the lists to their files is only tested, and so is that a set that's listed
   as delivered is in delivered/.
 - The call that publishes a set is made only for a check that exited with 0, only while all of the
-  set's files count as finished, and only after its copy was found to match the work folder. The
-  comparison of two files says yes exactly when their bytes are the same, if neither changes
-  meanwhile. That the check and the comparison are given the right files is only tested.
+  set's files count as finished or are an earlier run's, and only after its copy was found to match
+  the work folder. Each of an earlier run's files must also have been found to match the withdrawn
+  set. The comparison of two files says yes exactly when their bytes are the same, if neither
+  changes meanwhile. That the check and the comparison are given the right files is only tested,
+  and so is that a set whose originals match does come back.
 - Once a change to a published set has been noticed, it no longer counts as delivered, and a check
-  that was under way no longer counts. Noticing the change and moving the set out are only tested.
+  that was under way no longer counts. The same goes for an earlier run's set, except that a removed
+  original leaves it delivered. Noticing the change and moving the set out are only tested.
 - A set that's marked as partly rewritten is neither checked nor counted as newly delivered. Which
   sets are marked, and for how long, is only tested.
 - No event makes a file count as finished. The call that does is made only at a look that found the
@@ -116,8 +123,8 @@ Proved, with where each proof stops:
 
 The last three are about what salvage has recorded. Reading inotify and /proc, counting the writes,
 telling one writer from several, telling a crash from an exit with 0, and which files are marked as
-waiting are only tested. So is all that's said of a kill, a power cut, a second run or processes
-that the exporter leaves behind.
+waiting are only tested. So is all else that's said of a kill, a power cut, a second run or
+processes that the exporter leaves behind.
 
 Checked as it runs: when a check ends, its copy must have the stats that it had before, and the same
 bytes as the work folder. A check that changes a file and then restores it exactly isn't noticed.

@@ -7,7 +7,7 @@ import system
 import tasks
 import ./out_folder { OutFolder }
 import ./progress { Progress }
-import ./request { Request }
+import ./request { FileId, Request }
 import ./work_folder { WorkFolder }
 
 pub data CheckOptions { program: cli.Setting, max_running: Size, time_limit: Duration }
@@ -54,9 +54,14 @@ pub fn Delivery.find_outdated(self, work: Path, edit progress: Progress) {
   })
 
   for file in delivered {
-    if @out.is_outdated(@request.photos[file.photo], @request.path_of(file), work) {
-      progress.observe(file, :found, Clock.monotonic())
-    }
+    name = @request.photos[file.photo]
+    path = @request.path_of(file)
+    if not @out.is_outdated(name, path, work) { continue }
+
+    // An original that merely had its mode changed also differs from a file that was retouched.
+    is_rewritten =
+      progress.state_of(file) is not :inherited or @out.has_stats_of_original(name, path, work)
+    progress.observe(file, if is_rewritten { :found } else { :differs }, Clock.monotonic())
   }
 }
 
@@ -70,6 +75,37 @@ pub fn Delivery.finish(edit self, edit progress: Progress) {
   for photo in @copies.keys() { @discard_copy(photo) }
 }
 
+// Compares the inherited files of the sets that never got to a check, to give the right reason.
+pub fn Delivery.compare_waiting(self, work: Path, edit progress: Progress) {
+  for photo in 0..progress.photos.size {
+    if progress.photos[photo].outcome() is :doubtful(:half_rewritten | :unwritten(_)) {
+      disown(@differing_files(photo, work, progress), edit progress)
+    }
+  }
+}
+
+fn inherited_files(photo: Size, progress: Progress) -> List<FileId> {
+  progress.photos[photo].inherited_parts().map(part => FileId { photo, part })
+}
+
+// Returns the withdrawn set's inherited files whose originals can't be shown to be the same.
+fn Delivery.differing_files(self, photo: Size, work: Path, progress: Progress) -> List<FileId> {
+  inherited_files(photo, progress).filter(file => {
+    is_same = @out.has_same_original(@request.photos[photo], @request.path_of(file), work) catch e {
+      Log.line("salvage: {e}")
+      false
+    }
+
+    not is_same
+  })
+}
+
+fn disown(files: [FileId], edit progress: Progress) {
+  for file in files {
+    if progress.state_of(file) is :inherited { progress.observe(file, :differs, Clock.monotonic()) }
+  }
+}
+
 fn Delivery.withdraw(self, photo: Size, edit progress: Progress) {
   name = @request.photos[photo]
   @out.withdraw(name) catch e {
@@ -81,7 +117,10 @@ fn Delivery.withdraw(self, photo: Size, edit progress: Progress) {
 }
 
 fn Delivery.begin_check(edit self, photo: Size, edit work: WorkFolder, edit progress: Progress) {
+  // These are compared first, so that a rewrite which begins meanwhile is seen as one.
+  differing = @differing_files(photo, work.top, progress)
   work.verify(photo, edit progress)
+  disown(differing, edit progress)
   if progress.photos[photo].stage is :outdated { return progress.end_check(photo, none) }
   for file in @request.files_of(photo) {
     if not work.is_regular_file(file) {
@@ -138,7 +177,7 @@ fn Delivery.publish_if_passed(
   progress: Progress,
 ) -> Text? {
   proved require photo < progress.photos.size
-  proved require every file in progress.photos[photo].files { file is :finished }
+  proved require every file in progress.photos[photo].files { file is :finished | :inherited }
   claim before OutFolder.publish(_, published) {
     status is :exited(0) and published == @request.photos[photo]
   }
@@ -149,15 +188,25 @@ fn Delivery.publish_if_passed(
       and paths == @request.paths_of(photo)
   }
 
+  // A file that this run didn't write goes out only with the bytes that were delivered before.
+  claim before OutFolder.publish(_, published) {
+    last OutFolder.is_copy_of_withdrawn(_, compared, paths) returned true
+      and compared == published
+      and every part, file in progress.photos[photo].files {
+        file is :finished or paths.has(@request.path_of(FileId { photo, part }))
+      }
+  }
+
   claim (result is none) == (OutFolder.publish returned _)
 
   if refusal_of(status) is some(reason) { return reason }
   name = @request.photos[photo]
   files = @request.paths_of(photo)
+  inherited = inherited_files(photo, progress).map(file => @request.path_of(file))
   {
     @out.remove_strays(name, files)
     if @out.copy_stats(name, files) != @copies[photo] { return "the check changed its files" }
-    if not @out.is_true_copy(name, files, work) {
+    if not @out.is_true_copy(name, files, work) or not @out.is_copy_of_withdrawn(name, inherited) {
       return "the check changed its files, or the exporter did"
     }
 

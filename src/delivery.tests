@@ -123,6 +123,41 @@ test "a set isn't published if the exporter has changed it unheard, and kept its
   expect bench.finish() is :doubtful(_) and delivered() == []
 }
 
+// Delivers a's set, and has a second run touch up its picture.
+fn Bench.touch_up_in_retry(edit self) {
+  @export("a", "good")
+  _ = @finish()
+  @progress = Progress.new([true, false, false], 2, 250ms)
+  io.save("work/a.jpg", "tagged")
+  @work.hear(edit @progress, 5ms)
+  @delivery.advance(edit @work, edit @progress)
+  expect delivered() == []
+  @progress.end(:succeeded)
+}
+
+test "a file that this run didn't write goes out only with the bytes that were delivered before" {
+  var bench = Bench.new()
+  bench.touch_up_in_retry()
+  if each(true, false) {
+    edit_quietly("work/a.txt")
+    bench.delivery.advance(edit bench.work, edit bench.progress)
+  } else {
+    bench.delivery.advance(edit bench.work, edit bench.progress)
+    edit_quietly("work/a.txt")
+    edit_quietly("out/checking/a/a.txt")
+  }
+
+  expect bench.finish() is :doubtful(_) and delivered() == []
+}
+
+test "an inherited file that's being rewritten as it's compared begins a new version of its set" {
+  var bench = Bench.new()
+  bench.touch_up_in_retry()
+  io.save("work/a.txt", "for the next picture")
+  bench.delivery.advance(edit bench.work, edit bench.progress)
+  expect bench.progress.photos[0].is_half_rewritten()
+}
+
 test "a set isn't published if the check has put anything else in a file's place" {
   var bench = Bench.new()
   bench.export("a", "good")

@@ -7,7 +7,8 @@
 pub type Pid = Int
 
 pub type FileState =
-  | unwritten                 // It's absent, or was there before this run.
+  | unwritten                 // It's absent, or was there before this run and doesn't count.
+  | inherited                 // An earlier run delivered it, and this one hasn't touched it.
   | open(holders: List<Pid>)  // The holders are the processes that were last seen writing it.
   | closed(Close)             // It's closed, but perhaps by a crash.
   | finished
@@ -27,6 +28,7 @@ pub type Sighting =
   | removed
   | held(by: List<Pid>)  // It's open for writing now.
   | found                // It has changed, at some time up to now, and may well be closed.
+  | differs              // It's inherited, but its original isn't what was delivered.
 
 // One look at the exporter's processes.
 pub data Look {
@@ -52,7 +54,7 @@ pub fn FileState.after(self, sighting: Sighting, now: MonotonicTime, writes: Int
   holders: List<Pid> = match self {
     :open(holders) => holders
     :closed(close) => close.holders
-    :unwritten | :finished => []
+    :unwritten | :inherited | :finished => []
   }
 
   match sighting {
@@ -60,7 +62,7 @@ pub fn FileState.after(self, sighting: Sighting, now: MonotonicTime, writes: Int
     :held(by) => :open(by)
     :closed | :renamed_in => :closed(Close { at: now, holders, writes_before: writes })
     :found => :closed(Close { at: now, holders, writes_before: none })
-    :removed => :unwritten
+    :removed | :differs => :unwritten
   }
 }
 

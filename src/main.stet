@@ -96,11 +96,10 @@ fn prepare(options: Options) -> Runner {
     time_limit: options.check_timeout else forever,
   }
 
-  Runner {
-    work: WorkFolder.open(work_path, wanted),
-    progress: Progress.new(kept, wanted.patterns.size, options.settle),
-    delivery: Delivery.new(out, wanted, check),
-  }
+  work = WorkFolder.open(work_path, wanted)
+  var progress = Progress.new(kept, wanted.patterns.size, options.settle)
+  work.report_cleared(edit progress)
+  Runner { work, progress, delivery: Delivery.new(out, wanted, check) }
 }
 
 fn explain(doubt: Doubt, photo: Size, wanted: Request) -> Text {

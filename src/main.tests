@@ -274,6 +274,52 @@ test "what's written after the exporter's death vouches for nothing" {
   expect listed("doubtful") == ["a", "b"]
 }
 
+// Delivers a's set, and makes a second run on it, in which the exporter does `act`.
+fn retry(code: Int, before: fn() fails io.Error, act: concurrent fn() fails io.Error) {
+  io.save("photos", "a\nb")
+  _ = export(["a.jpg", "a.txt"])
+  _ = tasks.sleep(1s)
+  before()
+  Stdout.out = []
+  register_exporter(5s, code)
+  _ = tasks.all(
+    () => main(),
+    () => {
+      _ = tasks.sleep(1s)
+      act()
+    },
+  )
+}
+
+fn retouch(file: Str) { io.save("out/delivered/a/{file}", "retouched") }
+
+test "a touched-up set is doubtful for its differing file, unchecked, however the exporter ends" {
+  retry(each(0, 1), () => retouch("a.txt"), () => io.save("work/a.jpg", "tagged"))
+  expect printed().starts_with("doubtful a: this run left no a.txt\n")
+  expect Exec.calls.count(call => call[0] == "check") == 1
+}
+
+test "a set whose old originals are of no use doesn't wait, once all of it has been written" {
+  is_cleared = each(true, false)
+  retry(
+    1,
+    () => if is_cleared { io.remove_tree("work") } else { retouch("a.txt") },
+    () => {
+      for file in ["a.jpg", "b.jpg"] { io.save("work/{file}", "new") }
+      if not is_cleared { _ = tasks.sleep(1s) }
+      io.save("work/a.txt", "new")
+    },
+  )
+
+  expect listed("delivered") == ["a"]
+}
+
+test "a retouched file isn't replaced by an original that has only had its mode changed" {
+  retry(0, () => retouch("a.jpg"), () => file_details.chmod("work/a.jpg", 0o600))
+  expect printed().starts_with("doubtful a: this run left no a.jpg\n")
+  expect io.read_text("out/withdrawn/a/a.jpg") == "retouched"
+}
+
 // The rest plays generated runs on the same folders.
 table Name | text: Str {
   a        | "a"

@@ -75,6 +75,18 @@ pub fn OutFolder.is_outdated(self, photo: Str, path: Str, work: Path) -> Bool {
   }
 }
 
+// Whether a delivered file still has its original's size and time, as it did when it was copied.
+pub fn OutFolder.has_stats_of_original(self, photo: Str, path: Str, work: Path) -> Bool {
+  theirs = contents.stat_of(inside(work, path)) else return false
+  ours = contents.stat_of(inside(@delivered(photo), path)) else return false
+  ours.size == theirs.size and ours.modified == theirs.modified
+}
+
+// Whether a withdrawn set's file has the same bytes as its original.
+pub fn OutFolder.has_same_original(self, photo: Str, path: Str, work: Path) -> Bool {
+  contents.are_same(inside(work, path), inside(@withdrawn(photo), path))
+}
+
 // Copies a set for its check. A link wouldn't do, since the exporter may rewrite a file in place.
 pub fn OutFolder.copy_in(self, photo: Str, paths: [Text], work: Path) {
   @discard_copy(photo)
@@ -97,6 +109,11 @@ pub fn OutFolder.copy_stats(self, photo: Str, paths: [Text]) -> List<io.Stat?> {
 // Whether the copy has the same bytes as the set has in the work folder.
 pub fn OutFolder.is_true_copy(self, photo: Str, paths: [Text], work: Path) -> Bool {
   paths.all(path => contents.are_same(@copy_path(photo, path), inside(work, path)))
+}
+
+// Whether these files of the copy have the same bytes as they had when the set was withdrawn.
+pub fn OutFolder.is_copy_of_withdrawn(self, photo: Str, paths: [Text]) -> Bool {
+  paths.all(path => contents.are_same(@copy_path(photo, path), inside(@withdrawn(photo), path)))
 }
 
 // Removes whatever a check has left beside the copy's files.

@@ -26,44 +26,63 @@ pub type Photo {
   versions: Versions,
   pub readonly stage: Stage,
 }
-  // A set is only checked, and only stays published, while all of its files are finished, and none
-  // is waiting to be rewritten.
+  // A set is only checked, and only stays published, while all of its files are finished or
+  // inherited, and none is waiting to be rewritten.
   claim if @stage is :checking | :published {
-    not @versions.is_mixed() and every file in @files { file is :finished }
+    not @versions.is_mixed() and every file in @files { file is :finished | :inherited }
   }
   // An earlier run's set only stays published while this run has written none of its files.
   claim if @stage is :kept {
-    every file in @files { file is :unwritten }
+    every file in @files { file is :unwritten | :inherited }
   }
 
 pub fn Photo.new(parts: Size, is_kept: Bool) -> Photo {
   Photo {
-    files: List.filled(parts, FileState.unwritten),
-    versions: Versions.new(parts),
+    files: List.filled(parts, if is_kept { FileState.inherited } else { :unwritten }),
+    versions: Versions.new(parts, is_kept),
     stage: if is_kept { :kept } else { :waiting },
   }
 }
 
+// An inherited file is taken on trust here. Delivery compares it with the one that was delivered.
 pub fn Photo.is_finished(self) -> Bool {
-  @files.all(file => file is :finished) and not @is_half_rewritten()
+  @files.all(file => file is :finished | :inherited) and not @is_half_rewritten()
 }
 
 pub fn Photo.is_ready(self) -> Bool { @stage is :waiting and @is_finished() }
 pub fn Photo.is_unsettled(self) -> Bool { @files.any(file => file is :open(_) | :closed(_)) }
 pub fn Photo.is_half_rewritten(self) -> Bool { @versions.is_mixed() }
 
+pub fn Photo.inherited_parts(self) -> List<Size> {
+  claim every part, file in @files { result.has(part) == (file is :inherited) }
+
+  List.filled_by(@files.size, part => Size(part)).filter(part => @files[part] is :inherited)
+}
+
 pub fn Photo.observe(edit self, part: Size, sighting: Sighting, now: MonotonicTime, writes: Int) {
   // Any sign of a change recalls a published set, and voids a check that's under way.
   claim if old @stage is :published { @stage is :recalled }
   claim if old @stage is :checking { @stage is :outdated }
-  claim @files[part] is not :finished
+  claim @files[part] is not :finished | :inherited
 
-  // Clearing away an earlier run's files changes nothing.
+  // Clearing away an earlier run's originals withdraws nothing, and any other sign of a change
+  // does.
+  claim if old @stage is :kept {
+    @stage == if sighting is :removed { :kept } else { :recalled }
+  }
+
   if sighting is :removed and @files[part] is :unwritten { return }
 
-  if @files[part] is :finished { @versions.settle(part) }
-  @versions.observe(part, sighting)
+  is_cleared = sighting is :removed and @stage is :kept
+  if is_cleared or sighting is :differs {
+    @versions.disown(part, @inherited_parts().filter(other => other != part))
+  } else {
+    if @files[part] is :finished { @versions.settle(part) }
+    @versions.observe(part, sighting)
+  }
+
   @files[part] = @files[part].after(sighting, now, writes)
+  if is_cleared { return }
   @stage = match @stage {
     :waiting | :refused(_) => :waiting
     :checking | :outdated => :outdated

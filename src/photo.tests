@@ -105,3 +105,21 @@ test "an earlier run's set stays until this run writes one of its files" {
   photo.see(0, :written)
   expect photo.stage is :recalled
 }
+
+test "a new picture waits for an earlier run's preview, even if the old picture was cleared away" {
+  var photo = Photo.new(2, true)
+  if each(true, false) { photo.see(0, :removed) }
+  photo.end_rewrite()
+  photo.finish(0)
+  photo.mark_withdrawn()
+  expect not photo.is_ready() and photo.outcome() == :doubtful(:half_rewritten)
+  photo.end_rewrite()
+  expect photo.is_ready() and photo.inherited_parts() == [1]
+}
+
+test "once all of an earlier run's originals are cleared away, the set is written as if new" {
+  var photo = Photo.new(3, true)
+  for part in 0..3 { photo.see(part, :removed) }
+  for part in [0, 1, 1, 0, 2] { photo.finish(part) }
+  expect photo.is_finished()
+}

@@ -67,7 +67,7 @@ pub fn Progress.observe(edit self, file: FileId, sighting: Sighting, now: Monoto
     }
   }
 
-  claim @state_of(file) is not :finished
+  claim @state_of(file) is not :finished | :inherited
   claim if @state_of(file) is :closed(close) { close.at == now }
 
   was_recalled = @photos[file.photo].stage is :recalled
@@ -93,7 +93,7 @@ pub fn Progress.observe(edit self, file: FileId, sighting: Sighting, now: Monoto
 
   match sighting {
     :written => @writing = file
-    :closed | :renamed_in | :removed | :found => if @writing == file { @writing = none }
+    :closed | :renamed_in | :removed | :found | :differs => if @writing == file { @writing = none }
     :held(pids) => {
       @helpers.see_held(file, pids)
       for pid in pids {

@@ -46,6 +46,7 @@ pub fn Runner.run(edit self, take exporter: Exporter, signals: SignalQueue) -> R
   }
 
   @delivery.finish(edit @progress)
+  @delivery.compare_waiting(@work.top, edit @progress)
   Report { outcomes: @progress.photos.map(photo => photo.outcome()), has_failed }
 }
 

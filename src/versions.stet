@@ -10,10 +10,11 @@ pub type Version =
   | whole
   | superseded  // It's whole, but another file of its set has been rewritten since.
 
-pub type Versions { pub readonly parts: List<Version>, was_whole: Bool = false }
+pub type Versions { pub readonly parts: List<Version>, was_whole: Bool }
 
-pub fn Versions.new(parts: Size) -> Versions {
-  Versions { parts: List.filled(parts, Version.partial) }
+pub fn Versions.new(parts: Size, is_whole: Bool) -> Versions {
+  version: Version = if is_whole { :whole } else { :partial }
+  Versions { parts: List.filled(parts, version), was_whole: is_whole }
 }
 
 pub fn Versions.is_mixed(self) -> Bool { @parts.any(version => version is :superseded) }
@@ -22,7 +23,7 @@ pub fn Versions.observe(edit self, part: Size, sighting: Sighting) {
   next: Version = match sighting {
     // A look can be ahead of the events, so this waits for the write or the close.
     :held(_) => return
-    :written | :removed => :partial
+    :written | :removed | :differs => :partial
     :found => :found
     :closed | :renamed_in => :whole
   }
@@ -35,6 +36,14 @@ pub fn Versions.observe(edit self, part: Size, sighting: Sighting) {
 
   @parts[part] = next
   if not @parts.has(:partial) { @was_whole = true }
+}
+
+// An earlier run's file is of no use, so writing it will be part of a rewrite of the `others` that
+// are left from that run. If none are, it will be part of a first version.
+pub fn Versions.disown(edit self, part: Size, others: [Size]) {
+  @parts[part] = :partial
+  for other in others { @parts[other] = :superseded }
+  if others.is_empty() { @was_whole = false }
 }
 
 // The file counts as finished, so any event from now on is a new change.

@@ -66,6 +66,15 @@ fn WorkFolder.remember(edit self, file: FileId, stat: io.Stat?) {
 
 pub fn WorkFolder.is_regular_file(self, file: FileId) -> Bool { @known.get(file)?.kind == :file }
 
+// Reports the originals of earlier runs' sets that were cleared away before this one.
+pub fn WorkFolder.report_cleared(self, edit progress: Progress) {
+  for file in @request.files() {
+    if progress.state_of(file) is :inherited and not @is_regular_file(file) {
+      progress.observe(file, :removed, Clock.monotonic())
+    }
+  }
+}
+
 // Passes on events until none has come for the time `quiet`.
 pub fn WorkFolder.hear(edit self, edit progress: Progress, quiet: Duration) {
   if @watch is none {

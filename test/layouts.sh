@@ -35,6 +35,11 @@ start_script 'export_set a; ln work/a.jpg link; touch -r link time; wait_for tes
 expect_end 0 a "" ""
 expect_same picture best "$(cat out/delivered/a/a.jpg)"
 
+echo "# and so is one of an earlier run's set"
+start_script 'echo fine 1<> link; touch -r time link'
+expect_end 0 a "" ""
+expect_same picture fine "$(cat out/delivered/a/a.jpg)"
+
 begin "a name may have spaces, dashes and accents" '-n é $(x)'
 start_script 'read -r name; export_set "$name"' --check-timeout 1m --settle 10ms
 expect_exit 0
