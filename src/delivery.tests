@@ -156,6 +156,7 @@ test "an inherited file that's being rewritten as it's compared begins a new ver
   io.save("work/a.txt", "for the next picture")
   bench.delivery.advance(edit bench.work, edit bench.progress)
   expect bench.progress.photos[0].is_half_rewritten()
+  expect bench.finish() == :doubtful(:left_open(1))
 }
 
 test "a set isn't published if the check has put anything else in a file's place" {

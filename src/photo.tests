@@ -120,6 +120,6 @@ test "a new picture waits for an earlier run's preview, even if the old picture 
 test "once all of an earlier run's originals are cleared away, the set is written as if new" {
   var photo = Photo.new(3, true)
   for part in 0..3 { photo.see(part, :removed) }
-  for part in [0, 1, 1, 0, 2] { photo.finish(part) }
+  for part in [0, 1, 1, 2] { photo.finish(part) }
   expect photo.is_finished()
 }

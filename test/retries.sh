@@ -72,3 +72,12 @@ echo "# then a touched set is checked again"
 run photos false touch work/b.jpg
 expect_printed 1 "doubtful b: the check failed with exit code 1" \
   "3 delivered, 1 doubtful, 0 missing"
+
+begin "the reason names the first original that's different or absent" a b
+start_script 'export_set a; export_set b'
+expect_end 0 "a b" "" ""
+echo retouched > out/delivered/a/a-small.jpg
+rm work/a.txt work/b.txt
+start touch work/a.jpg work/b.jpg
+expect_printed 1 "doubtful a: this run left no a-small.jpg" "doubtful b: this run left no b.txt" \
+  "0 delivered, 2 doubtful, 0 missing"
