@@ -40,6 +40,15 @@ start_script() {
   start "$@" sh -ec ". \"\$helpers\"; $script"
 }
 
+# start_pairs LIST CHECK EXPORTER...: starts salvage on sets of a picture and a caption.
+start_pairs() {
+  list=$1 check=$2
+  shift 2
+  "$PROGRAM" --photos "$list" --file '{}.jpg' --file '{}.txt' --work work --out out \
+    --check "$check" "$@" > printed &
+  salvage=$!
+}
+
 expect_same() {
   if [ "$2" != "$3" ]; then echo "$1: expected '$2', but got '$3'"; exit 1; fi
 }
@@ -48,6 +57,13 @@ expect_exit() {
   code=0
   wait "$salvage" || code=$?
   expect_same "exit code" "$1" "$code"
+}
+
+# expect_printed CODE LINE...
+expect_printed() {
+  expect_exit "$1"
+  shift
+  printf '%s\n' "$@" | diff - printed
 }
 
 # expect_end CODE DELIVERED DOUBTFUL MISSING

@@ -21,12 +21,7 @@ echo END >&3
 END
 }
 
-# run ARGUMENT...: starts salvage on sets of a picture and a caption.
-run() {
-  "$PROGRAM" --photos photos --file '{}.jpg' --file '{}.txt' --work work --out out --check true \
-    "$@" > printed &
-  salvage=$!
-}
+run() { start_pairs photos true "$@"; }
 
 # expect_open NAME...: just those sets are said to be doubtful, each because of its picture.
 expect_open() {

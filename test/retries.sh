@@ -5,22 +5,6 @@ set -eu
 export helpers="$(dirname "$0")/helpers"
 . "$helpers"
 
-# run LIST CHECK EXPORTER...: starts salvage on sets of a picture and a caption.
-run() {
-  list=$1 check=$2
-  shift 2
-  "$PROGRAM" --photos "$list" --file '{}.jpg' --file '{}.txt' --work work --out out \
-    --check "$check" "$@" > printed &
-  salvage=$!
-}
-
-# expect_printed CODE LINE...
-expect_printed() {
-  expect_exit "$1"
-  shift
-  printf '%s\n' "$@" | diff - printed
-}
-
 # begin_crashed TITLE: begins a case with a run that delivers a and b, and crashes in c.
 begin_crashed() {
   begin "$1" a b c d
@@ -32,18 +16,19 @@ while read -r name; do
 done < "$1"
 for picture in work/*.jpg; do echo tag >> "$picture"; done
 END
-  run photos true sh export.sh photos c
+  start_pairs photos true sh export.sh photos c
   expect_printed 1 "doubtful c: c.jpg may have been open at the end" \
     "2 delivered, 1 doubtful, 1 missing"
 }
 
 begin_crashed "a retry finishes the job though it touches every picture"
-run out/lists/retry.txt true sh -c '. "$helpers"; export_set c; export_set d; touch work/*.jpg'
+start_pairs out/lists/retry.txt true sh -c '. "$helpers"
+  export_set c; export_set d; touch work/*.jpg'
 expect_printed 0 "2 delivered, 0 doubtful, 0 missing"
 expect_same delivered "a b c d" "$(ls out/delivered | xargs)"
 
 begin_crashed "a retry finishes the job though it retags every picture"
-run out/lists/retry.txt true sh export.sh out/lists/retry.txt nobody
+start_pairs out/lists/retry.txt true sh export.sh out/lists/retry.txt nobody
 expect_printed 0 "2 delivered, 0 doubtful, 0 missing"
 expect_same delivered "a b c d" "$(ls out/delivered | xargs)"
 expect_same withdrawn "" "$(ls out/withdrawn)"
@@ -51,25 +36,25 @@ expect_same withdrawn "" "$(ls out/withdrawn)"
 echo "# then a retagged set is doubtful if its caption is gone, or has changed"
 echo a > only-a
 echo "another caption" > work/c.txt
-run only-a true sh -c 'cat out/delivered/a/a.jpg out/delivered/a/a.txt
+start_pairs only-a true sh -c 'cat out/delivered/a/a.jpg out/delivered/a/a.txt
   rm work/b.txt
   for name in a b c; do echo again >> "work/$name.jpg"; done'
 expect_printed 1 top rest tag caption "doubtful b: this run left no b.txt" \
   "doubtful c: this run left no c.txt" "1 delivered, 2 doubtful, 0 missing"
 
 echo "# then a crash costs just the retagged set that the exporter hadn't moved on from"
-run only-a true sh -c 'sleep 0.3; echo more >> work/d.jpg; echo more >> work/a.jpg
+start_pairs only-a true sh -c 'sleep 0.3; echo more >> work/d.jpg; echo more >> work/a.jpg
   sleep 0.8; kill -KILL $$'
 expect_printed 1 "doubtful a: the exporter ended as it was rewriting the set" \
   "0 delivered, 1 doubtful, 0 missing"
 
 echo "# then clearing the work folder withdraws nothing"
 printf '%s\n' a b c > abc
-run photos true sh -c 'rm work/*; . ./export.sh' sh abc nobody
+start_pairs photos true sh -c 'rm work/*; . ./export.sh' sh abc nobody
 expect_printed 0 "4 delivered, 0 doubtful, 0 missing"
 
 echo "# then a touched set is checked again"
-run photos false touch work/b.jpg
+start_pairs photos false touch work/b.jpg
 expect_printed 1 "doubtful b: the check failed with exit code 1" \
   "3 delivered, 1 doubtful, 0 missing"
 

@@ -1,0 +1,68 @@
+// Ends an export that salvage has fallen behind, as it does while it copies a large set.
+import cli
+import clock { FakeRandom }
+import exec { FakeExec, FakeStreams, Scripts }
+import file_details
+import net
+import system { Disks, FakeDisk, FakeEnv }
+import unix { FakeWatch }
+import ./delivery { CheckOptions }
+import ./out_folder { OutFolder }
+import ./request { Request }
+
+with Fs, Disk, Disks, FileInfo, FileControl = FakeDisk.new(),
+  Watch = FakeWatch.new(),
+  Exec, Scripts = FakeExec.new(),
+  Net = FakeStreams.new(),
+  Env = FakeEnv { arguments: ["--check", "check"] },
+  Random = FakeRandom.new()
+
+data Arguments { check: cli.Setting }
+
+Arguments is cli.Cli
+
+type Way = write | rename | link
+
+fn Way.put(self, file: Str) {
+  draft: Path = if self is :write { "work/{file}" } else { "./{file}" }
+  opened = io.open_to_write(draft)
+  opened.add("whole")
+  opened.close()
+  if self is :rename { io.rename(draft, "work/{file}") }
+  if self is :link { file_details.make_hard_link(draft, "work/{file}") }
+}
+
+// Exports sets a and b, with each of the ways for each file, and stops hearing at each point.
+fn fall_behind(ways: [Way]) -> Runner {
+  wanted = Request.parse("a\nb\nc", ["\{}.jpg", "\{}.txt"])
+  check = CheckOptions { program: cli.given<Arguments>().check, max_running: 2, time_limit: 1m }
+  var runner = Runner {
+    work: WorkFolder.open("work", wanted),
+    progress: Progress.new([false; 3], 2, 250ms),
+    delivery: Delivery.new(OutFolder.open("out", wanted.patterns), wanted, check),
+  }
+
+  heard = each(0..=4)
+  for index, file in ["a.jpg", "a.txt", "b.jpg", "b.txt"] {
+    each(ways).put(file)
+    if index < heard { runner.work.hear(edit runner.progress, short_quiet) }
+  }
+
+  runner
+}
+
+fn Runner.ready_sets(self) -> List<Bool> { @progress.photos.map(photo => photo.is_ready()) }
+
+test "an exit with 0 loses no set, however its files came and however few were heard of" {
+  var runner = fall_behind(Way.all)
+  runner.conclude(:succeeded)
+  expect runner.ready_sets() == [true, true, false]
+}
+
+test "a crash loses no set that was finished before it, however few files were heard of" {
+  // A link has no close for a later write to follow, so only a look can save it from a crash.
+  var runner = fall_behind([:write, :rename])
+  for file in ["c.txt", "c.jpg"] { Way.write.put(file) }  // The crash is what closes the picture.
+  runner.conclude(:crashed)
+  expect runner.ready_sets() == [true, true, false]
+}
