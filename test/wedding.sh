@@ -23,6 +23,13 @@ expect_exit 0
 expect_sound rest
 expect_same files 6000 "$(grep -rl END out/delivered | wc -l)"
 
+echo "# then an exporter retags every picture, with none of them asked for"
+start --check true --photos out/lists/retry.txt \
+  sh -c 'for picture in work/*[0-9].jpg; do echo tag >> "$picture"; done' 2> log
+expect_printed 0 "0 delivered, 0 doubtful, 0 missing"
+expect_same files 6000 "$(grep -rl END out/delivered | wc -l)"
+expect_same "tagged pictures" 2000 "$(grep -rlx tag out/delivered | wc -l)"
+
 for attempt in 1 2 3; do
   begin "four workers are killed together ($attempt)" $(seq -w 200)
   start --check true python3 "$studio" photos 4 1000000 150 2> log
