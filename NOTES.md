@@ -33,15 +33,16 @@ None.
   originals, before or during a run, or retouching a delivered file, withdraws nothing.
 - Once the exporter has touched such a set, it's this run's, so removing any of its files is a
   rewrite. If an untouched file was retouched in delivered/, its original differs, so the set is
-  doubtful and stays in withdrawn/.
+  doubtful and stays in withdrawn/. That also befalls a requested set if such an original only has
+  its mode changed.
 - A set that the run didn't ask for is withdrawn only for what happens during the run, and not at
   all if one of its files has the same path as another set's.
 - The lists cover the run's own photographs, and any earlier set that it withdrew and didn't deliver
   again. They replace the last run's when it ends. If salvage is killed, the exporter dies too, and
   running it with `true` as the exporter makes lists.
 - If the lists can't be saved, every photograph is printed with its outcome.
-- Opening a file to write counts as writing it, and so does changing its time, for rule 10 too.
-  Reading it doesn't.
+- Opening a file to write counts as a rewrite, and so does changing its time. Reading it doesn't.
+  So a file that's only been through `touch` is this run's, and rule 10 doesn't cover it.
 - Adding to a file of a whole set is a rewrite, even if the set has only just become whole.
 - If a helper closes a file and is still running `--settle` later, the file stays finished when the
   helper ends.

@@ -100,18 +100,19 @@ Proved, with where each proof stops:
   was delivered. Writing the lists to their files is only tested, and so is that a set that's listed
   as delivered is in delivered/.
 - The call that publishes a set is made only for a check that exited with 0, only while all of the
-  set's files count as finished or are an earlier run's, and only after its copy was found to match
+  set's files count as finished or as an earlier run's, and only after its copy was found to match
   the work folder. Each of an earlier run's files must also have been found to match the withdrawn
   set. The comparison of two files says yes exactly when their bytes are the same, if neither
   changes meanwhile. That the check and the comparison are given the right files is only tested,
   and so is that a set whose originals match does come back.
 - Once a change to a published set has been noticed, it no longer counts as delivered, and a check
-  that was under way no longer counts. The same goes for an earlier run's set, except that a removed
-  original leaves it delivered. Noticing the change and moving the set out are only tested.
+  that was under way no longer counts. The same goes for an earlier run's set that's still
+  untouched, except that a removed original leaves it delivered. Noticing the change and moving the
+  set out are only tested.
 - A set that's marked as partly rewritten is neither checked nor counted as newly delivered. Which
   sets are marked, and for how long, is only tested.
-- No event makes a file count as finished. The call that does is made only at a look that found the
-  exporter running, or at its end.
+- No event makes a file count as finished, or leaves it counting as an earlier run's. The call that
+  finishes a file is made only at a look that found the exporter running, or at its end.
 - A look finishes exactly those closed files for which `--settle` has gone by since the close was
   heard, which aren't marked as waiting for the export to carry on, and which either were followed
   by a write or still have every process that was seen holding them. A file that nobody was seen
@@ -133,6 +134,8 @@ The tests in src/ cut the power and fail the disk at each step of publishing, to
 appears whole or not at all. Others compare generated exports with what really happened to each
 version of each file: by one process, by parallel helpers that rewrite sets and are killed, by
 families of processes in which any one dies, and in two or three runs of the whole program on the
-same folders. The scripts in test/ use real crashes, signals, parallel workers, `xargs -P`, lost
-events and 2,000 photographs. In runs by hand, 2,000 sets of 4 MB from four workers took 24 s and
-under 20 MB of memory, with a check that did nothing. About 4 s of that is comparing bytes.
+same folders. One plays the same touch-ups on an earlier run's sets and on this run's, and expects
+the same outcomes. The scripts in test/ use real crashes, signals, parallel workers, `xargs -P`,
+lost events, exports that end during a large copy, and 2,000 photographs. In runs by hand, 2,000
+sets of 4 MB from four workers took 24 s and under 20 MB of memory, with a check that did nothing.
+About 4 s of that is comparing bytes. Retagging them all in a later run took about as long.

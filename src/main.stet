@@ -19,7 +19,7 @@ import ./work_folder { WorkFolder }
 // Nothing is published but at the end of a check.
 claim never uses OutFolder.publish except [Delivery.publish_if_passed]
 
-// Only a look or the exporter's end makes a file count as finished.
+// Only a look or the exporter's end makes a file that this run wrote count as finished.
 claim never uses Photo.confirm except [Progress.see_running, Progress.end]
 
 // Runs a batch exporter, and checks and publishes each set of files as soon as it's finished.
