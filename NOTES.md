@@ -1,7 +1,11 @@
 # Notes
 
 ## Open questions about the spec
-None.
+- **Should a retag vouch for a picture whose original changed between runs?** It does if the set
+  wasn't asked for, since adding a tag can't be told from writing the picture anew. So if salvage
+  was killed just as the exporter began to rewrite a delivered picture, and a retry retags the half
+  file, only the check stops it (rule 3). Asking for the set withdraws it at the start. The
+  alternative is to keep such a set doubtful until all of it is written, against rule 9.
 
 ## Rules that must always hold
 1. A client never sees part of a set, even if salvage is killed or the power fails.
@@ -33,7 +37,7 @@ None.
   originals, before or during a run, or retouching a delivered file, withdraws nothing.
 - Once the exporter has touched such a set, it's this run's, so removing any of its files is a
   rewrite. If an untouched file was retouched in delivered/, its original differs, so the set is
-  doubtful and stays in withdrawn/. That also befalls a requested set if such an original only has
+  doubtful and stays in withdrawn/. The same happens to a requested set if that original just has
   its mode changed.
 - A set that the run didn't ask for is withdrawn only for what happens during the run, and not at
   all if one of its files has the same path as another set's.
