@@ -83,7 +83,9 @@ that the rewriting helper moved on, in the same way as above.
 
 An earlier run's set goes the same way, so a retry can end by retagging every picture. Each file
 that the exporter didn't touch counts as finished if its original has the same bytes as the
-delivered one. If that original is absent or different, the set is doubtful.
+delivered one. If that original is absent or different, the set is doubtful. A file that the exporter
+does touch counts as new, whatever became of it between the runs. So if salvage was killed, ask for
+every photograph in the next run, which then withdraws the sets whose originals have changed.
 
 A new picture can still go out beside an old preview in these cases:
 - The exporter goes on to another photograph between the two, as when it redoes all pictures first.
