@@ -1,11 +1,13 @@
 # Notes
 
 ## Open questions about the spec
-- **Should a retag vouch for a picture whose original changed between runs?** It does if the set
-  wasn't asked for, since adding a tag can't be told from writing the picture anew. So if salvage
-  was killed just as the exporter began to rewrite a delivered picture, and a retry retags the half
-  file, only the check stops it (rule 3). Asking for the set withdraws it at the start. The
-  alternative is to keep such a set doubtful until all of it is written, against rule 9.
+- **Is a list that happens to have one photograph its attempt alone?** It's taken not to be. So if
+  the first or a next list has one name and fails, that photograph is set aside and tried once more.
+  Otherwise a job with one photograph left would never be retried, whatever `--retries` said.
+- **Should later attempts follow an unrequested set that an earlier attempt lost?** They don't, as a
+  separate run wouldn't. Its files can't be moved (rule 12), so following it would let a retag
+  deliver its half file (rule 3). It's listed as the attempt that lost it left it, even if a later
+  one writes it again.
 
 ## Rules that must always hold
 1. A client never sees part of a set, even if salvage is killed or the power fails.
@@ -22,15 +24,22 @@
    so long as its other originals are unchanged.
 10. A file that this run didn't write goes out only if it has the very bytes that were delivered
     before.
+11. Unless the retries run out, or salvage is stopped or goes wrong, it gives up on a photograph
+    only after trying it alone. So a bad photograph costs only itself.
+12. Salvage takes from the work folder only the files of requested sets that aren't delivered, and
+    being killed during a move loses none of them.
+13. The attempts always come to an end, however large `--retries` is.
+14. Salvage being busy never makes a working exporter count as stalled.
 
 ## Other rules
 - The half-written files and mixed sets that README.md lists are accepted limits on rules 3 and 4.
+  So is a retag of an original that changed between runs, which counts as writing it anew.
 - Any exit but 0 is a crash, and so is being stopped by salvage.
 - Removing a file is a rewrite, so the set is withdrawn.
 - A set with only some of its files is doubtful. Missing means that it has none that count.
 - If a set isn't in delivered/ when a run begins, its old files don't count until the exporter
-  writes them. Salvage never changes the work folder, so if an exporter skips files that exist,
-  remove the doubtful ones before the second run.
+  writes them. Without `--retries`, salvage never changes the work folder, so if an exporter skips
+  files that exist, remove the doubtful ones before the second run.
 - A set that an earlier run delivered stays delivered, with no new check, until the exporter writes
   one of its files. It's withdrawn at the start if it has lost a file, or if one of its files in the
   work folder has changed since the delivered one did, and is different. Clearing away its
@@ -77,3 +86,17 @@
   control character below U+0020 is refused, and so is a request in which two files share a path.
 - The output folder has to be empty or from a run with the same `--file` patterns, and apart from
   the work folder. One run uses it at a time.
+- With `--retries`, each attempt is judged as a separate run that asks for every requested
+  photograph, so what's said above of runs goes for attempts. The lists are still written once.
+- An exit with 0 that leaves processes behind isn't a crash, so it gives no next list.
+- An attempt in which salvage goes wrong, as when a set can't be withdrawn, is the last.
+- If the first attempt can't be started, salvage exits with 2 and writes no lists, though it may
+  have moved files. If there's nothing to export, it writes the lists and exits with 0.
+- An attempt alone counts once its exporter has started, even if Ctrl-C then cuts it short.
+- An attempt that writes a photograph's files and removes them all again leaves it missing.
+- A link or a pipe in a file's place is moved to unfinished/ as it is, which can't be done between
+  two disks. A folder in a file's place is left. Any run that delivers a set removes its
+  unfinished/NAME/.
+- For `--stall`, writing, closing, removing or touching a file of a requested or delivered set is a
+  change. Holding it open isn't, and nor is writing a draft under another name. An exporter that has
+  exited can't stall, whatever it has left running.
