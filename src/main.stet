@@ -32,6 +32,7 @@ data Options {
   jobs: Jobs = 2,        // how many checks to run at once
   check_timeout: Time?,  // refuse a set whose check takes longer
   settle: Time = 250ms,  // how long the exporter has to outlive a file's close
+  stall: Time?,          // stop an exporter that has changed no set's file for this long
   exporter: cli.Setting,
   arguments: cli.Rest,
 }
@@ -99,7 +100,7 @@ fn prepare(options: Options) -> Runner {
   work = WorkFolder.open(work_path, wanted)
   var progress = Progress.new(kept, wanted.patterns.size, options.settle)
   work.report_cleared(edit progress)
-  Runner { work, progress, delivery: Delivery.new(out, wanted, check) }
+  Runner { work, progress, delivery: Delivery.new(out, wanted, check), stall: options.stall }
 }
 
 fn explain(doubt: Doubt, photo: Size, wanted: Request) -> Text {

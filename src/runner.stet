@@ -13,6 +13,7 @@ pub data Runner {
   work: WorkFolder,
   progress: Progress,
   delivery: Delivery,
+  stall: Duration? = none,          // how long the exporter may go without changing a set's file
   signal: unix.SignalKind? = none,  // the latest request to stop
 }
 
@@ -56,17 +57,19 @@ fn Runner.is_told_to_stop(edit self, signals: SignalQueue) -> Bool {
 }
 
 fn Runner.follow(edit self, edit exporter: Exporter, signals: SignalQueue) -> Ending {
-  var next_look = Clock.monotonic() + look_interval
+  started = Clock.monotonic()
+  var next_look = started + look_interval
   while not exporter.has_ended() {
     @delivery.wait(max(next_look - Clock.monotonic(), 0s))
     @work.hear(edit @progress, short_quiet)
-    if @is_told_to_stop(signals) {
-      @progress.see_stopped()
-      return exporter.stop()
-    }
+    if @is_told_to_stop(signals) { return @stop(exporter) }
 
     if Clock.monotonic() >= next_look {
-      @look_at(edit exporter)
+      if @look_at(edit exporter) is some(running_at) and @has_stalled(started, running_at) {
+        Log.line("salvage: the exporter has stalled")
+        return @stop(exporter)
+      }
+
       next_look = Clock.monotonic() + look_interval
     }
 
@@ -76,7 +79,25 @@ fn Runner.follow(edit self, edit exporter: Exporter, signals: SignalQueue) -> En
   exporter.wait()
 }
 
-fn Runner.look_at(edit self, edit exporter: Exporter) {
+fn Runner.stop(edit self, exporter: Exporter) -> Ending {
+  @progress.see_stopped()
+  exporter.stop()
+}
+
+// Whether the exporter, which was running at that time, had by then changed nothing for too long.
+fn Runner.has_stalled(edit self, started: MonotonicTime, running_at: MonotonicTime) -> Bool {
+  limit = @stall else return false
+  @work.compare_open(edit @progress)
+  if running_at - (@work.changed_at else started) < limit { return false }
+
+  // Salvage may have been too busy to hear of a change.
+  @work.hear(edit @progress, short_quiet)
+  @work.compare_all(edit @progress)
+  running_at - (@work.changed_at else started) >= limit
+}
+
+// Returns a time at which the exporter itself was running, or none if it no longer is.
+fn Runner.look_at(edit self, edit exporter: Exporter) -> MonotonicTime? {
   claim before Progress.see_running(_, look) { look.running.has(old exporter.pid) }
 
   // The time is read first, so that whatever is found running was still running then.
@@ -85,9 +106,11 @@ fn Runner.look_at(edit self, edit exporter: Exporter) {
   @work.see_writers(survey.writers, edit @progress)
   if survey.running.has(exporter.pid) {
     @progress.see_running(Look { at, running: survey.running, parents: survey.parents })
+    at
   } else {
     @work.hear(edit @progress, short_quiet)  // Its own last writes still count.
     @progress.see_stopped(survey.running)
+    none
   }
 }
 

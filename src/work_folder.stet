@@ -18,9 +18,11 @@ pub type WorkFolder {
   request: Request,
   // This is none while the folder doesn't exist. An exporter may remove it and make it again.
   watch: file_watch.TreeWatch?,
-  // Each file as it was when it was last closed, or else when the run began.
+  // Each file as it was when it was last closed or compared, or else when the run began.
   known: Map<FileId, io.Stat> = Map(),
   by_inode: Map<Inode, FileId> = Map(),
+  // When a change to any of the files was last noticed, which is never before it was made.
+  pub readonly changed_at: MonotonicTime? = none,
 }
 
 // Call this before the exporter starts. Files that are there already aren't counted as its work.
@@ -120,6 +122,7 @@ fn WorkFolder.handle(edit self, change: unix.Change, edit progress: Progress) {
   if change.was_listed { return @compare(file, edit progress) }
 
   now = Clock.monotonic()
+  if change.kind is :created | :written | :closed_after_write | :moved_here { @changed_at = now }
   if change.kind is :created | :closed_after_write | :moved_here { @remember(file, @stat(file)) }
   match change.kind {
     :created => {
@@ -137,9 +140,11 @@ fn WorkFolder.handle(edit self, change: unix.Change, edit progress: Progress) {
 // Reports the file if it's gone, or has changed since it was last closed.
 fn WorkFolder.compare(edit self, file: FileId, edit progress: Progress) {
   stat = @stat(file)
+  is_changed = stat != @known.get(file)
+  if is_changed { @changed_at = Clock.monotonic() }
   if stat is none {
     progress.observe(file, :removed, Clock.monotonic())
-  } else if stat != @known.get(file) and progress.state_of(file) is not :open(_) {
+  } else if is_changed and progress.state_of(file) is not :open(_) {
     progress.observe(file, :found, Clock.monotonic())
   }
 
@@ -153,6 +158,11 @@ fn WorkFolder.recover(edit self, edit progress: Progress) {
 
 pub fn WorkFolder.compare_all(edit self, edit progress: Progress) {
   for file in @request.files() { @compare(file, edit progress) }
+}
+
+// Notices writes that make no event, as those through a mapping don't.
+pub fn WorkFolder.compare_open(edit self, edit progress: Progress) {
+  for file in progress.open_files() { @compare(file, edit progress) }
 }
 
 // Reports any file of the set that has changed or is open, without relying on events.
