@@ -13,8 +13,8 @@ import ./work_folder { WorkFolder }
 pub data CheckOptions { program: cli.Setting, max_running: Size, time_limit: Duration }
 
 pub type Delivery {
-  pub readonly out: OutFolder,
-  pub readonly request: Request,
+  out: OutFolder,
+  request: Request,
   options: CheckOptions,
   checks: children.Children<Size> = children.Children<Size>.new(0),
   // The stats of each copy that's being checked, from before its check began.

@@ -6,15 +6,14 @@ import sockets
 import system
 import unix
 import ./delivery { CheckOptions, Delivery }
-import ./exporter { CannotRun, Exporter, Invocation }
+import ./exporter { CannotRun, Invocation }
+import ./job { Job, Setup }
 import ./lists { Lists }
 import ./out_folder { OutFolder }
 import ./photo { Doubt, Photo }
 import ./processes
 import ./progress { Progress }
-import ./request { FileId, Request }
-import ./runner { Report, Runner }
-import ./work_folder { WorkFolder }
+import ./request { Request }
 
 // Nothing is published but at the end of a check.
 claim never uses OutFolder.publish except [Delivery.publish_if_passed]
@@ -66,8 +65,8 @@ NestedFolders is Shown {
   }
 }
 
-// Finds every mistake that it can before the exporter starts.
-fn prepare(options: Options) -> Runner {
+// Finds every mistake that it can before anything is exported.
+fn prepare(options: Options) -> Job {
   asked = Request.parse(io.read_text(options.photos.path()), options.patterns)
   work_path = options.work.path()
   out_path = options.out.path()
@@ -80,33 +79,21 @@ fn prepare(options: Options) -> Runner {
     fail CannotRun { program: options.check.text(), reason: "{cause}" }
   }
 
-  out = OutFolder.open(out_path, asked.patterns)
-  wanted = asked.with_earlier(out.delivered_sets(asked))
-  var kept = List.filled(wanted.photos.size, true)
-  for photo, name in asked.photos {
-    // The set may have lost a file, or the last run may have ended before it could withdraw it.
-    paths = wanted.paths_of(photo)
-    is_whole = out.has_delivered(name, paths)
-    kept[photo] = is_whole and not paths.any(path => out.is_outdated(name, path, work_path))
-    if not kept[photo] { out.withdraw(name) }
-  }
-
   check = CheckOptions {
     program: options.check,
     max_running: options.jobs,
     time_limit: options.check_timeout else forever,
   }
 
-  work = WorkFolder.open(work_path, wanted)
-  var progress = Progress.new(kept, wanted.patterns.size, options.settle)
-  work.report_cleared(edit progress)
-  Runner { work, progress, delivery: Delivery.new(out, wanted, check), stall: options.stall }
+  setup = Setup { work: work_path, check, settle: options.settle, stall: options.stall }
+  Job.open(asked, OutFolder.open(out_path, asked.patterns), setup)
 }
 
-fn explain(doubt: Doubt, photo: Size, wanted: Request) -> Text {
+// `paths` are those of the set's files.
+fn explain(doubt: Doubt, paths: [Text]) -> Text {
   match doubt {
-    :left_open(part) => "{wanted.path_of(FileId { photo, part })} may have been open at the end"
-    :unwritten(part) => "this run left no {wanted.path_of(FileId { photo, part })}"
+    :left_open(part) => "{paths[part]} may have been open at the end"
+    :unwritten(part) => "this run left no {paths[part]}"
     :half_rewritten => "the exporter ended as it was rewriting the set"
     :refused(reason) => reason
     :unchecked => "salvage stopped before the set was checked"
@@ -115,27 +102,29 @@ fn explain(doubt: Doubt, photo: Size, wanted: Request) -> Text {
 }
 
 // Saves the lists, and prints what's doubtful and why.
-fn announce(report: Report, wanted: Request, out: OutFolder) -> Exit {
-  lists = Lists.of(wanted.photos, report.outcomes, wanted.asked)
+fn announce(job: Job) -> Exit {
+  names = job.outcomes.keys()
+  asked = job.asked.photos.size
+  lists = Lists.of(names, job.outcomes.values(), asked)
   var is_saved = true
-  out.save_lists(lists) catch e {
+  job.out.save_lists(lists) catch e {
     Log.line("salvage: the lists couldn't be saved, so they're printed in full: {e}")
     is_saved = false
   }
 
-  for photo, name in wanted.photos {
-    match report.outcomes[photo] {
-      :delivered => if not is_saved and photo < wanted.asked { Console.line("delivered {name}") }
+  for photo, name in names {
+    match job.outcomes[name] {
+      :delivered => if not is_saved and photo < asked { Console.line("delivered {name}") }
       :missing => if not is_saved { Console.line("missing {name}") }
       :doubtful(doubt) => {
-        Console.line("doubtful {name}: {system.unquoted_line(explain(doubt, photo, wanted))}")
+        reason = explain(doubt, job.asked.paths_for(name))
+        Console.line("doubtful {name}: {system.unquoted_line(reason)}")
       }
     }
   }
 
   Console.print(lists.summary())
-  is_stale = report.outcomes.has(:doubtful(:not_withdrawn))
-  if report.has_failed or is_stale or not is_saved { return :went_wrong }
+  if job.has_gone_wrong or not is_saved { return :went_wrong }
   if lists.retry.is_empty() { :all_delivered } else { :some_left }
 }
 
@@ -144,8 +133,8 @@ fn salvage(options: Options) -> Exit {
   var job = prepare(options)
   invocation = Invocation { program: options.exporter, arguments: options.arguments.texts() }
   exit = sockets.receive_signals([:int, :term, :hup], signals => {
-    report = job.run(Exporter.start(invocation, options.settle), signals)
-    announce(report, job.delivery.request, job.delivery.out)
+    job.export(invocation, signals)
+    announce(job)
   })
 
   // Ending by the signal tells a shell's retry loop to stop too.

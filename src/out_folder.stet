@@ -7,7 +7,7 @@ import ./contents
 import ./lists { Lists }
 import ./request { Request }
 
-pub type OutFolder { top: Path, lock: io.Lock }
+pub type OutFolder { top: Path, lock: io.Lock? }
 
 pub type Unavailable = in_use | not_ours
 
@@ -36,6 +36,9 @@ pub fn OutFolder.open(top: Path, patterns: [Text]) -> OutFolder {
   for name in ["checking", "delivered", "withdrawn"] { io.make_folders("{top}/{name}") }
   OutFolder { top, lock }
 }
+
+// Returns another handle on the folder, which relies on this one to keep it locked.
+pub fn OutFolder.share(self) -> OutFolder { OutFolder { top: @top, lock: none } }
 
 fn OutFolder.checking(self, photo: Str) -> Path { "{@top}/checking/{photo}" }
 fn OutFolder.delivered(self, photo: Str) -> Path { "{@top}/delivered/{photo}" }
