@@ -1,0 +1,54 @@
+// Decides which photographs each attempt is for. A photograph is a position in the request.
+//
+// Those that are set aside need no list of their own, as they're the undelivered ones that aren't
+// on the next list.
+import ./photo { Outcome }
+
+pub type Retries = Int where it >= 0, "has to be 0 or more"
+
+pub type Plan {
+  // The next attempt's photographs. It's empty once the run is over.
+  pub readonly list: List<Size>,
+  // Whether that's a photograph's attempt alone. Another list may just happen to have only one.
+  is_alone: Bool = false,
+  // For each photograph, whether it has had its attempt alone.
+  pub readonly was_alone: List<Bool>,
+  // How many more attempts may fail with another to follow. It's -1 once one too many has.
+  retries_left: Int,
+}
+
+// `outcomes` has one for each requested photograph.
+pub fn Plan.new(outcomes: [Outcome], retries: Retries) -> Plan {
+  Plan {
+    list: undelivered(outcomes),
+    was_alone: List.filled(outcomes.size, false),
+    retries_left: retries,
+  }
+}
+
+fn undelivered(outcomes: [Outcome]) -> List<Size> {
+  List
+    .filled_by(outcomes.size, photo => Size(photo))
+    .filter(photo => { outcomes[photo] is not :delivered })
+}
+
+pub fn Plan.has_run_out(self) -> Bool { @retries_left < 0 }
+
+// Takes the end of the attempt for `list`, and chooses the next.
+pub fn Plan.advance(edit self, outcomes: [Outcome], has_crashed: Bool) {
+  require not @list.is_empty(), outcomes.size == @was_alone.size
+
+  if @is_alone { @was_alone[@list[0]] = true }
+  if @list.any(photo => outcomes[photo] is not :delivered) { @retries_left -= 1 }
+
+  missing = @list.filter(photo => outcomes[photo] is :missing)
+  if @has_run_out() {
+    @list = []
+  } else if has_crashed and missing.size > 1 {
+    // The first may be what crashed the exporter, before it had written anything.
+    @list = missing[1..]
+  } else {
+    @is_alone = true
+    @list = undelivered(outcomes).filter(photo => not @was_alone[photo]).first_items(1)
+  }
+}
