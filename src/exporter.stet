@@ -17,6 +17,15 @@ pub type Exporter {
 
 pub data Invocation { program: cli.Setting, arguments: List<Text> }
 
+// Stands for the path of an attempt's list in the exporter's arguments.
+const placeholder = "\{list}"
+
+pub fn Invocation.takes_list(self) -> Bool { @arguments.any(word => word.contains(placeholder)) }
+
+pub fn Invocation.with_list(self, path: Str) -> Invocation {
+  Invocation { ..self, arguments: @arguments.map(word => word.replace(placeholder, path)) }
+}
+
 pub data CannotRun { program: Text, reason: LogLine }
 
 pub CannotRun is Shown {

@@ -5,6 +5,7 @@ import ./delivery { CheckOptions, Delivery }
 import ./exporter { Exporter, Invocation }
 import ./out_folder { OutFolder }
 import ./photo { Outcome }
+import ./plan { Plan, Retries }
 import ./progress { Progress }
 import ./request { Request }
 import ./runner { Runner }
@@ -20,6 +21,8 @@ pub type Job {
   followed: Request,
   // This has every set that was ever followed, with the requested ones first.
   pub readonly outcomes: Map<Text, Outcome>,
+  // The requested photographs that have had their attempt alone, in the order requested.
+  pub readonly tried_alone: List<Text> = [],
   pub readonly has_gone_wrong: Bool = false,
   pub readonly signal: unix.SignalKind? = none,  // the latest request to stop
 }
@@ -42,13 +45,14 @@ fn Job.take_stock(edit self) {
     if is_whole and not paths.any(path => @out.is_outdated(name, path, @setup.work)) {
       @outcomes[name] = :delivered
     } else {
+      if @outcomes[name] is :delivered { @outcomes[name] = :missing }
       @out.withdraw(name)
     }
   }
 }
 
-// Runs the exporter once. Fails only if it wasn't started.
-pub fn Job.export(edit self, invocation: Invocation, signals: SignalQueue) {
+// Runs the exporter once, and returns whether it crashed. Fails only if it wasn't started.
+pub fn Job.export(edit self, invocation: Invocation, signals: SignalQueue) -> Bool {
   kept = @followed.photos.map(name => @outcomes[name] is :delivered)
   work = WorkFolder.open(@setup.work, @followed)
   var progress = Progress.new(kept, @followed.patterns.size, @setup.settle)
@@ -57,7 +61,53 @@ pub fn Job.export(edit self, invocation: Invocation, signals: SignalQueue) {
   var runner = Runner { work, progress, delivery, stall: @setup.stall }
 
   report = runner.run(Exporter.start(invocation, @setup.settle), signals)
-  for photo, name in @followed.photos { @outcomes[name] = report.outcomes[photo] }
-  @has_gone_wrong = report.has_failed or report.outcomes.has(:doubtful(:not_withdrawn))
+  for photo, name in @followed.photos {
+    @outcomes[name] = report.photos[photo].outcome_after(@outcomes[name])
+  }
+
+  is_stale = @outcomes.any((_, outcome) => outcome is :doubtful(:not_withdrawn))
+  @has_gone_wrong = report.has_failed or is_stale
   @signal = runner.signal
+  report.has_crashed
+}
+
+fn Job.asked_outcomes(self) -> List<Outcome> { @asked.photos.map(name => @outcomes[name]) }
+
+// Runs the exporter as often as it takes. Fails only if the first attempt couldn't be started.
+pub fn Job.export_in_attempts(
+  edit self,
+  invocation: Invocation,
+  retries: Retries,
+  signals: SignalQueue,
+) {
+  var plan = Plan.new(@asked_outcomes(), retries), is_first = true
+  while not plan.list.is_empty() and not @has_gone_wrong and not @is_told_to_stop(signals) {
+    names = plan.list.map(photo => copy @asked.photos[photo])
+    has_crashed = {
+      if not is_first { @take_stock() }
+      if @is_told_to_stop(signals) { break }
+      Log.line(
+        "salvage: starting an attempt at {names.size.with_noun("photograph", "photographs")}"
+      )
+      @export(invocation.with_list(@out.save_attempt(names)), signals)
+    } catch e {
+      if is_first { fail e }
+      Log.line("salvage: {e}")
+      @has_gone_wrong = true
+      break
+    }
+
+    plan.advance(@asked_outcomes(), has_crashed)
+    is_first = false
+  }
+
+  if plan.has_run_out() { Log.line("salvage: the retries have run out") }
+  for photo, name in @asked.photos {
+    if plan.was_alone[photo] { @tried_alone.push(name) }
+  }
+}
+
+fn Job.is_told_to_stop(edit self, signals: SignalQueue) -> Bool {
+  if signals.next(wait: 0s) is some(signal) { @signal = signal }
+  @signal is not none
 }

@@ -56,7 +56,7 @@ pub fn Lists.files(self) -> List<(Text, Text)> {
   ]
 }
 
-fn as_lines(names: [Text]) -> Text { names.map(name => "{name}\n").join("") }
+pub fn as_lines(names: [Text]) -> Text { names.map(name => "{name}\n").join("") }
 
 pub fn Lists.summary(self) -> Text {
   "{@delivered.size} delivered, {@doubtful.size} doubtful, {@missing.size} missing"

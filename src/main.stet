@@ -11,6 +11,7 @@ import ./job { Job, Setup }
 import ./lists { Lists }
 import ./out_folder { OutFolder }
 import ./photo { Doubt, Photo }
+import ./plan { Retries }
 import ./processes
 import ./progress { Progress }
 import ./request { Request }
@@ -32,6 +33,7 @@ data Options {
   check_timeout: Time?,  // refuse a set whose check takes longer
   settle: Time = 250ms,  // how long the exporter has to outlive a file's close
   stall: Time?,          // stop an exporter that has changed no set's file for this long
+  retries: Retries?,     // export in attempts, each on the names in {list}, of which N may fail
   exporter: cli.Setting,
   arguments: cli.Rest,
 }
@@ -42,6 +44,7 @@ Options is cli.Cli {
   work as "--work FOLDER"
   out as "--out FOLDER"
   check as "--check PROGRAM"
+  retries as "--retries N"
   exporter as "EXPORTER"
   arguments as "ARGUMENT"
 }
@@ -63,6 +66,12 @@ NestedFolders is Shown {
   fn text(self) -> LogLine {
     "--work and --out have to be apart, with neither inside the other"
   }
+}
+
+data NoList {}
+
+NoList is Shown {
+  fn text(self) -> LogLine { "--retries needs \{list} in the exporter's arguments" }
 }
 
 // Finds every mistake that it can before anything is exported.
@@ -123,6 +132,10 @@ fn announce(job: Job) -> Exit {
     }
   }
 
+  for name in job.tried_alone {
+    if job.outcomes[name] is not :delivered { Console.line("gave up on {name}") }
+  }
+
   Console.print(lists.summary())
   if job.has_gone_wrong or not is_saved { return :went_wrong }
   if lists.retry.is_empty() { :all_delivered } else { :some_left }
@@ -130,10 +143,17 @@ fn announce(job: Job) -> Exit {
 
 // Fails only if the exporter wasn't started.
 fn salvage(options: Options) -> Exit {
-  var job = prepare(options)
   invocation = Invocation { program: options.exporter, arguments: options.arguments.texts() }
+  if options.retries is not none and not invocation.takes_list() { fail NoList {} }
+
+  var job = prepare(options)
   exit = sockets.receive_signals([:int, :term, :hup], signals => {
-    job.export(invocation, signals)
+    if options.retries is some(retries) {
+      job.export_in_attempts(invocation, retries, signals)
+    } else {
+      _ = job.export(invocation, signals)
+    }
+
     announce(job)
   })
 

@@ -399,6 +399,132 @@ test "a retouched file isn't replaced by an original that has only had its mode 
   expect io.read_text("out/withdrawn/a/a.jpg") == "retouched"
 }
 
+// What the exporter does in one attempt: it writes these files, removes those marked with a -, and
+// exits with the code.
+data Attempt { files: Text, code: Int = 1 }
+
+const list_path = "/here/out/attempt.txt"
+
+fn attempts_started() -> Int { Exec.calls.count(call => call[0] == "export") }
+
+// Runs main with --retries, and returns its exit code and each attempt's list. `during` is called
+// with each attempt's number, from 0, once its files are written.
+fn run_attempts(
+  retries: Int,
+  attempts: [Attempt],
+  during: concurrent fn(Int) fails io.Error,
+) -> (u8, List<Text>) {
+  Env.arguments = "--retries {retries} {command_line} \{list}".words().map(word => copy word)
+  for attempt in attempts {
+    script = Script { steps: [:sleep(1s)], code: attempt.code }
+    Exec.register_once("export", script, [list_path])
+  }
+
+  before = attempts_started()
+  tasks.all(
+    () => main(),
+    () => {
+      var lists = List<Text>()
+      for number, attempt in attempts {
+        for _ in 0..500 {
+          if attempts_started() == before + number { _ = tasks.sleep(20ms) }
+        }
+
+        if attempts_started() == before + number { break }
+        lists.push(io.read_text(list_path).replace("\n", ""))
+        for file in attempt.files.words() {
+          if file.strip_prefix("-") is some(gone) {
+            _ = tasks.sleep(100ms)
+            io.remove("work/{gone}")
+          } else {
+            _ = Fs.write("work/{file}", file)
+          }
+        }
+
+        during(number)
+      }
+
+      lists
+    },
+  )
+}
+
+fn expect_attempts(retries: Int, attempts: [Attempt], code: u8, lists: List<Text>) {
+  before = attempts_started()
+  expect run_attempts(retries, attempts, _ => {}) == (code, lists)
+  expect attempts_started() == before + lists.size
+}
+
+const crash_in_a = Attempt { files: "a.jpg" }
+const all_done = Attempt { files: "a.jpg a.txt b.jpg b.txt c.jpg c.txt", code: 0 }
+
+fn whole(name: Str) -> Attempt { Attempt { files: "{name}.jpg {name}.txt", code: 0 } }
+
+test "a photograph that always crashes the exporter costs only itself" {
+  expect_attempts(2, [crash_in_a, whole("c"), crash_in_a, whole("b")], 1, ["abc", "c", "a", "b"])
+  expect printed().lines() == [
+    "doubtful a: a.jpg may have been open at the end",
+    "gave up on a",
+    "2 delivered, 1 doubtful, 0 missing",
+  ]
+}
+
+test "the same command resumes a job, and starts no exporter once it's done" {
+  expect_attempts(0, [whole("b"), all_done], 1, ["abc"])
+  expect_attempts(0, [all_done], 0, ["ac"])
+  io.remove_tree("out/lists")
+  expect_attempts(0, [all_done], 0, [])
+  expect listed("delivered") == ["a", "b", "c"]
+}
+
+test "an outcome comes from the last attempt that touched the files" {
+  io.save("photos", "a")
+  (files, first_line) = each(
+    ("", "doubtful a: a.jpg may have been open at the end"),
+    ("a.txt", "doubtful a: this run left no a.jpg"),
+    ("a.txt -a.txt", "gave up on a"),
+  )
+
+  expect_attempts(1, [crash_in_a, Attempt { files, code: 0 }], 1, ["a", "a"])
+  expect printed().lines()[0] == first_line
+}
+
+test "an earlier run's set that an attempt lost is listed, and a later retag doesn't deliver it" {
+  _ = export(["a.jpg", "a.txt"])
+  io.save("photos", "b")
+  expect_attempts(1, [crash_in_a, all_done], 1, ["b", "b"])
+  expect listed("doubtful") == ["a"] and io.list_names("out/delivered") == ["b"]
+}
+
+test "a set that loses a delivered file between attempts is exported again" {
+  attempts = [whole("a"), whole("b"), whole("c"), whole("a")]
+  result =
+    run_attempts(1, attempts, number => if number == 1 { io.remove("out/delivered/a/a.txt") })
+  expect result == (0, ["abc", "b", "c", "a"])
+}
+
+test "if a later attempt can't be started, the lists are written and it isn't counted as made" {
+  result = run_attempts(9, [whole("a")], _ => Exec.register("export", Script { runnable: false }))
+  expect result == (3, ["abc"]) and listed("retry") == ["b", "c"]
+  expect printed() == "1 delivered, 0 doubtful, 2 missing\n"
+}
+
+test "if the first attempt can't be started, the exporter wasn't" {
+  Exec.register("export", Script { runnable: false })
+  expect run_attempts(9, [], _ => {}).0 == 2 and not io.exists("out/lists")
+}
+
+test "no attempt follows one in which salvage went wrong" {
+  _ = export(["a.jpg", "a.txt"])
+  if each(true, false) {
+    Watch.read.answer_next(:failed(:other))
+  } else {
+    Fs.denied = ["out/withdrawn/a"]
+  }
+
+  expect_attempts(9, [crash_in_a, all_done], 3, ["bc"])
+}
+
 // The rest plays generated runs on the same folders.
 table Name | text: Str {
   a        | "a"

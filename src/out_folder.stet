@@ -4,7 +4,7 @@ import file_changes
 import file_details
 import io
 import ./contents
-import ./lists { Lists }
+import ./lists { Lists, as_lines }
 import ./request { Request }
 
 pub type OutFolder { top: Path, lock: io.Lock? }
@@ -144,6 +144,13 @@ pub fn OutFolder.withdraw(self, photo: Str) {
 
 pub fn OutFolder.discard_withdrawn(self, photo: Str) {
   io.remove_tree(@withdrawn(photo), durable: false)
+}
+
+// Returns the file's full path, since the exporter may change its folder.
+pub fn OutFolder.save_attempt(self, photos: [Text]) -> Text {
+  path: Path = "{@top}/attempt.txt"
+  io.save(path, as_lines(photos), durable: false)
+  io.real_path(path)
 }
 
 // Replaces all of the lists at once, so that those of two runs are never mixed.

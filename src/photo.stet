@@ -25,6 +25,8 @@ pub type Photo {
   pub readonly files: List<FileState>,
   versions: Versions,
   pub readonly stage: Stage,
+  // Whether anything has happened to its files, even if none is left.
+  is_touched: Bool = false,
 }
   // A set is only checked, and only stays published, while all of its files are finished or
   // inherited, and none is waiting to be rewritten.
@@ -73,6 +75,7 @@ pub fn Photo.observe(edit self, part: Size, sighting: Sighting, now: MonotonicTi
 
   if sighting is :removed and @files[part] is :unwritten { return }
 
+  @is_touched = true
   is_cleared = sighting is :removed and @stage is :kept
   if is_cleared or sighting is :differs {
     @versions.disown(part, @inherited_parts().filter(other => other != part))
@@ -166,4 +169,10 @@ pub fn Photo.outcome(self) -> Outcome {
   }
 
   :doubtful(if @is_half_rewritten() { :half_rewritten } else { :unchecked })
+}
+
+// Returns the outcome for the whole run, given what it was before this attempt.
+pub fn Photo.outcome_after(self, earlier: Outcome) -> Outcome {
+  latest = @outcome()
+  if latest is :missing and not @is_touched and earlier is :doubtful(_) { earlier } else { latest }
 }

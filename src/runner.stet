@@ -5,7 +5,7 @@ import unix
 import ./delivery { Delivery }
 import ./exporter { Exporter }
 import ./file_state { Ending, Look }
-import ./photo { Outcome }
+import ./photo { Photo }
 import ./progress { Progress }
 import ./work_folder { WorkFolder }
 
@@ -18,7 +18,8 @@ pub data Runner {
 }
 
 pub data Report {
-  outcomes: List<Outcome>,
+  photos: List<Photo>,
+  has_crashed: Bool,
   // Whether salvage itself went wrong, so that the outcomes may not be up to date.
   has_failed: Bool,
 }
@@ -33,9 +34,10 @@ const long_quiet = 250ms
 // Whatever goes wrong, this returns an outcome for every photograph. A signal stops the exporter,
 // or the checks if the exporter has ended.
 pub fn Runner.run(edit self, take exporter: Exporter, signals: SignalQueue) -> Report {
-  var has_failed = false
+  var ending = Ending.crashed, has_failed = false
   {
-    @conclude(@follow(edit exporter, signals))
+    ending = @follow(edit exporter, signals)
+    @conclude(ending)
     @finish_checks(signals)
   } catch io.Error(e) {
     Log.line("salvage: {e}")
@@ -48,7 +50,7 @@ pub fn Runner.run(edit self, take exporter: Exporter, signals: SignalQueue) -> R
 
   @delivery.finish(edit @progress)
   @delivery.compare_waiting(@work.top, edit @progress)
-  Report { outcomes: @progress.photos.map(photo => photo.outcome()), has_failed }
+  Report { photos: @progress.photos, has_crashed: ending is :crashed, has_failed }
 }
 
 fn Runner.is_told_to_stop(edit self, signals: SignalQueue) -> Bool {
