@@ -4,9 +4,18 @@ import io
 
 const piece_bytes = 65_536
 
+pub fn inside(folder: Path, path: Str) -> Path {
+  folder.inside(path) else panic("a request has only relative paths")
+}
+
 // Returns none if nothing is there, even if that's because a file has taken a folder's place.
 pub fn stat_of(path: Path) -> io.Stat? {
   io.stat_no_follow(path) catch io.Error { reason: :not_folder, .. } { none }
+}
+
+// Whether these are two names of one file. A symbolic link isn't followed.
+pub fn is_one_file(one: Path, other: Path) -> Bool {
+  stat_of(one) is some(first) and stat_of(other) is some(second) and first.is_same_file(second)
 }
 
 // This goes by their bytes. Their stats can't tell, since a program may put a time back.

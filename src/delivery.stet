@@ -166,6 +166,7 @@ fn Delivery.end_check(
   progress.end_check(photo, none)
   Log.line("salvage: {name}: delivered")
   @out.discard_withdrawn(name) catch e { Log.line("salvage: {e}") }
+  @out.discard_unfinished(name) catch e { Log.line("salvage: {e}") }
 }
 
 // Returns why the set wasn't published, or none if it was.

@@ -1,4 +1,5 @@
 // The whole run: what was asked for, and what has become of each photograph so far.
+import io
 import sockets { SignalQueue }
 import unix
 import ./delivery { CheckOptions, Delivery }
@@ -12,6 +13,12 @@ import ./runner { Runner }
 import ./work_folder { WorkFolder }
 
 pub data Setup { work: Path, check: CheckOptions, settle: Duration, stall: Duration? }
+
+pub data CannotMove { path: Text, cause: io.Error }
+
+pub CannotMove is Shown {
+  fn text(self) -> LogLine { "{@path} couldn't be moved to unfinished/: {@cause}" }
+}
 
 pub type Job {
   setup: Setup,
@@ -85,13 +92,12 @@ pub fn Job.export_in_attempts(
     names = plan.list.map(photo => copy @asked.photos[photo])
     has_crashed = {
       if not is_first { @take_stock() }
+      @clear_unfinished(signals)
       if @is_told_to_stop(signals) { break }
-      Log.line(
-        "salvage: starting an attempt at {names.size.with_noun("photograph", "photographs")}"
-      )
+      Log.line("salvage: exporting {names.size} of {@asked.photos.size}")
       @export(invocation.with_list(@out.save_attempt(names)), signals)
     } catch e {
-      if is_first { fail e }
+      if is_first and e is not CannotMove(_) { fail e }
       Log.line("salvage: {e}")
       @has_gone_wrong = true
       break
@@ -104,6 +110,16 @@ pub fn Job.export_in_attempts(
   if plan.has_run_out() { Log.line("salvage: the retries have run out") }
   for photo, name in @asked.photos {
     if plan.was_alone[photo] { @tried_alone.push(name) }
+  }
+}
+
+// Leaves nothing for an exporter to skip because it exists, and no half file for it to retag.
+fn Job.clear_unfinished(edit self, signals: SignalQueue) {
+  for name in @asked.photos.filter(name => @outcomes[name] is not :delivered) {
+    if @is_told_to_stop(signals) { return }
+    for path in @asked.paths_for(name).filter(path => work_folder.has_file(@setup.work, path)) {
+      @out.take_unfinished(name, path, @setup.work) catch cause { fail CannotMove { path, cause } }
+    }
   }
 }
 

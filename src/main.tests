@@ -525,6 +525,43 @@ test "no attempt follows one in which salvage went wrong" {
   expect_attempts(9, [crash_in_a, all_done], 3, ["bc"])
 }
 
+test "only undelivered, requested sets' files are moved, and they stay until it's delivered" {
+  _ = export(["a.jpg", "a.txt", "b.jpg", "c.jpg", "c.log", "z.jpg"])
+  expect not io.exists("out/unfinished")
+  expect_attempts(0, [whole("b")], 1, ["bc"])
+  expect io.list_names("work") == ["a.jpg", "a.txt", "b.jpg", "b.txt", "c.log", "z.jpg"]
+  expect io.list_names("out/unfinished") == ["c"]
+  expect io.read_text("out/unfinished/c/c.jpg") == "c.jpg"
+
+  Env.arguments = command_line.words().map(word => copy word)
+  expect export(["c.jpg", "c.txt"]) == 0 and io.list_names("out/unfinished") == []
+}
+
+test "files are moved before every attempt, even if their set isn't on its list" {
+  attempts = [crash_in_a, Attempt { files: "" }]
+  result = run_attempts(1, attempts, number => {
+    expect io.list_names("work") == if number == 0 { ["a.jpg"] } else { [] }
+  })
+
+  expect result == (1, ["abc", "c"]) and listed("doubtful") == ["a"]
+}
+
+test "a folder in a file's place isn't moved" {
+  io.make_folders("work/a.jpg")
+  io.save("work/a.jpg/notes", "someone's")
+  expect_attempts(0, [whole("b")], 1, ["abc"])
+  expect io.exists("work/a.jpg/notes")
+}
+
+test "if a file can't be moved, the lists are written and no more is exported" {
+  is_first = each(true, false)
+  if is_first { _ = export(["a.jpg", "a.txt", "b.jpg"]) }
+  Fs.denied = ["out/unfinished/b"]
+  attempts = [Attempt { files: "a.jpg a.txt b.jpg" }, all_done]
+  expect_attempts(9, attempts, 3, if is_first { [] } else { ["abc"] })
+  expect listed("delivered") == ["a"] and listed("retry") == ["b", "c"] and io.exists("work/b.jpg")
+}
+
 // The rest plays generated runs on the same folders.
 table Name | text: Str {
   a        | "a"

@@ -3,7 +3,7 @@
 import file_changes
 import file_details
 import io
-import ./contents
+import ./contents { inside }
 import ./lists { Lists, as_lines }
 import ./request { Request }
 
@@ -43,10 +43,7 @@ pub fn OutFolder.share(self) -> OutFolder { OutFolder { top: @top, lock: none } 
 fn OutFolder.checking(self, photo: Str) -> Path { "{@top}/checking/{photo}" }
 fn OutFolder.delivered(self, photo: Str) -> Path { "{@top}/delivered/{photo}" }
 fn OutFolder.withdrawn(self, photo: Str) -> Path { "{@top}/withdrawn/{photo}" }
-
-fn inside(folder: Path, path: Str) -> Path {
-  folder.inside(path) else panic("a request has only relative paths")
-}
+fn OutFolder.unfinished(self, photo: Str) -> Path { "{@top}/unfinished/{photo}" }
 
 pub fn OutFolder.copy_path(self, photo: Str, path: Str) -> Path { inside(@checking(photo), path) }
 
@@ -144,6 +141,29 @@ pub fn OutFolder.withdraw(self, photo: Str) {
 
 pub fn OutFolder.discard_withdrawn(self, photo: Str) {
   io.remove_tree(@withdrawn(photo), durable: false)
+}
+
+// Moves one of the set's files out of the work folder, over any older copy.
+pub fn OutFolder.take_unfinished(self, photo: Str, path: Str, work: Path) {
+  from = inside(work, path)
+  to = inside(@unfinished(photo), path)
+  if path.cut_last('/') is (folder, some(_)) {
+    io.make_folders(inside(@unfinished(photo), folder))
+  } else {
+    io.make_folders(@unfinished(photo))
+  }
+
+  // A rename does nothing to two names of one file, as when the exporter has linked it in again.
+  if contents.is_one_file(from, to) { return io.remove(from) }
+
+  // A rename comes first, since `move` refuses a symbolic link that leads out of the folder.
+  io.rename(from, to) catch io.Error { reason: :cross_device, .. } {
+    file_details.move(from, to) catch file_details.NotRemoved(e) { fail e.cause }
+  }
+}
+
+pub fn OutFolder.discard_unfinished(self, photo: Str) {
+  io.remove_tree(@unfinished(photo), durable: false)
 }
 
 // Returns the file's full path, since the exporter may change its folder.

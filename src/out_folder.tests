@@ -69,6 +69,61 @@ test "a set is there whole or not at all, whenever the power fails" {
   if io.exists("out/delivered/a") { expect has_whole_set("delivered") and not is_withdrawn }
 }
 
+fn take_set(out: OutFolder) {
+  for path in paths { out.take_unfinished("a", path, "work") }
+}
+
+// Returns the output folder, which has older copies of the set's files, on each kind of disk.
+fn open_with_older_copies() -> OutFolder {
+  if each(true, false) { Fs.mount("out") }
+  out = OutFolder.open("out", patterns)
+  io.make_folders("out/unfinished/a/large")
+  for path in paths { io.save(inside("out/unfinished/a", path), "older") }
+  out
+}
+
+test "an unfinished file replaces its older copy, even on another disk" {
+  take_set(open_with_older_copies())
+  expect has_whole_set("unfinished") and not paths.any(path => Fs.files.has("work/{path}"))
+}
+
+fn has_each_file_somewhere(files: Map<Text, List<u8>>) -> Bool {
+  paths.all(path => {
+    places = ["work/{path}", "out/unfinished/a/{path}"]
+    places.any(place => files.get(place) is some(bytes) and bytes == path)
+  })
+}
+
+test "no unfinished file is lost, wherever a kill, a power cut or a failure stops its move" {
+  out = open_with_older_copies()
+  changes = each(0..=50)
+  cause = each(0..3)
+  match cause {
+    0 => Fs.snapshot_at = changes
+    1 => Disk.power_loss_after = changes
+    else => Fs.failing_changes = [changes]
+  }
+
+  take_set(out) catch _ { expect changes < 50 }  // So no change was left out.
+  if Fs.has_snapshot() { expect has_each_file_somewhere(Fs.at_snapshot().files) }
+  if cause == 1 { Disk.restart(each(0..10)) }
+  expect has_each_file_somewhere(Fs.files)
+}
+
+test "a link leaves the work folder too, wherever it leads" {
+  out = OutFolder.open("out", patterns)
+  take_set(out)
+  match each(0..3) {
+    0 => file_details.make_hard_link("out/unfinished/a/a.txt", "work/a.txt")
+    1 => file_details.make_symlink("/here/out/.salvage", "work/a.txt")
+    else => file_details.make_symlink("nothing", "work/a.txt")
+  }
+
+  out.take_unfinished("a", "a.txt", "work")
+  expect io.list_names("work") == ["large"]
+  expect io.list_names("out/unfinished/a") == ["a.txt", "large"]
+}
+
 test "the lists are all old or all new, whenever the power fails" {
   out = OutFolder.open("out", patterns)
   old_lists = Lists.of(["a"], [:missing], 1)

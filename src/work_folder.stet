@@ -33,9 +33,12 @@ pub fn WorkFolder.open(top: Path, request: Request) -> WorkFolder {
   work
 }
 
-fn WorkFolder.path_of(self, file: FileId) -> Path {
-  @top.inside(@request.path_of(file)) else panic("a request has only relative paths")
+// Whether something is at the path, other than a folder, which may hold anyone's files.
+pub fn has_file(top: Path, path: Str) -> Bool {
+  contents.stat_of(contents.inside(top, path)) is some(stat) and stat.kind is not :folder
 }
+
+fn WorkFolder.path_of(self, file: FileId) -> Path { contents.inside(@top, @request.path_of(file)) }
 
 // One file that's out of reach can't be delivered, but that's no reason to give up on the rest.
 fn WorkFolder.stat(self, file: FileId) -> io.Stat? {
