@@ -562,6 +562,88 @@ test "if a file can't be moved, the lists are written and no more is exported" {
   expect listed("delivered") == ["a"] and listed("retry") == ["b", "c"] and io.exists("work/b.jpg")
 }
 
+// What the exporter writes of one photograph in an attempt, whether or not it's on the list.
+type Deed = nothing | picture | whole_set
+
+data Turn { deeds: [Deed; 3], crashes: Bool }
+
+fn Turn.attempt(self) -> Attempt {
+  files = Name.all.map(name => match @deeds[Int(name)] {
+    :nothing => ""
+    :picture => "{name.text}.jpg"
+    :whole_set => "{name.text}.jpg {name.text}.txt"
+  })
+
+  Attempt { files: files.join(" "), code: if @crashes { 1 } else { 0 } }
+}
+
+// The rules of --retries, followed step by step.
+type Model {
+  delivered: Set<Name> = Set(),
+  doubtful: Set<Name> = Set(),
+  set_aside: Set<Name> = Set(),
+  had_alone: Set<Name> = Set(),
+  next_list: List<Name> = Name.all,
+  failures: Int = 0,
+  lists: List<Text> = [],
+}
+
+fn Model.choose_list(edit self) -> List<Name>? {
+  if not @next_list.is_empty() { return replace(edit @next_list, []) }
+  for name in Name.all {
+    if @set_aside.has(name) and not @delivered.has(name) and not @had_alone.has(name) {
+      @had_alone.add(name)
+      return [name]
+    }
+  }
+
+  none
+}
+
+fn Model.play(edit self, list: [Name], turn: Turn) {
+  @lists.push(list.map(name => name.text).join(""))
+  touched = Name.all.filter(name => turn.deeds[Int(name)] is not :nothing)
+  for name in touched {
+    is_whole = turn.deeds[Int(name)] is :whole_set or @delivered.has(name)
+    @delivered.swap_remove(name)
+    @doubtful.swap_remove(name)
+    is_cut_short = turn.crashes and touched.last() == name
+    if is_whole and not is_cut_short { @delivered.add(name) } else { @doubtful.add(name) }
+  }
+
+  missing = list.filter(name => not touched.has(name))
+  if turn.crashes and not missing.is_empty() { @next_list = missing[1..] }
+  for name in Name.all {
+    if not @delivered.has(name) and not @next_list.has(name) { @set_aside.add(name) }
+  }
+
+  if list.any(name => not @delivered.has(name)) { @failures += 1 }
+}
+
+type FewRetries = Int where 0 <= it <= 6
+
+test "the attempts and their result are those of a plain model" (
+  turns: [Turn; 7],
+  retries: FewRetries,
+) {
+  var model = Model {}
+  for turn in turns {
+    if model.failures > retries { break }
+    list = model.choose_list() else break
+    model.play(list, turn)
+  }
+
+  left = Name.all.filter(name => not model.delivered.has(name))
+  code: u8 = if left.is_empty() { 0 } else { 1 }
+  expect_attempts(retries, turns.map(turn => turn.attempt()), code, model.lists)
+  expect listed("retry") == left.map(name => copy name.text)
+  expect listed("doubtful")
+    == left.filter(name => model.doubtful.has(name)).map(name => copy name.text)
+  expect io.list_names("out/delivered") == listed("delivered")
+  expect printed().lines().filter_map(line => line.strip_prefix("gave up on "))
+    == left.filter(name => model.had_alone.has(name)).map(name => name.text)
+}
+
 // The rest plays generated runs on the same folders.
 table Name | text: Str {
   a        | "a"

@@ -30,6 +30,13 @@ expect_printed 0 "0 delivered, 0 doubtful, 0 missing"
 expect_same files 6000 "$(grep -rl END out/delivered | wc -l)"
 expect_same "tagged pictures" 2000 "$(grep -rlx tag out/delivered | wc -l)"
 
+begin "with retries, a photograph that always crashes the exporter costs only itself" $(seq -w 2000)
+start --check true --retries 2 --stall 1m python3 "$studio" '{list}' 1 20000 0300 2> log
+expect_printed 1 "doubtful 0300: 0300.jpg may have been open at the end" "gave up on 0300" \
+  "1999 delivered, 1 doubtful, 0 missing"
+expect_sound photos
+expect_same unfinished 0300 "$(ls out/unfinished)"
+
 for attempt in 1 2 3; do
   begin "four workers are killed together ($attempt)" $(seq -w 200)
   start --check true python3 "$studio" photos 4 1000000 150 2> log
