@@ -115,6 +115,12 @@ pub fn Job.export_in_attempts(
 
 // Leaves nothing for an exporter to skip because it exists, and no half file for it to retag.
 fn Job.clear_unfinished(edit self, signals: SignalQueue) {
+  claim before OutFolder.take_unfinished(_, name, path, _) {
+    (old @asked).photos.has(name)
+      and (old @outcomes).get(name) is not some(:delivered)
+      and (old @asked).paths_for(name).has(path)
+  }
+
   for name in @asked.photos.filter(name => @outcomes[name] is not :delivered) {
     if @is_told_to_stop(signals) { return }
     for path in @asked.paths_for(name).filter(path => work_folder.has_file(@setup.work, path)) {

@@ -22,6 +22,9 @@ claim never uses OutFolder.publish except [Delivery.publish_if_passed]
 // Only a look or the exporter's end makes a file that this run wrote count as finished.
 claim never uses Photo.confirm except [Progress.see_running, Progress.end]
 
+// Files leave the work folder only as an attempt is prepared.
+claim never uses OutFolder.take_unfinished except [Job.clear_unfinished]
+
 // Runs a batch exporter, and checks and publishes each set of files as soon as it's finished.
 data Options {
   photos: cli.File,      // the photographs' names, one on each line
@@ -143,6 +146,8 @@ fn announce(job: Job) -> Exit {
 
 // Fails only if the exporter wasn't started.
 fn salvage(options: Options) -> Exit {
+  claim if options.retries is none { OutFolder.take_unfinished never called }
+
   invocation = Invocation { program: options.exporter, arguments: options.arguments.texts() }
   if options.retries is not none and not invocation.takes_list() { fail NoList {} }
 
