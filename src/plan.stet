@@ -41,9 +41,8 @@ pub fn Plan.new(outcomes: [Outcome], retries: Retries) -> Plan {
 }
 
 fn undelivered(outcomes: [Outcome]) -> List<Size> {
-  List
-    .filled_by(outcomes.size, photo => Size(photo))
-    .filter(photo => { outcomes[photo] is not :delivered })
+  photos = List.filled_by(outcomes.size, photo => Size(photo))
+  photos.filter(photo => outcomes[photo] is not :delivered)
 }
 
 pub fn Plan.has_run_out(self) -> Bool { @retries_left < 0 }
