@@ -32,11 +32,46 @@ exiting with 0. It mustn't change them. `salvage --help` has the other options.
 |-|-|
 | delivered/NAME/ | A whole set that passed the check |
 | withdrawn/NAME/ | A set that the exporter touched again, until its new version is delivered |
+| unfinished/NAME/ | With `--retries`, what was left of a set in the work folder, until it's delivered |
+| attempt.txt | With `--retries`, the latest attempt's names |
 | lists/ | delivered.txt, doubtful.txt and missing.txt, and retry.txt with the last two together |
 
 It prints why each doubtful photograph is doubtful. It exits with 0 if all were delivered, 1 if some
-weren't, 2 if the exporter wasn't started, and 3 if salvage itself went wrong. Ctrl-C stops the
+weren't, 2 if the exporter couldn't be started, and 3 if salvage itself went wrong. Ctrl-C stops the
 exporter, checks what was finished and writes the lists. Another Ctrl-C skips those checks.
+
+## Carrying on after a crash
+With `--retries N`, a run is a series of attempts. Each `{list}` in the exporter's arguments becomes
+the full path of a file with that attempt's names, and there has to be at least one.
+
+```sh
+CRASH_AT=002 salvage --photos photos.txt --file '{}.jpg' --file '{}-small.jpg' --file '{}.txt' \
+  --work work --out night --check ./check --retries 20 --stall 10m  sh export.sh '{list}'
+# doubtful 002: 002.jpg may have been open at the end
+# gave up on 002
+# 3 delivered, 1 doubtful, 0 missing
+```
+
+- The first list has the photographs that aren't delivered yet, so the same command resumes a job.
+- When an attempt ends, what isn't delivered is set aside. But after a crash, only the first of the
+  missing ones on its list is, and the rest are the next list.
+- When there's no next list, each that was set aside gets one attempt alone. If it's still not
+  delivered at the end, salvage prints `gave up on NAME`.
+- An attempt fails if a photograph on its list isn't delivered. Salvage carries on after N failures
+  and stops after one more. A photograph that always crashes the exporter usually uses up two.
+  Ctrl-C ends the whole run.
+
+Before each attempt, the files of every requested, undelivered photograph are moved from the work
+folder to unfinished/, each over any older copy. So an exporter that skips existing files makes them
+anew, and a retag can't reach a half file. If a file can't be moved, or a later attempt can't be
+started, salvage writes the lists and exits with 3.
+
+The lists are written once, for the whole run. An undelivered photograph is listed as the last
+attempt that touched its files left it, and is missing if none did.
+
+`--stall TIME`, with or without `--retries`, stops an exporter that has changed no set's file for
+that long. It's stopped as Ctrl-C stops it, which counts as a crash. Allow for the time that it
+takes to start, and for its slowest photograph.
 
 ## When a file is finished
 When a process dies, Linux closes its files and reports that like any other close. So salvage
@@ -101,6 +136,15 @@ Proved, with where each proof stops:
 - Each requested photograph goes in exactly one of the three lists, and in the retry list unless it
   was delivered. Writing the lists to their files is only tested, and so is that a set that's listed
   as delivered is in delivered/.
+- The plan for a run with `--retries` has at most two attempts for each requested photograph,
+  however large N is. Its first list is just the undelivered ones, and no list has one that was
+  delivered when it was drawn up. It stops at the failure after the Nth, and otherwise only when
+  each undelivered photograph has had its attempt alone, which none has twice. Following the plan,
+  the order of the attempts, the next list after a crash and the `gave up` lines are only tested.
+- The call that moves a file to unfinished/ is never made without `--retries`, and is made only for
+  a file of a requested set that's recorded as undelivered. Keeping that record is only tested, and
+  so are that every such file is moved, that a kill loses none, and that nothing else changes the
+  work folder.
 - The call that publishes a set is made only for a check that exited with 0, only while all of the
   set's files count as finished or as an earlier run's, and only after its copy was found to match
   the work folder. Each of an earlier run's files must also have been found to match the withdrawn
@@ -126,8 +170,8 @@ Proved, with where each proof stops:
 
 The last three are about what salvage has recorded. Reading inotify and /proc, counting the writes,
 telling one writer from several, telling a crash from an exit with 0, and which files are marked as
-waiting are only tested. So is all else that's said of a kill, a power cut, a second run or
-processes that the exporter leaves behind.
+waiting are only tested. So is all else that's said of a kill, a power cut, a second run, a stall
+or processes that the exporter leaves behind.
 
 Checked as it runs: when a check ends, its copy must have the stats that it had before, and the same
 bytes as the work folder. A check that changes a file and then restores it exactly isn't noticed.
@@ -137,7 +181,9 @@ appears whole or not at all. Others compare generated exports with what really h
 version of each file: by one process, by parallel helpers that rewrite sets and are killed, by
 families of processes in which any one dies, and in two or three runs of the whole program on the
 same folders. One plays the same touch-ups on an earlier run's sets and on this run's, and expects
-the same outcomes. The scripts in test/ use real crashes, signals, parallel workers, `xargs -P`,
-lost events, exports that end during a large copy, and 2,000 photographs. In runs by hand, 2,000
-sets of 4 MB from four workers took 24 s and under 20 MB of memory, with a check that did nothing.
-About 4 s of that is comparing bytes. Retagging them all in a later run took about as long.
+the same outcomes. Another compares generated attempts with a plain model of `--retries`. The
+scripts in test/ use real crashes, hangs, signals, parallel workers, `xargs -P`, lost events, exports
+that end during a large copy, and 2,000 photographs. In runs by hand, 2,000 sets of 4 MB from four
+workers took 24 s and under 20 MB of memory, with a check that did nothing. About 4 s of that is
+comparing bytes. Retagging them all in a later run took about as long. With 2,000 photographs, each
+attempt adds about 0.4 s, and moving all of their files within one disk took under 4 s.
