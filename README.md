@@ -136,7 +136,7 @@ Proved, with where each proof stops:
 - Each requested photograph goes in exactly one of the three lists, and in the retry list unless it
   was delivered. Writing the lists to their files is only tested, and so is that a set that's listed
   as delivered is in delivered/.
-- The plan for a run with `--retries` has at most two attempts for each requested photograph,
+- The plan for a run with `--retries` has at most twice as many attempts as there are photographs,
   however large N is. Its first list is just the undelivered ones, and no list has one that was
   delivered when it was drawn up. It stops at the failure after the Nth, and otherwise only when
   each undelivered photograph has had its attempt alone, which none has twice. Following the plan,
@@ -182,8 +182,9 @@ version of each file: by one process, by parallel helpers that rewrite sets and 
 families of processes in which any one dies, and in two or three runs of the whole program on the
 same folders. One plays the same touch-ups on an earlier run's sets and on this run's, and expects
 the same outcomes. Another compares generated attempts with a plain model of `--retries`. The
-scripts in test/ use real crashes, hangs, signals, parallel workers, `xargs -P`, lost events, exports
-that end during a large copy, and 2,000 photographs. In runs by hand, 2,000 sets of 4 MB from four
-workers took 24 s and under 20 MB of memory, with a check that did nothing. About 4 s of that is
-comparing bytes. Retagging them all in a later run took about as long. With 2,000 photographs, each
-attempt adds about 0.4 s, and moving all of their files within one disk took under 4 s.
+scripts in test/ use real crashes, hangs, signals, parallel workers, `xargs -P`, lost events,
+exports that end during a large copy, and 2,000 photographs. In runs by hand, 2,000 sets of 4 MB
+from four workers took 24 s and under 20 MB of memory, with a check that did nothing. About 4 s of
+that is comparing bytes. Retagging them all in a later run took about as long. With 2,000
+photographs, each attempt adds about 0.4 s, and moving all of their files within one disk took under
+4 s.
