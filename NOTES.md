@@ -1,19 +1,20 @@
 # Notes
 
 ## Open questions about the spec
-- **Is a list that happens to have one photograph its attempt alone?** It's taken not to be. So if
-  the first or a next list has one name and fails, that photograph is set aside and tried once more.
-  Otherwise a job with one photograph left would never be retried, whatever `--retries` said.
-- **Should later attempts follow an unrequested set that an earlier attempt lost?** They don't, as a
-  separate run wouldn't. Its files can't be moved (rule 12), so following it would let a retag
-  deliver its half file (rule 3). It's listed as the attempt that lost it left it, even if a later
-  one writes it again.
+- **With `--swap`, what becomes of the old set if no new version passes?** The ticket keeps it only
+  while one is written and checked, so rule 4 is taken to hold after that. It's withdrawn when its
+  new version is refused, or when the exporter ends without finishing one, even if a later attempt
+  will export it again. So a bad retag, or a second Ctrl-C, can still empty the gallery.
+- **Should a run withdraw the old sets that a killed `--swap` run left in delivered/?** The ticket
+  keeps the rules for a run's start, so it withdraws only the requested ones whose originals differ.
+  One that it doesn't ask for, or whose original was only removed, stays delivered in its old form.
 
 ## Rules that must always hold
 1. A client never sees part of a set, even if salvage is killed or the power fails.
 2. Nothing is delivered unless my check passed it, and what's delivered is what the check saw.
 3. A file that the exporter had open when it crashed is never delivered.
-4. A set that the exporter rewrites doesn't stay delivered in its old form.
+4. A set that the exporter rewrites doesn't stay delivered in its old form, except with `--swap`,
+   while its new version is written and checked.
 5. Every photograph that I asked for is in exactly one of the final lists, and the list for the
    second run has all that weren't delivered.
 6. A crash doesn't cost me the sets that were finished before it.
@@ -30,12 +31,18 @@
     being killed during a move loses none of them.
 13. The attempts always come to an end, however large `--retries` is.
 14. Salvage being busy never makes a working exporter count as stalled.
+15. With `--swap`, on a disk that allows it, a touch-up that the exporter finishes and the check
+    passes never takes the set out of delivered/, even for an instant.
+16. A set's folder in delivered/ never holds files from two different deliveries.
 
 ## Other rules
 - The half-written files and mixed sets that README.md lists are accepted limits on rules 3 and 4.
   So is a retag of an original that changed between runs, which counts as writing it anew.
 - Any exit but 0 is a crash, and so is being stopped by salvage.
-- Removing a file is a rewrite, so the set is withdrawn.
+- Removing a file is a rewrite, so the set is withdrawn. With `--swap` it stays until the exporter
+  ends, since the file may yet be written. So does a set with an untouched original that differs.
+- With `--swap`, a version that can't be copied or published counts as refused. A refusal withdraws
+  nothing if the exporter has touched the set again by then.
 - A set with only some of its files is doubtful. Missing means that it has none that count.
 - If a set isn't in delivered/ when a run begins, its old files don't count until the exporter
   writes them. Without `--retries`, salvage never changes the work folder, so if an exporter skips
@@ -88,6 +95,9 @@
   the work folder. One run uses it at a time.
 - With `--retries`, each attempt is judged as a separate run that asks for every requested
   photograph, so what's said above of runs goes for attempts. The lists are still written once.
+- A first or next list that happens to have one name isn't that photograph's attempt alone.
+- Later attempts don't follow an unrequested set that an earlier one lost. It's listed as that
+  attempt left it, even if a later one writes it again.
 - An exit with 0 that leaves processes behind isn't a crash, so it gives no next list.
 - An attempt in which salvage goes wrong, as when a set can't be withdrawn, is the last.
 - If the first attempt can't be started, salvage exits with 2 and writes no lists, though it may
