@@ -88,7 +88,7 @@ fn inherited_files(photo: Size, progress: Progress) -> List<FileId> {
   progress.photos[photo].inherited_parts().map(part => FileId { photo, part })
 }
 
-// Returns the withdrawn set's inherited files whose originals can't be shown to be the same.
+// Returns the set's inherited files whose originals can't be shown to be the same.
 fn Delivery.differing_files(self, photo: Size, work: Path, progress: Progress) -> List<FileId> {
   inherited_files(photo, progress).filter(file => {
     is_same = @out.has_same_original(@request.photos[photo], @request.path_of(file), work) catch e {
@@ -179,19 +179,19 @@ fn Delivery.publish_if_passed(
 ) -> Text? {
   proved require photo < progress.photos.size
   proved require every file in progress.photos[photo].files { file is :finished | :inherited }
-  claim before OutFolder.publish(_, published) {
+  claim before OutFolder.publish(_, published, _) {
     status is :exited(0) and published == @request.photos[photo]
   }
 
-  claim before OutFolder.publish(_, published) {
+  claim before OutFolder.publish(_, published, _) {
     last OutFolder.is_true_copy(_, compared, paths, _) returned true
       and compared == published
       and paths == @request.paths_of(photo)
   }
 
   // A file that this run didn't write goes out only with the bytes that were delivered before.
-  claim before OutFolder.publish(_, published) {
-    last OutFolder.is_copy_of_withdrawn(_, compared, paths) returned true
+  claim before OutFolder.publish(_, published, _) {
+    last OutFolder.is_copy_of_previous(_, compared, paths) returned true
       and compared == published
       and every part, file in progress.photos[photo].files {
         file is :finished or paths.has(@request.path_of(FileId { photo, part }))
@@ -207,7 +207,7 @@ fn Delivery.publish_if_passed(
   {
     @out.remove_strays(name, files)
     if @out.copy_stats(name, files) != @copies[photo] { return "the check changed its files" }
-    if not @out.is_true_copy(name, files, work) or not @out.is_copy_of_withdrawn(name, inherited) {
+    if not @out.is_true_copy(name, files, work) or not @out.is_copy_of_previous(name, inherited) {
       return "the check changed its files, or the exporter did"
     }
 

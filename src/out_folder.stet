@@ -1,5 +1,6 @@
 // The output folder. Each set is a folder of its own, which is filled in checking/, synced, and
-// then renamed into delivered/. So it appears whole or not at all, and it leaves in the same way.
+// then renamed into delivered/. So it appears whole or not at all, and it leaves or is replaced in
+// the same way.
 import file_changes
 import file_details
 import io
@@ -45,6 +46,11 @@ fn OutFolder.delivered(self, photo: Str) -> Path { "{@top}/delivered/{photo}" }
 fn OutFolder.withdrawn(self, photo: Str) -> Path { "{@top}/withdrawn/{photo}" }
 fn OutFolder.unfinished(self, photo: Str) -> Path { "{@top}/unfinished/{photo}" }
 
+// Where the version of the set that was last delivered is now.
+fn OutFolder.previous(self, photo: Str) -> Path {
+  if io.exists(@delivered(photo)) { @delivered(photo) } else { @withdrawn(photo) }
+}
+
 pub fn OutFolder.copy_path(self, photo: Str, path: Str) -> Path { inside(@checking(photo), path) }
 
 // Whether an earlier run delivered the set, and it still has all its files.
@@ -82,9 +88,9 @@ pub fn OutFolder.has_stats_of_original(self, photo: Str, path: Str, work: Path) 
   ours.size == theirs.size and ours.modified == theirs.modified
 }
 
-// Whether a withdrawn set's file has the same bytes as its original.
+// Whether a file of the set's previous version has the same bytes as its original.
 pub fn OutFolder.has_same_original(self, photo: Str, path: Str, work: Path) -> Bool {
-  contents.are_same(inside(work, path), inside(@withdrawn(photo), path))
+  contents.are_same(inside(work, path), inside(@previous(photo), path))
 }
 
 // Copies a set for its check. A link wouldn't do, since the exporter may rewrite a file in place.
@@ -111,9 +117,9 @@ pub fn OutFolder.is_true_copy(self, photo: Str, paths: [Text], work: Path) -> Bo
   paths.all(path => contents.are_same(@copy_path(photo, path), inside(work, path)))
 }
 
-// Whether these files of the copy have the same bytes as they had when the set was withdrawn.
-pub fn OutFolder.is_copy_of_withdrawn(self, photo: Str, paths: [Text]) -> Bool {
-  paths.all(path => contents.are_same(@copy_path(photo, path), inside(@withdrawn(photo), path)))
+// Whether these files of the copy have the same bytes as in the set's previous version.
+pub fn OutFolder.is_copy_of_previous(self, photo: Str, paths: [Text]) -> Bool {
+  paths.all(path => contents.are_same(@copy_path(photo, path), inside(@previous(photo), path)))
 }
 
 // Removes whatever a check has left beside the copy's files.
@@ -130,7 +136,16 @@ fn has_any_below(folder: Str, paths: [Text]) -> Bool {
 
 pub fn OutFolder.discard_copy(self, photo: Str) { io.remove_tree(@checking(photo), durable: false) }
 
-pub fn OutFolder.publish(self, photo: Str) { io.rename_new(@checking(photo), @delivered(photo)) }
+// A version that it `replaces` is left in the copy's place, or in withdrawn/ if the disk can't
+// swap.
+pub fn OutFolder.publish(self, photo: Str, replaces: Bool = false) {
+  if replaces and io.exists(@delivered(photo)) {
+    if io.swap(@checking(photo), @delivered(photo)) { return }
+    @withdraw(photo)
+  }
+
+  io.rename_new(@checking(photo), @delivered(photo))
+}
 
 // The set is kept until a new version is delivered, as it may be the only good one there is.
 pub fn OutFolder.withdraw(self, photo: Str) {

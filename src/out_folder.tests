@@ -1,4 +1,5 @@
 import clock { FakeRandom }
+import sim
 import system { FakeDisk }
 
 const patterns: List<Text> = ["large/\{}.jpg", "\{}.txt"]
@@ -67,6 +68,62 @@ test "a set is there whole or not at all, whenever the power fails" {
   Disk.restart(each(0..10))
   if changes == 40 { expect is_withdrawn }  // So no change was left out.
   if io.exists("out/delivered/a") { expect has_whole_set("delivered") and not is_withdrawn }
+}
+
+// Delivers the set, and copies in a new version of it.
+fn open_with_new_version() -> OutFolder {
+  out = OutFolder.open("out", patterns)
+  deliver(out)
+  for path in paths { io.save(inside("work", path), "new") }
+  out.copy_in("a", paths, "work")
+  out
+}
+
+fn has_new_version() -> Bool {
+  paths.all(path => Fs.files.get("out/delivered/a/{path}") is some(bytes) and bytes == "new")
+}
+
+// Only a disk that can't swap may be without the set.
+fn has_one_version() -> Bool {
+  has_whole_set("delivered")
+    or has_new_version()
+    or not Fs.supports_swaps and not Fs.is_folder("out/delivered/a")
+}
+
+test "a set that's being replaced is all old or all new at each instant, and after a power cut" {
+  Fs.supports_swaps = each(true, false)
+  out = open_with_new_version()
+  changes = each(0..=25)
+  Disk.power_loss_after = changes
+  var is_replaced = false
+  always(has_one_version, () => {
+    out.publish("a", replaces: true)
+    is_replaced = true
+    out.discard_copy("a")
+    out.discard_withdrawn("a")
+  }) catch _ {
+    expect changes < 25
+  }  // So no change was left out.
+
+  Disk.restart(each(0..10))
+  expect has_one_version()
+  if is_replaced { expect has_new_version() }
+}
+
+test "a new version is published though someone has removed the one that it replaces" {
+  out = open_with_new_version()
+  io.remove_tree("out/delivered/a")
+  out.publish("a", replaces: true)
+  expect has_new_version()
+}
+
+test "a set's previous version is the one in delivered/, or else the one in withdrawn/" {
+  out = open_with_new_version()
+  out.withdraw("a")
+  expect not out.is_copy_of_previous("a", paths) and not out.has_same_original("a", "a.txt", "work")
+  deliver(out)
+  out.copy_in("a", paths, "work")
+  expect out.is_copy_of_previous("a", paths) and out.has_same_original("a", "a.txt", "work")
 }
 
 fn take_set(out: OutFolder) {
