@@ -27,6 +27,8 @@ pub type Photo {
   pub readonly stage: Stage,
   // Whether anything has happened to its files, even if none is left.
   is_touched: Bool = false,
+  // Whether its last delivered version is still there, standing in for the one that's on its way.
+  pub readonly has_stand_in: Bool = false,
 }
   // A set is only checked, and only stays published, while all of its files are finished or
   // inherited, and none is waiting to be rewritten.
@@ -126,7 +128,7 @@ pub fn Photo.begin_check(edit self) -> Bool {
   true
 }
 
-// Records that the set was published, or else why it wasn't.
+// Records that the set was published, in the place of any stand-in, or else why it wasn't.
 pub fn Photo.end_check(edit self, refusal: Text?) {
   require @stage is :checking | :outdated
   claim (@stage is :published) == (old @stage is :checking and refusal is none)
@@ -138,12 +140,26 @@ pub fn Photo.end_check(edit self, refusal: Text?) {
   } else {
     :published
   }
+
+  if @stage is :published { @has_stand_in = false }
 }
 
-pub fn Photo.mark_withdrawn(edit self) {
+// Whether an old version of the set is in delivered/.
+pub fn Photo.is_stale(self) -> Bool { @stage is :recalled or @has_stand_in }
+
+// Leaves a recalled set where it is, and begins on its new version.
+pub fn Photo.keep_as_stand_in(edit self) {
   require @stage is :recalled
 
   @stage = :waiting
+  @has_stand_in = true
+}
+
+pub fn Photo.mark_withdrawn(edit self) {
+  require @is_stale()
+
+  if @stage is :recalled { @stage = :waiting }
+  @has_stand_in = false
 }
 
 pub fn Photo.outcome(self) -> Outcome {
@@ -152,13 +168,9 @@ pub fn Photo.outcome(self) -> Outcome {
     every file in @files { file is :unwritten }
   }
 
-  match @stage {
-    :published | :kept => return :delivered
-    :refused(reason) => return :doubtful(:refused(reason))
-    :recalled => return :doubtful(:not_withdrawn)
-    :waiting | :checking | :outdated => {}
-  }
-
+  if @stage is :published | :kept { return :delivered }
+  if @is_stale() { return :doubtful(:not_withdrawn) }
+  if @stage is :refused(reason) { return :doubtful(:refused(reason)) }
   if @files.all(file => file is :unwritten) { return :missing }
   if @files.find_where(file => file is :open(_) | :closed(_)) is some(part) {
     return :doubtful(:left_open(part))

@@ -8,10 +8,12 @@ import ./request { FileId }
 pub type Progress {
   pub readonly photos: List<Photo>,
   settle: Duration,
+  swaps: Bool,  // whether a delivered set stays while its new version is on its way
 
   // How many writes were heard of while the exporter was running.
   writes: Int = 0,
   is_running: Bool = true,
+  has_ended: Bool = false,  // Once this is true, no more files will be finished.
   // The file that was written last, until it's closed.
   writing: FileId? = none,
   // How many writes had been heard when two files were first being written at once.
@@ -40,8 +42,8 @@ pub type Progress {
   }
 
 // `kept` says, for each photograph, whether an earlier run delivered it.
-pub fn Progress.new(kept: [Bool], parts: Size, settle: Duration) -> Progress {
-  Progress { photos: kept.map(is_kept => Photo.new(parts, is_kept)), settle }
+pub fn Progress.new(kept: [Bool], parts: Size, settle: Duration, swaps: Bool = false) -> Progress {
+  Progress { photos: kept.map(is_kept => Photo.new(parts, is_kept)), settle, swaps }
 }
 
 pub fn Progress.state_of(self, file: FileId) -> FileState { @photos[file.photo].files[file.part] }
@@ -79,7 +81,7 @@ pub fn Progress.observe(edit self, file: FileId, sighting: Sighting, now: Monoto
 
   @photos[file.photo].observe(file.part, sighting, now, @writes)
   if @photos[file.photo].stage is :recalled and not was_recalled {
-    @to_withdraw.push_back(file.photo)
+    if @swaps { @photos[file.photo].keep_as_stand_in() } else { @to_withdraw.push_back(file.photo) }
   }
 
   @unsettled.add(file.photo)
@@ -129,7 +131,7 @@ fn Progress.end_rewrites(edit self) {
   ) {
     @overtaken.swap_remove(photo)
     @photos[photo].end_rewrite()
-    @queue_if_ready(photo)
+    @queue_next_step(photo)
   }
 }
 
@@ -218,7 +220,7 @@ fn Progress.confirm_outlived(edit self, look: Look) {
     })
 
     if not @photos[photo].is_unsettled() { @unsettled.swap_remove(photo) }
-    @queue_if_ready(photo)
+    @queue_next_step(photo)
   }
 }
 
@@ -274,6 +276,7 @@ pub fn Progress.end(edit self, ending: Ending) {
   }
 
   @is_running = false
+  @has_ended = true
   @helpers.see_running([], Map(), @photos, @is_one_writer())
   @end_rewrites()
   @confirm_survivors(ending, @writes_in_turn())
@@ -302,12 +305,20 @@ fn Progress.confirm_survivors(edit self, ending: Ending, writes_in_turn: Int) {
       @photos[photo].end_rewrite()
     }
 
-    @queue_if_ready(photo)
+    @queue_next_step(photo)
   }
 }
 
-fn Progress.queue_if_ready(edit self, photo: Size) {
+fn Progress.queue_next_step(edit self, photo: Size) {
   if @photos[photo].is_ready() { @to_check.push_back(photo) }
+  if @photos[photo].has_stand_in and @must_withdraw(photo) { @to_withdraw.push_back(photo) }
+}
+
+// A stand-in stays until its set's latest version is refused, or can no longer be finished.
+pub fn Progress.must_withdraw(self, photo: Size) -> Bool {
+  set = @photos[photo]
+  is_hopeless = set.stage is :refused(_) or @has_ended and not set.is_finished()
+  set.stage is :recalled or set.has_stand_in and is_hopeless
 }
 
 // Returns the set that has waited longest for its check, if there is one.
@@ -321,12 +332,18 @@ pub fn Progress.begin_check(edit self) -> Size? {
 
 pub fn Progress.end_check(edit self, photo: Size, refusal: Text?) {
   @photos[photo].end_check(refusal)
-  @queue_if_ready(photo)
+  @queue_next_step(photo)
 }
 
-pub fn Progress.next_to_withdraw(edit self) -> Size? { @to_withdraw.pop_front() }
+pub fn Progress.next_to_withdraw(edit self) -> Size? {
+  while @to_withdraw.pop_front() is some(photo) {
+    if @must_withdraw(photo) { return photo }
+  }
+
+  none
+}
 
 pub fn Progress.mark_withdrawn(edit self, photo: Size) {
   @photos[photo].mark_withdrawn()
-  @queue_if_ready(photo)
+  @queue_next_step(photo)
 }

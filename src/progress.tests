@@ -439,3 +439,60 @@ test "touching up an earlier run's set goes just as if this run had delivered it
   retry.bench.progress.end(ending)
   expect retry.outcomes() == same_run.outcomes()
 }
+
+// All three sets were delivered by an earlier run, and the exporter has rewritten the first.
+fn Bench.swapping() -> Bench {
+  var bench = Bench { ..Bench.new(), progress: Progress.new([true; 3], 2, settle, swaps: true) }
+  bench.write(0)
+  bench.wait(settle)
+  expect bench.progress.begin_check() == 0 and bench.progress.next_to_withdraw() is none
+  bench
+}
+
+test "a stand-in is withdrawn for a refusal, unless the exporter has touched its set again" {
+  var bench = Bench.swapping()
+  is_touched_during = each(true, false)
+  is_touched_after = each(true, false)
+  if is_touched_during { bench.see(0, 0, :written) }
+  bench.progress.end_check(0, "it's bad")
+  if is_touched_after { bench.see(0, 0, :written) }
+  expect (bench.progress.next_to_withdraw() is none) == (is_touched_during or is_touched_after)
+}
+
+test "the exporter's end withdraws the stand-ins of unfinished sets, ahead of the others' checks" {
+  var bench = Bench.swapping()
+  bench.write(1, [0])
+  bench.see(1, 1, :removed)
+  bench.wait(1h)
+  expect bench.progress.next_to_withdraw() is none
+  bench.progress.end(each(Ending.succeeded, :crashed))
+  expect bench.progress.next_to_withdraw() == 1
+  expect bench.progress.photos[1].outcome() == :doubtful(:not_withdrawn)
+  bench.progress.mark_withdrawn(1)
+  expect bench.progress.photos[1].outcome() == :doubtful(:unwritten(1))
+  expect bench.progress.next_to_withdraw() is none
+}
+
+test "swapping changes no outcome, and withdraws just the sets that end up undelivered" (
+  events: List<Event>,
+) {
+  var plain = Studio {}, swapping = Studio {}
+  plain.bench.progress = Progress.new([true; 3], 2, settle)
+  swapping.bench.progress = Progress.new([true; 3], 2, settle, swaps: true)
+  for event in events {
+    plain.undergo(event)
+    swapping.undergo(event)
+    expect swapping.bench.progress.next_to_withdraw() is none
+    if event is :step(:deliver) { expect swapping.bench.deliver() == plain.bench.deliver() }
+  }
+
+  ending = each(Ending.succeeded, :crashed, :left_processes(plain.bench.now))
+  plain.bench.progress.end(ending)
+  swapping.bench.progress.end(ending)
+  outcomes = plain.outcomes()
+  for photo, outcome in outcomes {
+    expect swapping.bench.progress.must_withdraw(photo) == (outcome is not :delivered)
+  }
+
+  expect swapping.outcomes() == outcomes
+}
