@@ -32,7 +32,13 @@ pub fn Delivery.wait(edit self, limit: Duration) { tasks.limit_waits(limit, () =
 
 // Does whatever can be done now.
 pub fn Delivery.advance(edit self, edit work: WorkFolder, edit progress: Progress) {
-  while progress.next_to_withdraw() is some(photo) { @withdraw(photo, edit progress) }
+  // A refusal may be due to a change that hadn't been heard of yet, which gives the set another
+  // chance. So its stand-in goes only in the next round, after one more look at its files.
+  while progress.next_to_withdraw() is some(photo) {
+    if progress.photos[photo].has_stand_in { work.verify(photo, edit progress) }
+    if progress.must_withdraw(photo) { @withdraw(photo, edit progress) }
+  }
+
   while @checks.next() is some(event) {
     if event is :exited(photo, result) {
       @end_check(photo, result.status, edit work, edit progress)
@@ -65,11 +71,11 @@ pub fn Delivery.find_outdated(self, work: Path, edit progress: Progress) {
   }
 }
 
-// Abandons the checks that are running, and tries once more to withdraw what couldn't be.
+// Abandons the checks that are running, and withdraws every old version that's still delivered.
 pub fn Delivery.finish(edit self, edit progress: Progress) {
   @checks.stop_all()
   for photo in 0..progress.photos.size {
-    if progress.photos[photo].stage is :recalled { @withdraw(photo, edit progress) }
+    if progress.photos[photo].is_stale() { @withdraw(photo, edit progress) }
   }
 
   for photo in @copies.keys() { @discard_copy(photo) }
@@ -162,9 +168,9 @@ fn Delivery.end_check(
   }
 
   name = @request.photos[photo]
-  @copies.swap_remove(photo)
   progress.end_check(photo, none)
   Log.line("salvage: {name}: delivered")
+  @discard_copy(photo)  // After a swap, this is the old version.
   @out.discard_withdrawn(name) catch e { Log.line("salvage: {e}") }
   @out.discard_unfinished(name) catch e { Log.line("salvage: {e}") }
 }
@@ -210,9 +216,11 @@ fn Delivery.publish_if_passed(
     if not @out.is_true_copy(name, files, work) or not @out.is_copy_of_previous(name, inherited) {
       return "the check changed its files, or the exporter did"
     }
-
-    @out.publish(name)
   } catch e {
+    return "it couldn't be published: {e}"
+  }
+
+  @out.publish(name, replaces: progress.photos[photo].has_stand_in) catch e {
     // On a failing disk, the rename may have happened even so.
     @out.withdraw(name) catch again { Log.line("salvage: {again}") }
     return "it couldn't be published: {e}"

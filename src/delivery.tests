@@ -2,8 +2,10 @@ import clock { FakeRandom }
 import exec { FakeExec, FakeStreams, Script, Scripts }
 import file_details
 import net
+import sim
 import system { Disks, FakeDisk, FakeEnv, FakeLog }
 import unix { FakeWatch }
+import ./file_state { Look }
 import ./photo { Outcome }
 
 fn slow_check() -> FakeExec {
@@ -205,4 +207,136 @@ test "whichever change to the disk fails, a set is in delivered/ only if it's li
   is_delivered = bench.finish() == :delivered
   expect is_delivered == (delivered() == ["a"])
   if failing == 0 or failing == 30 { expect is_delivered == (failing == 30) }
+}
+
+fn Bench.hear_and_advance(edit self) {
+  @work.hear(edit @progress, 5ms)
+  @delivery.advance(edit @work, edit @progress)
+}
+
+// Plays an exporter that writes a's set, and runs on until its check has begun.
+fn Bench.rewrite(edit self, contents: Str) {
+  for extension in ["jpg", "txt"] { io.save("work/a.{extension}", contents) }
+  @work.hear(edit @progress, 5ms)
+  @progress.see_running(Look { at: Clock.monotonic() + 250ms, running: [7] })
+  @delivery.advance(edit @work, edit @progress)
+}
+
+fn Bench.end_check(edit self) {
+  @delivery.wait(forever)
+  @delivery.advance(edit @work, edit @progress)
+}
+
+// With --swap, it has delivered "old" as a's set.
+fn Bench.swapping() -> Bench {
+  var bench = Bench { ..Bench.new(), progress: Progress.new([false; 3], 2, 250ms, swaps: true) }
+  bench.rewrite("old")
+  bench.end_check()
+  bench
+}
+
+fn shows(folder: Str, contents: Str) -> Bool {
+  ["jpg", "txt"].all(ending => Fs.files.get("out/{folder}/a/a.{ending}")?.utf8_lossy() == contents)
+}
+
+fn has_logged_withdrawal() -> Bool { Log.lines.any(line => line.contains("withdrawn")) }
+
+test "with --swap, a set stays until its new version has passed, and no copy of it is kept" {
+  Fs.supports_swaps = each(true, false)
+  var bench = Bench.swapping()
+  always(() => shows("delivered", "old"), () => bench.rewrite("new"))
+  always(
+    () => shows("delivered", "old") or shows("delivered", "new") or not Fs.supports_swaps,
+    () => bench.end_check(),
+  )
+
+  expect shows("delivered", "new") and not has_logged_withdrawal()
+  expect io.list_names("out/checking") == [] and io.list_names("out/withdrawn") == []
+  expect bench.finish() == :delivered
+}
+
+test "with --swap, a set is withdrawn once its new version is refused, and can still come back" {
+  var bench = Bench.swapping()
+  Exec.register_once("check", Script { code: 1 })
+  bench.rewrite("bad")
+  bench.end_check()
+  bench.hear_and_advance()
+  expect delivered() == [] and shows("withdrawn", "old") and has_logged_withdrawal()
+  expect bench.progress.photos[0].outcome() is :doubtful(:refused(_))
+  bench.rewrite("new")
+  expect bench.finish() == :delivered and shows("delivered", "new")
+}
+
+test "with --swap, a set stays if it's touched during its check, whatever the check says" {
+  var bench = Bench.swapping()
+  Exec.register_once("check", Script { steps: [:sleep(1s)], code: each(0, 1) })
+  always(
+    () => shows("delivered", "old"),
+    () => {
+      bench.rewrite("draft")
+      match each(0..3) {
+        0 => io.save("work/a.jpg", "longer draft")
+        1 => io.remove("work/a.jpg")
+        else => edit_quietly("work/a.jpg")  // Only its event shows this, after the check has ended.
+      }
+
+      bench.end_check()
+      bench.hear_and_advance()
+      bench.rewrite("final")
+    },
+  )
+
+  expect bench.finish() == :delivered and shows("delivered", "final")
+}
+
+test "with --swap, a failure to copy or compare withdraws no set that has changed since" {
+  var bench = Bench.swapping()
+  always(
+    () => shows("delivered", "old"),
+    () => {
+      is_copied = each(true, false)
+      if is_copied { bench.rewrite("draft") }
+      Fs.denied = ["out/checking/a"]
+      if is_copied { bench.end_check() } else { bench.rewrite("draft") }
+      expect bench.progress.photos[0].stage is :refused(_)
+      Fs.denied = []
+      Fs.files["work/a.jpg"] = copy "unheard".bytes
+      bench.hear_and_advance()
+      bench.rewrite("final")
+    },
+  )
+
+  expect bench.finish() == :delivered and shows("delivered", "final")
+}
+
+test "with --swap, a set is withdrawn if its check is abandoned" {
+  var bench = Bench.swapping()
+  bench.rewrite("new")
+  bench.delivery.finish(edit bench.progress)
+  expect bench.progress.photos[0].outcome() == :doubtful(:unchecked)
+  expect delivered() == [] and shows("withdrawn", "old")
+}
+
+test "whichever change to the disk fails in a swap, the set is replaced or else withdrawn whole" {
+  Fs.supports_swaps = each(true, false)
+  var bench = Bench.swapping()
+  bench.rewrite("new")
+  failing = each(0..=20)
+  Fs.failing_changes = [failing]
+  always(
+    () => shows("delivered", "old")
+      or shows("delivered", "new")
+      or not Fs.is_folder("out/delivered/a"),
+    () => bench.end_check(),
+  )
+
+  bench.delivery.finish(edit bench.progress)
+  is_delivered = bench.progress.photos[0].outcome() is :delivered
+  if is_delivered {
+    expect shows("delivered", "new")
+  } else {
+    expect delivered() == [] and (shows("withdrawn", "old") or shows("withdrawn", "new"))
+  }
+
+  if failing == 0 or failing == 20 { expect is_delivered == (failing == 20) }
 }

@@ -12,7 +12,7 @@ import ./request { Request }
 import ./runner { Runner }
 import ./work_folder { WorkFolder }
 
-pub data Setup { work: Path, check: CheckOptions, settle: Duration, stall: Duration? }
+pub data Setup { work: Path, check: CheckOptions, settle: Duration, stall: Duration?, swaps: Bool }
 
 pub data CannotMove { path: Text, cause: io.Error }
 
@@ -62,7 +62,7 @@ fn Job.take_stock(edit self) {
 pub fn Job.export(edit self, invocation: Invocation, signals: SignalQueue) -> Bool {
   kept = @followed.photos.map(name => @outcomes[name] is :delivered)
   work = WorkFolder.open(@setup.work, @followed)
-  var progress = Progress.new(kept, @followed.patterns.size, @setup.settle)
+  var progress = Progress.new(kept, @followed.patterns.size, @setup.settle, @setup.swaps)
   work.report_cleared(edit progress)
   delivery = Delivery.new(@out.share(), @followed, @setup.check)
   var runner = Runner { work, progress, delivery, stall: @setup.stall }

@@ -37,6 +37,7 @@ data Options {
   settle: Time = 250ms,  // how long the exporter has to outlive a file's close
   stall: Time?,          // stop an exporter that has changed no set's file for this long
   retries: Retries?,     // export in attempts, each on the names in {list}, of which N may fail
+  swap: Bool,            // keep a touched-up set in delivered/ until its new version replaces it
   exporter: cli.Setting,
   arguments: cli.Rest,
 }
@@ -97,7 +98,14 @@ fn prepare(options: Options) -> Job {
     time_limit: options.check_timeout else forever,
   }
 
-  setup = Setup { work: work_path, check, settle: options.settle, stall: options.stall }
+  setup = Setup {
+    work: work_path,
+    check,
+    settle: options.settle,
+    stall: options.stall,
+    swaps: options.swap,
+  }
+
   Job.open(asked, OutFolder.open(out_path, asked.patterns), setup)
 }
 
