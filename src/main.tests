@@ -5,6 +5,7 @@ import clock { FakeRandom }
 import exec { FakeExec, FakeStreams, Script, Scripts }
 import file_details
 import net
+import sim
 import sockets { FakeSignals }
 import system { Disks, FakeDisk, FakeEnv, FakeLog, FakeStdout }
 import tasks
@@ -697,6 +698,9 @@ type Studio {
   version: Int = 0,
   // Every pair of files that has ever been fit to deliver.
   fit_versions: Set<List<Text?>> = Set(),
+  swaps: Bool = false,
+  // With --swap, the sets that have been delivered and not spoiled since.
+  staying: Set<Text> = Set(),
 }
 
 // This reads the fake disk directly, so that salvage can't act between two files.
@@ -752,6 +756,26 @@ fn Studio.expect_sound(self, is_up_to_date: Bool) {
   }
 }
 
+// Whether the set's new version is still to be finished, so that its old one may stand in.
+fn Studio.is_on_its_way(self, name: Str) -> Bool {
+  truth = @photos[name]
+  truth.kept is none and (not truth.is_exported or truth.is_waiting)
+}
+
+// With --swap, a set leaves only for a spoiled version, and then it does leave.
+fn Studio.expect_stand_ins(edit self, is_up_to_date: Bool) {
+  @expect_sound(false)
+  @staying.retain(name => not is_spoiled(name))
+  for name in @staying { expect Fs.is_folder("out/delivered/{name}") }
+  if not is_up_to_date { return }
+
+  @staying.extend(@fit_sets())
+  for name in @photos.keys().filter(name => not @is_on_its_way(name)) {
+    expect Fs.is_folder("out/delivered/{name}") == @is_fit(name)
+    if @is_fit(name) { expect set_in("out/delivered/{name}", name) == @latest(name) }
+  }
+}
+
 fn Studio.take_step(edit self, step: Step) {
   match step {
     :export(name) | :spoil(name) => {
@@ -776,12 +800,15 @@ fn Studio.take_step(edit self, step: Step) {
     }
     :pause(pause) => {
       _ = tasks.sleep(pause.time)
-      @expect_sound(pause is :long)
-      if pause is :long { expect io.list_names("out/delivered") == @fit_sets() }
+      if not @swaps {
+        @expect_sound(pause is :long)
+        if pause is :long { expect io.list_names("out/delivered") == @fit_sets() }
+      }
     }
   }
 
   @note_fit_versions()
+  if @swaps { @expect_stand_ins(step is :pause(:long)) }
 }
 
 fn exports_started() -> Int { Exec.calls.count(call => call == ["export"]) }
@@ -846,6 +873,7 @@ fn listed(list: Str) -> List<Text> {
 fn Studio.run(edit self, run: Run) {
   @runs += 1
   @prepare(run.start, run.meddling)
+  @staying = Set.of(@fit_sets())
 
   // A crash with no file open comes late enough to cost nothing.
   var steps = copy run.steps
@@ -878,11 +906,102 @@ test "run after run, just the latest whole and passed version of each set is del
   for run in runs { studio.run(run) }
 }
 
+fn Studio.deliver_all(edit self) {
+  steps: List<Step> = Name.all.map(name => Step.export(name))
+  @run(Run { start: :again, meddling: none, steps, finish: :succeed })
+}
+
 type LaterRuns = List<Run> where 1 <= it.size <= 2
 
 test "the same holds after a run that has delivered every set" (runs: LaterRuns) {
   var studio = Studio {}
-  steps: List<Step> = Name.all.map(name => Step.export(name))
-  studio.run(Run { start: :again, meddling: none, steps, finish: :succeed })
+  studio.deliver_all()
   for run in runs { studio.run(run) }
+}
+
+fn Studio.swapping() -> Studio {
+  Env.arguments = ["--swap"] + Env.arguments
+  Studio { swaps: true }
+}
+
+test "with --swap, each run ends just as it would without" (runs: LaterRuns, is_fresh: Bool) {
+  var studio = Studio.swapping()
+  if not is_fresh { studio.deliver_all() }
+  for run in runs { studio.run(run) }
+  expect io.list_names("out/checking") == []
+}
+
+type FewSteps = List<Step> where it.size <= 5
+
+fn has_every_set() -> Bool {
+  Name.all.all(name => not set_in("out/delivered/{name.text}", name.text).has(none))
+}
+
+test "with --swap, touch-ups that are finished and pass never take a set out, even for an instant" (
+  steps: FewSteps,
+  is_requested: Bool,
+) {
+  var studio = Studio.swapping()
+  studio.deliver_all()
+
+  // Every removed caption is written again in the end.
+  var good_steps = steps.map(step => if step is :spoil(name) { Step.export(name) } else { step })
+  for name in Name.all {
+    if steps.has(:remove_caption(name)) { good_steps.push(:export(name)) }
+  }
+
+  start: Start = if is_requested { :again } else { :retry }
+  always(has_every_set, () => studio.run(Run {
+    start,
+    meddling: none,
+    steps: good_steps,
+    finish: :succeed,
+  }))
+
+  expect not Log.lines.any(line => line.contains("withdrawn"))
+  expect io.list_names("out/withdrawn") == [] and io.list_names("out/checking") == []
+}
+
+// Runs main with --swap, while the exporter writes these files a second time.
+fn export_anew(files: [Str], denied: [Text] = []) -> u8 {
+  Env.arguments = "--swap {command_line}".words().map(word => copy word)
+  (code, _) = tasks.all(
+    () => main(),
+    () => {
+      _ = tasks.sleep(1s)
+      Fs.denied = denied
+      for file in files { _ = Fs.write("work/{file}", "new") }
+    },
+  )
+
+  code
+}
+
+test "with --swap, a set that can be neither replaced nor withdrawn isn't listed as delivered" {
+  _ = export(["a.jpg", "a.txt"])
+  Exec.register("check", Script { code: 1 })
+  expect export_anew(["a.jpg"], denied: ["out/withdrawn/a"]) == 3
+  expect printed().contains("doubtful a: it has changed, but the old version couldn't be withdrawn")
+}
+
+test "with --swap, a set that's rewritten as the watch fails is still withdrawn" {
+  _ = export(["a.jpg", "a.txt"])
+  Exec.register("export", Script { steps: [:sleep(2s)], ignores_signals: true })
+  Watch.read.answer_next(:failed(:other))
+  expect export_anew(["a.jpg"]) == 3 and io.list_names("out/delivered") == []
+}
+
+test "whenever the power fails with --swap, the set is there, all old or all new" {
+  io.save("photos", "a")
+  files: [Str] = ["a.jpg", "a.txt"]
+  _ = export(files)
+  changes = each(0..=100)
+  Disk.power_loss_after = changes
+  code = export_anew(files)
+  if changes == 100 { expect code == 0 }  // So no change was left out.
+  Disk.restart(changes)
+  expect set_in("out/delivered/a", "a") is [some("a.jpg"), some("a.txt")]
+    | [some("new"), some("new")]
+  expect export_anew(files) == 0 and set_in("out/delivered/a", "a") == ["new", "new"]
+  expect io.list_names("out/checking") == [] and io.list_names("out/withdrawn") == []
 }
