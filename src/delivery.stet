@@ -32,6 +32,10 @@ pub fn Delivery.wait(edit self, limit: Duration) { tasks.limit_waits(limit, () =
 
 // Does whatever can be done now.
 pub fn Delivery.advance(edit self, edit work: WorkFolder, edit progress: Progress) {
+  claim before Delivery.withdraw(_, withdrawn, _) {
+    last Progress.must_withdraw(_, asked) returned true and asked == withdrawn
+  }
+
   // A refusal may be due to a change that hadn't been heard of yet, which gives the set another
   // chance. So its stand-in goes only in the next round, after one more look at its files.
   while progress.next_to_withdraw() is some(photo) {
@@ -205,6 +209,9 @@ fn Delivery.publish_if_passed(
   }
 
   claim (result is none) == (OutFolder.publish returned _)
+
+  // Nothing that goes wrong ahead of the move takes the old version away.
+  claim before OutFolder.withdraw(_, _) { OutFolder.publish called or io.swap returned false }
 
   if refusal_of(status) is some(reason) { return reason }
   name = @request.photos[photo]

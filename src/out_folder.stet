@@ -139,6 +139,12 @@ pub fn OutFolder.discard_copy(self, photo: Str) { io.remove_tree(@checking(photo
 // A version that it `replaces` is left in the copy's place, or in withdrawn/ if the disk can't
 // swap.
 pub fn OutFolder.publish(self, photo: Str, replaces: Bool = false) {
+  // The old version leaves ahead of the new one only if the disk has said that it can't swap.
+  claim before OutFolder.withdraw(_, _) { io.swap returned false }
+
+  // Only whole folders are moved, so two versions' files can't meet in one.
+  claim never uses files except [files.read, io.swap, io.rename_new, OutFolder.withdraw]
+
   if replaces and io.exists(@delivered(photo)) {
     if io.swap(@checking(photo), @delivered(photo)) { return }
     @withdraw(photo)

@@ -39,6 +39,8 @@ pub type Photo {
   claim if @stage is :kept {
     every file in @files { file is :unwritten | :inherited }
   }
+  // A stand-in never counts as the set's delivery.
+  claim if @has_stand_in { @stage is :waiting | :checking | :outdated | :refused(_) }
 
 pub fn Photo.new(parts: Size, is_kept: Bool) -> Photo {
   Photo {
@@ -132,6 +134,7 @@ pub fn Photo.begin_check(edit self) -> Bool {
 pub fn Photo.end_check(edit self, refusal: Text?) {
   require @stage is :checking | :outdated
   claim (@stage is :published) == (old @stage is :checking and refusal is none)
+  claim @has_stand_in == (old @has_stand_in and @stage is not :published)
 
   @stage = if @stage is :outdated {
     :waiting
@@ -164,6 +167,7 @@ pub fn Photo.mark_withdrawn(edit self) {
 
 pub fn Photo.outcome(self) -> Outcome {
   claim (result is :delivered) == (@stage is :published | :kept)
+  claim (result is :doubtful(:not_withdrawn)) == (@stage is :recalled or @has_stand_in)
   claim if result is :missing {
     every file in @files { file is :unwritten }
   }

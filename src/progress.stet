@@ -40,6 +40,10 @@ pub type Progress {
   claim every index, photo in @photos {
     @unsettled.has(index) or every file in photo.files { file is not :closed(_) }
   }
+  // With --swap a touch never calls for a withdrawal, and without it no old version stands in.
+  claim every photo in @photos {
+    if @swaps { photo.stage is not :recalled } else { not photo.has_stand_in }
+  }
 
 // `kept` says, for each photograph, whether an earlier run delivered it.
 pub fn Progress.new(kept: [Bool], parts: Size, settle: Duration, swaps: Bool = false) -> Progress {
@@ -71,6 +75,11 @@ pub fn Progress.observe(edit self, file: FileId, sighting: Sighting, now: Monoto
 
   claim @state_of(file) is not :finished | :inherited
   claim if @state_of(file) is :closed(close) { close.at == now }
+
+  // A published set that changes is known to be stale, so that it's replaced or withdrawn.
+  claim if old @photos[file.photo].stage is :published or old @photos[file.photo].is_stale() {
+    @photos[file.photo].is_stale()
+  }
 
   was_recalled = @photos[file.photo].stage is :recalled
 
@@ -316,6 +325,15 @@ fn Progress.queue_next_step(edit self, photo: Size) {
 
 // A stand-in stays until its set's latest version is refused, or can no longer be finished.
 pub fn Progress.must_withdraw(self, photo: Size) -> Bool {
+  // With --swap, a set whose new version may yet pass is never taken from the gallery.
+  claim if @swaps and result and @photos[photo].stage is not :refused(_) {
+    @has_ended and not @photos[photo].is_finished()
+  }
+
+  claim if @photos[photo].is_stale() and not result {
+    @swaps and @photos[photo].stage is not :refused(_)
+  }
+
   set = @photos[photo]
   is_hopeless = set.stage is :refused(_) or @has_ended and not set.is_finished()
   set.stage is :recalled or set.has_stand_in and is_hopeless
