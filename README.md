@@ -31,7 +31,7 @@ exiting with 0. It mustn't change them. `salvage --help` has the other options.
 | In the output folder | |
 |-|-|
 | delivered/NAME/ | A whole set that passed the check |
-| withdrawn/NAME/ | A set that the exporter touched again, until its new version is delivered |
+| withdrawn/NAME/ | A set that the exporter touched again, until its new version is delivered. But see `--swap` |
 | unfinished/NAME/ | With `--retries`, what was left of a set in the work folder, until it's delivered |
 | attempt.txt | With `--retries`, the latest attempt's names |
 | lists/ | delivered.txt, doubtful.txt and missing.txt, and retry.txt with the last two together |
@@ -107,10 +107,10 @@ end:
   ran for longer than `--settle`.
 
 ## When a set is rewritten
-A delivered set is withdrawn as soon as the exporter touches it. That goes for an earlier run's set
-too, even if this run didn't ask for it, and if it isn't delivered again it's added to the lists. At
-the start and end of each run, a requested set's delivered files are also compared with their
-originals, if those have changed since.
+Without `--swap`, a delivered set is withdrawn as soon as the exporter touches it. That goes for an
+earlier run's set too, even if this run didn't ask for it, and if it isn't delivered again it's
+added to the lists. At the start and end of each run, a requested set's delivered files are also
+compared with their originals, if those have changed since.
 
 If only some of a whole set's files are rewritten, it waits until it's whole again and the exporter
 then writes another photograph's file or exits with 0. In a parallel export, that write has to show
@@ -131,6 +131,25 @@ A new picture can still go out beside an old preview in these cases:
 - The rewrite came within `--settle` of a file whose close wasn't heard, as in a folder that had
   just been made, or it came while events were being lost.
 
+## Keeping a set in the gallery
+With `--swap`, a delivered set that the exporter touches stays in delivered/, as it was, while its
+new version is written and checked. Once that has passed, the two folders are exchanged in one step,
+and the old one is removed. A version that's touched during its check is passed over for the next.
+The rules above still say when a new version is finished, and what's withdrawn as a run begins.
+
+The old set is still withdrawn, and listed as it would be without `--swap`, when:
+- Its new version is refused.
+- The exporter ends without finishing a new version. With `--retries`, that goes for each attempt.
+- Salvage stops before the check has ended, as after a second Ctrl-C.
+
+It has these limits:
+- On a disk that can't exchange two folders in one step, such as NFS, the old set leaves just before
+  the new one arrives. If salvage is killed in between, the old one is in withdrawn/.
+- If salvage is killed or the power fails, the old sets stay in delivered/. So ask for every
+  photograph in the next run, which withdraws those whose originals have changed.
+- A client that reads a set's files one after another may get some from before the exchange and some
+  from after it.
+
 ## What's proved, and what's tested
 Proved, with where each proof stops:
 - Each requested photograph goes in exactly one of the three lists, and in the retry list unless it
@@ -147,14 +166,21 @@ Proved, with where each proof stops:
   work folder.
 - The call that publishes a set is made only for a check that exited with 0, only while all of the
   set's files count as finished or as an earlier run's, and only after its copy was found to match
-  the work folder. Each of an earlier run's files must also have been found to match the withdrawn
-  set. The comparison of two files says yes exactly when their bytes are the same, if neither
-  changes meanwhile. That the check and the comparison are given the right files is only tested,
-  and so is that a set whose originals match does come back.
+  the work folder. Each of an earlier run's files must also have been found to match the set that
+  was delivered before. The comparison of two files says yes exactly when their bytes are the same,
+  if neither changes meanwhile. That the check and the comparison are given the right files is only
+  tested, and so is that a set whose originals match does come back.
 - Once a change to a published set has been noticed, it no longer counts as delivered, and a check
   that was under way no longer counts. The same goes for an earlier run's set that's still
   untouched, except that a removed original leaves it delivered. Noticing the change and moving the
   set out are only tested.
+- With `--swap`, the round that withdraws sets during an attempt takes one only if its latest
+  version is recorded as refused, or as unfinished with the exporter ended. Publishing takes an old
+  version out first only if the disk has said that it can't exchange the two. While an old version
+  is recorded as staying, the set's outcome is doubtful, and without `--swap` none is ever so
+  recorded. Keeping those records is only tested. So are that the exchange is one step, that no
+  folder mixes two versions, that the old copy is removed, and what's withdrawn as an attempt begins
+  or ends.
 - A set that's marked as partly rewritten is neither checked nor counted as newly delivered. Which
   sets are marked, and for how long, is only tested.
 - No event makes a file count as finished, or leaves it counting as an earlier run's. The call that
@@ -181,10 +207,14 @@ appears whole or not at all. Others compare generated exports with what really h
 version of each file: by one process, by parallel helpers that rewrite sets and are killed, by
 families of processes in which any one dies, and in two or three runs of the whole program on the
 same folders. One plays the same touch-ups on an earlier run's sets and on this run's, and expects
-the same outcomes. Another compares generated attempts with a plain model of `--retries`. The
-scripts in test/ use real crashes, hangs, signals, parallel workers, `xargs -P`, lost events,
+the same outcomes. Another compares generated attempts with a plain model of `--retries`. With
+`--swap`, generated runs have to end as they do without it, and delivered/ is looked at after every
+change to the disk, to show that a good touch-up never takes a set away.
+
+The scripts in test/ use real crashes, hangs, signals, parallel workers, `xargs -P`, lost events,
 exports that end during a large copy, and 2,000 photographs. In runs by hand, 2,000 sets of 4 MB
 from four workers took 24 s and under 20 MB of memory, with a check that did nothing. About 4 s of
 that is comparing bytes. Retagging them all in a later run took about as long. With 2,000
 photographs, each attempt adds about 0.4 s, and moving all of their files within one disk took under
-4 s.
+4 s. With `--swap` and a check of 0.1 s, retagging 2,000 sets of 1 MB took 122 s and 14 MB, and a
+program that kept looking never found one away.
