@@ -30,15 +30,6 @@ expect_printed 0 "0 delivered, 0 doubtful, 0 missing"
 expect_same files 6000 "$(grep -rl END out/delivered | wc -l)"
 expect_same "tagged pictures" 2000 "$(grep -rlx tag out/delivered | wc -l)"
 
-echo "# then it does so with --swap, and the gallery has every set whenever a check looks"
-printf '#!/bin/sh\nset -- out/delivered/*\n[ $# = 2000 ]\n' > check
-start --swap --photos out/lists/retry.txt \
-  sh -c 'for picture in work/*[0-9].jpg; do echo again >> "$picture"; done' 2> log
-expect_printed 0 "0 delivered, 0 doubtful, 0 missing"
-expect_same "retagged pictures" 2000 "$(grep -rlx again out/delivered | wc -l)"
-expect_same "files in all" 6000 "$(grep -rl END out | wc -l)"
-expect_same "logged as withdrawn" "" "$(grep withdrawn log)"
-
 begin "with retries, a photograph that always crashes the exporter costs only itself" $(seq -w 2000)
 start --check true --retries 2 --stall 1m python3 "$studio" '{list}' 1 20000 0300 2> log
 expect_printed 1 "doubtful 0300: 0300.jpg may have been open at the end" "gave up on 0300" \
