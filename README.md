@@ -151,53 +151,58 @@ It has these limits:
   from after it.
 
 ## What's proved, and what's tested
-Proved, with where each proof stops:
-- Each requested photograph goes in exactly one of the three lists, and in the retry list unless it
-  was delivered. Writing the lists to their files is only tested, and so is that a set that's listed
-  as delivered is in delivered/.
-- The plan for a run with `--retries` has at most twice as many attempts as there are photographs,
-  however large N is. Its first list is just the undelivered ones, and no list has one that was
-  delivered when it was drawn up. It stops at the failure after the Nth, and otherwise only when
-  each undelivered photograph has had its attempt alone, which none has twice. Following the plan,
-  the order of the attempts, the next list after a crash and the `gave up` lines are only tested.
-- The call that moves a file to unfinished/ is never made without `--retries`, and is made only for
-  a file of a requested set that's recorded as undelivered. Keeping that record is only tested, and
-  so are that every such file is moved, that a kill loses none, and that nothing else changes the
-  work folder.
-- The call that publishes a set is made only for a check that exited with 0, only while all of the
-  set's files count as finished or as an earlier run's, and only after its copy was found to match
-  the work folder. Each of an earlier run's files must also have been found to match the set that
-  was delivered before. The comparison of two files says yes exactly when their bytes are the same,
-  if neither changes meanwhile. That the check and the comparison are given the right files is only
-  tested, and so is that a set whose originals match does come back.
-- Once a change to a published set has been noticed, it no longer counts as delivered, and a check
-  that was under way no longer counts. The same goes for an earlier run's set that's still
-  untouched, except that a removed original leaves it delivered. Noticing the change and moving the
-  set out are only tested.
-- With `--swap`, the round that withdraws sets during an attempt takes one only if its latest
-  version is recorded as refused, or as unfinished with the exporter ended. Publishing takes an old
-  version out first only if the disk has said that it can't exchange the two. While an old version
-  is recorded as staying, the set's outcome is doubtful, and without `--swap` none is ever so
-  recorded. Keeping those records is only tested. So are that the exchange is one step, that no
-  folder mixes two versions, that the old copy is removed, and what's withdrawn as an attempt begins
-  or ends.
-- A set that's marked as partly rewritten is neither checked nor counted as newly delivered. Which
-  sets are marked, and for how long, is only tested.
-- No event makes a file count as finished, or leaves it counting as an earlier run's. The call that
-  finishes a file is made only at a look that found the exporter running, or at its end.
-- A look finishes exactly those closed files for which `--settle` has gone by since the close was
-  heard, which aren't marked as waiting for the export to carry on, and which either were followed
-  by a write or still have every process that was seen holding them. A file that nobody was seen
-  holding needs only the time.
-- The decision made at a crash never counts a file as finished if it was open, was closed with
-  nothing written after it, or is marked as waiting, and never takes back one that already counted.
-  If there was one writer, it finishes every other file whose close was heard before a write. An
-  exit with 0 that leaves no process behind finishes every closed file.
+The proofs are about what salvage decides from its own records. That those records match what
+really happened is only tested. That covers reading the list of names, inotify and /proc, what's
+done when events are lost, telling one writer from several and a crash from an exit with 0, and
+deciding which files and sets have to wait.
 
-The last three are about what salvage has recorded. Reading inotify and /proc, counting the writes,
-telling one writer from several, telling a crash from an exit with 0, and which files are marked as
-waiting are only tested. So is all else that's said of a kill, a power cut, a second run, a stall
-or processes that the exporter leaves behind.
+Proved of the lists and the attempts:
+- Each requested photograph goes in exactly one of the three lists, and in the retry list unless it
+  was delivered. Saving the lists is only tested, and so is that a set that's listed as delivered is
+  in delivered/.
+- With `--retries`, at most twice as many attempts are planned as there are photographs, however
+  large N is. The first list is just the undelivered ones, and no list has one that's delivered at
+  the time. The plan ends at the failure after the Nth, and otherwise only when each undelivered
+  photograph has had its one attempt alone. It may have passed that attempt and been lost in a later
+  one, so it isn't proved that a bad photograph costs only itself. Following the plan, the order of
+  the attempts, the next list after a crash and the `gave up` lines are only tested.
+- A file is moved to unfinished/ only with `--retries`, and only if its set is requested and
+  undelivered. It's only tested that every such file is moved, that a kill loses none, and that
+  nothing else changes the work folder.
+
+Proved of publishing and withdrawing:
+- A set is published only after a check has exited with 0, and its copy has been compared with the
+  work folder and found the same. Each of its files must count as finished, or else be an earlier
+  run's and have been found the same as before. Two files are found the same exactly when their
+  bytes are, if neither changes meanwhile. That the check and the comparisons get all the right
+  files is only tested.
+- A set that's known to be partly rewritten is neither checked nor published.
+- Once salvage notices a change to a set, that set no longer counts as delivered, and a check that's
+  under way no longer counts. But removing an original of an earlier run's untouched set leaves it
+  delivered. Moving the set out of delivered/ is only tested.
+- With `--swap`, an old set that's waiting to be replaced never counts as delivered. Without it,
+  none is left to wait.
+- With `--swap`, the step that withdraws sets during an attempt takes one only if its new version
+  was refused, or doesn't count as finished when the exporter has ended. Publishing takes the old
+  set out first only if the disk says that it can't exchange the two. It's only tested that nothing
+  else takes a set away, and what's withdrawn as an attempt begins or ends, as after Ctrl-C. So are
+  that the exchange is one step, that no folder mixes two deliveries, and that the old copy goes.
+
+Proved of when a file counts as finished:
+- A write, a close or a rename never finishes a file by itself, and the file then no longer counts
+  as an earlier run's. It takes a look that finds the exporter running, or the exporter's end.
+- A look finishes a closed file exactly when `--settle` has gone by since salvage heard the close,
+  the file isn't waiting for the export to carry on, and either something was written after it or
+  every process that was seen holding it is still running. If none was seen, that last part is met.
+- A crash never finishes a file that was open, was closed with nothing written after it, or is
+  waiting, and never takes back one that was finished. With one writer, it finishes every other file
+  whose close was heard before a write.
+- An exit with 0 that leaves no process behind finishes every closed file.
+
+Nothing proves that a good set does get delivered, even when all of its files are finished. So it's
+only tested that a crash costs just the unfinished sets, and that a touched-up set comes back. So is
+all else that's said of a kill, a power cut, a signal, a second run, a stall or processes that the
+exporter leaves behind. REVIEWS.md has cases in which good sets are lost.
 
 Checked as it runs: when a check ends, its copy must have the stats that it had before, and the same
 bytes as the work folder. A check that changes a file and then restores it exactly isn't noticed.
