@@ -103,3 +103,126 @@ Each of these was seen, and could hurt. README.md and NOTES.md name all but the 
   inside the other.
 
 Not tried: a real power cut, a full disk, NFS, and an exporter that runs as another user.
+
+## 2027-01-07, a second review, of 8d1c876
+Five more bugs, each seen in the built program. `run` is as above, and the numbers carry on. The
+code hasn't changed since the first review, so bugs 1 to 4 weren't tried again.
+
+### 5. If the exporter dates its helpers' files, nothing is published, and a crash loses it all
+```sh
+seq 40 > photos
+cat > export.sh <<'END'
+slow() { (exec > $1; echo top; sleep 0.2; echo rest); }
+for n in $(cat photos); do
+  slow work/$n.jpg; slow work/$n.txt
+  touch -c -d 2027-01-02 work/$n.jpg work/$n.txt
+done
+sleep 5; kill -KILL $$
+END
+run --check true sh export.sh
+```
+- **Right:** at least 39 delivered, as the export goes (SPEC.md, rule 6). That's the answer without
+  the `touch`, and also with it but without its `-c`.
+- **Seen:** `1 delivered, 39 doubtful`. Each picture "may have been open at the end", though the
+  first was closed 20 s before. A Python exporter that runs a helper for each file, and then calls
+  `os.utime` on the picture, got `0 delivered, 300 doubtful`.
+- Unlike bug 1, this is a first export that does one photograph at a time, and no set is ever
+  delivered or withdrawn.
+
+### 6. A half picture is delivered if the helper that died was writing it through a mapping
+```sh
+echo a > photos
+cat > draw.c <<'END'
+#include <fcntl.h>
+#include <signal.h>
+#include <string.h>
+#include <sys/mman.h>
+#include <unistd.h>
+int main(int count, char **args) {
+  int fd = open(args[1], O_RDWR | O_CREAT, 0644); ftruncate(fd, 8);
+  char *picture = mmap(0, 8, PROT_WRITE, MAP_SHARED, fd, 0); close(fd);
+  memcpy(picture, "top ", 4); sleep(3); raise(SIGKILL); memcpy(picture + 4, "rest", 4);
+}
+END
+gcc -w draw.c -o draw
+run --check true sh -c 'echo x > work/a.txt; ./draw work/a.jpg || { sleep 1; exit 1; }'
+```
+- **Right:** a is doubtful (rules 3 and 7), as it is without the `close(fd)`. README.md excuses a
+  helper that "held its file too briefly to be seen", but this one had it mapped for 3 s.
+- **Seen:** `1 delivered`, and exit 0. The delivered picture is `top ` and four zero bytes, so it
+  has its full size. It's also delivered if the script waits for another helper before it fails.
+
+### 7. A parallel export's crash costs every set that was finished while salvage was held up
+```sh
+seq 400 > photos
+cat > export.sh <<'END'
+xargs -P4 -I@ sh -c 'exec > work/@.jpg; sleep 0.1; echo x > work/@.txt; echo x' < photos
+sleep 2; exit 1
+END
+run --check true sh export.sh  # Ctrl-Z at 2 s, and fg 15 s later
+```
+- **Right:** `396 delivered, 4 doubtful`, as without the Ctrl-Z. Rule 8 says that a crash costs only
+  the last few, and NOTES.md adds only the files closed in the last `--settle`.
+- **Seen:** the exporter went on through the Ctrl-Z, and then it was `64 delivered, 336 doubtful`.
+- It needs no Ctrl-Z. Take bug 8's exporter without its first line, and end it with
+  `sleep 1; exit 1`. That loses 39 of 40 sets, but only 4 if the first picture is 1 MB.
+
+### 8. An exit with 0 loses finished sets, if it leaves an idle process and one set is very large
+```sh
+seq 40 > photos
+cat > export.sh <<'END'
+sleep 30 &
+echo x > work/1.txt; head -c 3000M /dev/zero > work/1.jpg; echo x > work/2.txt; sleep 0.7
+seq 2 40 | xargs -P4 -I@ sh -c 'exec > work/@.jpg; sleep 0.02; echo x > work/@.txt; echo x'
+END
+run --check true sh export.sh
+```
+- **Right:** 40 delivered. Nothing crashed, README.md says that a close is believed when the
+  exporter exits with 0, and the process that's left never opens a set's file. It is 40 without the
+  `sleep 30 &`, or if the first picture is 1,000 MB.
+- **Seen:** `1 delivered, 39 doubtful`, three times out of three, with pictures that "may have been
+  open at the end". The size that it takes will depend on the disk.
+
+### 9. An exporter that asks for a password hangs, with no prompt and no message
+```sh
+run --check true python3 -c 'import getpass; getpass.getpass(); open("work/a.jpg", "w").write("x")'
+```
+- **Right:** in a terminal, it asks and goes on, as it does without salvage. Or else salvage says
+  that the exporter needs the terminal. NOTES.md says only that it doesn't get a terminal as input.
+- **Seen:** nothing was printed, and the exporter stayed stopped (state T) until salvage was ended.
+  A script that runs `stty -echo < /dev/tty` partway through an export hangs there too.
+
+### For the owner to decide
+Each of these was seen, and could hurt.
+- **With `--swap`, a touch-up in two passes can empty the gallery.** The exporter retagged all the
+  pictures and then put their checksums in the captions, which the check compares. In between, 199
+  of 200 sets were away. It exited with 0 and all 200 then passed, so this sits badly with rule 15,
+  though the first open question in NOTES.md allows it.
+- **With `--retries`, an exporter that sorts its list can use up every retry on one photograph.**
+  With 200 names in the opposite order, and one that crashes it before it writes, `--retries 20`
+  left 101 missing. README.md says that such a photograph "usually uses up two".
+- **With `--retries`, a photograph's own folder is left in the work folder.** With `{}/p.jpg`, an
+  exporter that skips folders that exist never redid a set that had crashed once, and it was given
+  up.
+- **An exporter that starts all of its helpers at once has nothing published before it ends.** All
+  300 ended well, the script failed 3 s later, and all 300 were doubtful. README.md's rule on
+  helpers allows that, but rule 8 doesn't.
+- **A late `chmod` doesn't reach delivered/.** Files that were made with mode 600, and opened up by
+  `chmod 644 work/*` at the end, stayed at 600 there. A gallery's own user couldn't read them.
+- **After `chmod -R` on the work folder, `--retries` is much slower.** With 4 GB delivered, ten
+  attempts that wrote nothing took 33 s, against under 4 s before it.
+- **The exporter doesn't get descriptors above 2,** so `<(…)` in its arguments names no file.
+
+### Tried, with nothing wrong
+- Without root's powers: read-only and unreadable files, and unreadable folders in the work folder.
+  A read-only set in delivered/ can't be withdrawn, which is reported, with exit 3.
+- The output on another disk with `--retries`, a limit on file size, a full standard error, and a
+  slow pipe that the exporter had made non-blocking.
+- 4,000 files open at once, 2.7 million rewrites opened with `O_NONBLOCK`, and 3,000 scratch files
+  made and removed in the work folder for each photograph.
+- File names of 255 bytes, paths and arguments that aren't UTF-8, a check with a space in its name,
+  `--photos` from a pipe, and exporter arguments that look like salvage's options.
+- `kill -9` on salvage, which left no process behind, even one under `setsid`.
+
+Not tried: a real power cut, a full disk, NFS, running out of inotify watches, and an exporter that
+runs as another user.
