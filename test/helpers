@@ -26,6 +26,18 @@ begin() {
   chmod +x check
 }
 
+# begin_pairs TITLE PHOTO...: begins a case with lib.sh, for exporters of a picture and a caption.
+begin_pairs() {
+  begin "$@"
+  cat > lib.sh <<'END'
+. "$helpers"
+put() { echo old > "work/$1.txt"; echo old > "work/$1.jpg"; }
+slow() { (exec > "work/$1"; echo top; sleep 0.3; echo rest); }
+await() { for name; do wait_for test -d "out/delivered/$name"; done; }
+gallery() { echo gallery: $(ls out/delivered); }
+END
+}
+
 # start ARGUMENT...: starts salvage in the background, as $salvage, with the list as its input.
 start() {
   "$PROGRAM" --photos photos --file '{}.jpg' --file '{}-small.jpg' --file '{}.txt' \
@@ -47,6 +59,13 @@ start_pairs() {
   "$PROGRAM" --photos "$list" --file '{}.jpg' --file '{}.txt' --work work --out out \
     --check "$check" "$@" > printed &
   salvage=$!
+}
+
+# start_with_lib SCRIPT OPTION...: starts it on pairs, with an exporter that has lib.sh.
+start_with_lib() {
+  script=$1
+  shift
+  start_pairs photos ./check "$@" sh -c ". ./lib.sh; $script" sh '{list}'
 }
 
 expect_same() {
