@@ -46,6 +46,48 @@ test "a process is running until all of its threads have begun to exit" {
   expect survey_below(5) == Survey { parents: Map.of_pairs([(10, 5)]) }
 }
 
+// A way for a process to have a file.
+table Grip      | can_write: Bool | flags: Str | access: Str {
+  reading       | false           | "0100000"  | ""
+  writing       | true            | "0100001"  | ""
+  updating      | true            | "0100002"  | ""
+  viewing       | false           | ""         | "r--s"
+  running       | false           | ""         | "r-xp"
+  private_copy  | false           | ""         | "rw-p"
+  drawing       | true            | ""         | "rw-s"
+  drawing_blind | true            | ""         | "-w-s"
+}
+
+type Few = Int where 1 <= it <= 3
+data Use { pid: Few, inode: Few, grip: Grip, is_oddly_named: Bool }
+
+test "a file's writers are just the processes that can change it, however they have it" (
+  file_uses: List<Use>,
+) {
+  add_thread(5, 5, children: "1 2 3 ")
+  for pid in 1..=3 {
+    add_thread(pid, pid)
+    var maps = "1000-2000 rw-p 00000000 00:00 0 \n"
+    for number, use in file_uses.filter(use => use.pid == pid) {
+      if use.grip.access.is_empty() {
+        add_descriptor(pid, pid, number, use.grip.flags, use.inode)
+      } else {
+        name = if use.is_oddly_named { "/a rw-s 0 0 2 (deleted)" } else { "/work/a.jpg" }
+        maps.add("7f00-7f10 {use.grip.access} 00001000 fe:00 {use.inode}      {name}\n")
+      }
+    }
+
+    put("{pid}/task/{pid}/maps", maps)
+  }
+
+  writers = survey_below(5).writers
+  for inode in 1..=3 {
+    expect (writers.get(inode) else []).sorted() == [1, 2, 3].filter(pid => {
+      file_uses.any(use => use.pid == pid and use.inode == inode and use.grip.can_write)
+    })
+  }
+}
+
 test "no text from /proc causes a panic" (text: List<u8>) {
   _ = parse_status(text)
   _ = parse_written_inode(text)

@@ -35,3 +35,46 @@ os.kill(os.getpid(), signal.SIGKILL)
 END
 start_with_lib 'put a; await a; python3 read.py; sleep 0.5; gallery; exit 1'
 expect_printed 0 "gallery: a" "1 delivered, 0 doubtful, 0 missing"
+
+# Each of these leaves a helper able to change a file. It's killed in that state, and its script takes
+# a while to fail. The picture is new, or replaces a delivered one, or is renamed into place.
+cat > "$top/hold.py" <<'END'
+import ctypes, mmap, os, sys, threading, time
+way, origin = sys.argv[1:]
+libc = ctypes.CDLL(None)
+libc.mmap.restype = ctypes.c_void_p
+size = ctypes.c_size_t(4)
+file = os.open("work/draft" if origin == "draft" else "work/a.jpg", os.O_RDWR | os.O_CREAT)
+if origin != "delivered": os.ftruncate(file, 4)
+if way == "descriptor":
+    os.write(file, b"ha")
+else:
+    access = {"write-only": mmap.PROT_WRITE, "unprotected": mmap.PROT_READ}.get(way, 3)
+    picture = ctypes.c_void_p(libc.mmap(None, size, access, mmap.MAP_SHARED, file, ctypes.c_long(0)))
+    os.close(file)
+    if way == "unprotected": libc.mprotect(picture, size, 3)
+    ctypes.memmove(picture, b"ha", 2)
+if origin == "draft": os.rename("work/draft", "work/a.jpg")
+if origin == "delivered": open("work/a.txt", "w").write("new")
+def die():
+    time.sleep(0.8)
+    os.kill(os.getpid(), 9)
+if way == "child" and os.fork():
+    libc.munmap(picture, size)
+    os.wait()
+    sys.exit(1)
+if way == "thread":
+    threading.Thread(target=die).start()
+    libc.pthread_exit(None)
+die()
+END
+
+for way in descriptor mapping write-only unprotected child thread; do
+  for origin in new delivered draft; do
+    begin_pairs "a file that a dead helper could write is never published: $way, $origin" a
+    if [ $origin = delivered ]; then before='put a; await a'; else before='echo old > work/a.txt'; fi
+    start_with_lib "$before; python3 ../hold.py $way $origin || { sleep 0.6; gallery; exit 1; }"
+    expect_printed 1 "gallery:" "doubtful a: a.jpg may have been open at the end" \
+      "0 delivered, 1 doubtful, 0 missing"
+  done
+done
