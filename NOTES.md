@@ -18,8 +18,8 @@
 5. Every photograph that I asked for is in exactly one of the final lists, and the list for the
    second run has all that weren't delivered.
 6. A crash doesn't cost me the sets that were finished before it.
-7. If a helper's death ends the export, the file that it was seen writing is never delivered, even
-   briefly.
+7. If a helper's death ends the export, a file that it was seen writing, or to have mapped for
+   writing, is never delivered, even briefly.
 8. A parallel export's sets are published as it goes, and a crash costs only its last few.
 9. Touching up a set that an earlier run delivered costs no more than if this run had delivered it,
    so long as its other originals are unchanged.

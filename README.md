@@ -75,8 +75,8 @@ takes to start, and for its slowest photograph.
 
 ## When a file is finished
 When a process dies, Linux closes its files and reports that like any other close. So salvage
-follows the work folder with inotify, and the exporter's processes and their open files in /proc,
-and believes a close only when one of these holds:
+follows the work folder with inotify, and the exporter's processes and their open files in /proc. A
+file that's mapped for writing counts as open. It believes a close only when one of these holds:
 - The exporter is still running 250 ms later (`--settle`). If a helper that had the file open has
   gone, the export must also have carried on.
 - The exporter exits with 0.

@@ -1,4 +1,4 @@
-// Reads from /proc which processes are running, and what they have open for writing.
+// Reads from /proc which processes are running, and what they have open or mapped for writing.
 //
 // A process can vanish between any two reads, and one that has changed its user hides its files.
 // Both cases read as empty.
@@ -53,6 +53,13 @@ fn parse_written_inode(info: [u8]) -> Inode? {
   field_of(info, "ino:", 10)
 }
 
+// Parses a line of maps, "ADDRESSES ACCESS OFFSET DEVICE INODE PATH". Returns none unless the
+// mapping is writable and shared, as nothing else can change its file.
+fn parse_mapped_inode(line: [u8]) -> Inode? {
+  [_, 'w', _, 's', ..] = try line.cut(' ').1 else return none
+  (try line.words().get(4)).to_int()
+}
+
 // Fails unless this Linux lists a process's children, as all of the usual ones do.
 pub fn check_support(own_pid: Pid) { _ = io.read("/proc/{own_pid}/task/{own_pid}/children") }
 
@@ -90,13 +97,22 @@ fn Survey.add_descendants(edit self, tops: [Pid]) {
     // The first thread may have exited and left the others to work.
     thread = live_thread(pid, threads) else continue
     @running.push(pid)
-    for descriptor in numbers_in("/proc/{pid}/task/{thread}/fdinfo") {
-      info = read_or_empty("/proc/{pid}/task/{thread}/fdinfo/{descriptor}")
-      if parse_written_inode(info) is some(inode) {
-        @writers.get_or_insert(inode, []).push_unique(pid)
-      }
+    for inode in opened_by(pid, thread) + mapped_by(pid, thread) {
+      @writers.get_or_insert(inode, []).push_unique(pid)
     }
   }
+}
+
+fn opened_by(pid: Pid, thread: Pid) -> List<Inode> {
+  numbers_in("/proc/{pid}/task/{thread}/fdinfo").filter_map(descriptor => {
+    parse_written_inode(read_or_empty("/proc/{pid}/task/{thread}/fdinfo/{descriptor}"))
+  })
+}
+
+// A mapping keeps its file open after the descriptor has been closed.
+fn mapped_by(pid: Pid, thread: Pid) -> List<Inode> {
+  maps = read_or_empty("/proc/{pid}/task/{thread}/maps")
+  maps.split('\n').filter_map(line => parse_mapped_inode(line))
 }
 
 fn live_thread(pid: Pid, threads: [Pid]) -> Pid? {

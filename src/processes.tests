@@ -91,4 +91,5 @@ test "a file's writers are just the processes that can change it, however they h
 test "no text from /proc causes a panic" (text: List<u8>) {
   _ = parse_status(text)
   _ = parse_written_inode(text)
+  _ = parse_mapped_inode(text)
 }
