@@ -122,3 +122,17 @@ wait $salvage || true
 expect_same gallery "a now: old old" "$(show a now)"
 start_swapping true
 expect_end 1 b "" a
+
+begin_gallery "it withdraws one that it doesn't ask for too, so a retag can't deliver its half" a b
+start_swapping 'put a old; put b old'
+expect_end 0 "a b" "" ""
+start_swapping 'exec 3> work/a.jpg; echo half >&3; touch ready; sleep 600'
+wait_for test -e ready
+kill -KILL $salvage
+wait $salvage || true
+echo c > photos
+start_pairs photos true sh -c '. ./lib.sh; show a first; put c old
+  for picture in work/*.jpg; do echo tag >> "$picture"; done'
+expect_printed 1 "a first:" "doubtful a: this run left no a.txt" "1 delivered, 1 doubtful, 0 missing"
+expect_same gallery "b c" "$(ls out/delivered | xargs)"
+expect_same "withdrawn picture" old "$(cat out/withdrawn/a/a.jpg)"
