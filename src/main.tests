@@ -1005,3 +1005,88 @@ test "whenever the power fails with --swap, the set is there, all old or all new
   expect export_anew(files) == 0 and set_in("out/delivered/a", "a") == ["new", "new"]
   expect io.list_names("out/checking") == [] and io.list_names("out/withdrawn") == []
 }
+
+// Delivers a's set, and has the power fail in a --swap run whose exporter dies in a's new picture.
+// Returns whether it did fail, and left the half picture in the work folder.
+fn cut_off_rewrite(changes: Int) -> Bool {
+  _ = export(["a.jpg", "a.txt"])
+  io.sync_tree("work")
+  io.save("photos", "c")
+  Env.arguments = ["--swap"] + Env.arguments
+  Exec.register_once("export", Script { steps: [:sleep(2s)], code: 1 })
+  Disk.power_loss_after = changes
+  (code, _) = tasks.all(
+    () => main(),
+    () => {
+      _ = tasks.sleep(1s)
+      io.save("work/a.jpg", "half") catch _ {}
+    },
+  )
+
+  Disk.restart(changes)
+  code != 1 and io.read_text("work/a.jpg") == "half"
+}
+
+// What comes between that run and the one that retags.
+type Interlude = nothing | mistake_in_list | no_exporter | power_cut(changes: Int)
+
+test "whenever the power fails, no later run keeps a set that was being rewritten, or retags it" {
+  changes = each(0..=60)
+  is_half = cut_off_rewrite(changes)
+  if changes == 60 { expect not is_half }  // So no change was left out.
+  if not is_half { return }
+
+  if each(true, false) { Env.arguments = command_line.words().map(word => copy word) }
+  was_delivered = io.exists("out/delivered/a")
+  interlude = match each(0..12) {
+    0 => Interlude.nothing
+    1 => :mistake_in_list
+    2 => :no_exporter
+    number => :power_cut(number - 3)
+  }
+
+  match interlude {
+    :nothing => {}
+    :mistake_in_list => io.save("photos", "c/d")
+    :no_exporter => Exec.register_once("export", Script { runnable: false })
+    :power_cut(more) => Disk.power_loss_after = more
+  }
+
+  if interlude is not :nothing { _ = main() }
+  if interlude is :power_cut(more) { Disk.restart(more) }
+  io.save("photos", "c")
+  is_retagged = each(true, false)
+  _ = export(["c.jpg", "c.txt", "a.jpg"].first_items(if is_retagged { 3 } else { 2 }))
+  expect io.list_names("out/delivered") == ["c"] and listed("delivered") == ["c"]
+  if was_delivered and interlude is :nothing | :mistake_in_list {
+    expect listed(if is_retagged { "doubtful" } else { "missing" }) == ["a"]
+    expect listed("retry") == ["a"]
+  }
+}
+
+type Farewell = success | crash | signal | failure | unsaved_lists | no_exporter
+
+test "after a run that ended in any other way, a set that isn't asked for isn't compared" {
+  _ = export(["a.jpg", "a.txt"])
+  if each(true, false) {
+    // Only the very next run has to make up for this one.
+    Disk.power_loss_after = 20
+    expect main() == 3
+    Disk.restart(0)
+  }
+
+  match each(Farewell.all) {
+    :success => {}
+    :crash => Exec.register_once("export", Script { code: 1 })
+    :signal => Signals.after(1s, :int)
+    :failure => Watch.read.answer_next(:failed(:other))
+    :unsaved_lists => Fs.denied = ["out/.lists"]
+    :no_exporter => Exec.register_once("export", Script { runnable: false })
+  }
+
+  _ = main()
+  Fs.denied = []
+  io.save("work/a.jpg", "another wedding's")
+  io.save("photos", "b")
+  expect export(["b.jpg", "b.txt"]) == 0 and io.list_names("out/delivered") == ["a", "b"]
+}
