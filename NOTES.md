@@ -1,13 +1,7 @@
 # Notes
 
 ## Open questions about the spec
-- **With `--swap`, what becomes of the old set if no new version passes?** The ticket keeps it only
-  while one is written and checked, so rule 4 is taken to hold after that. It's withdrawn when its
-  new version is refused, or when the exporter ends without finishing one, even if a later attempt
-  will export it again. So a bad retag, or a second Ctrl-C, can still empty the gallery.
-- **Should a run withdraw the old sets that a killed `--swap` run left in delivered/?** The ticket
-  keeps the rules for a run's start, so it withdraws only the requested ones whose originals differ.
-  One that it doesn't ask for, or whose original was only removed, stays delivered in its old form.
+None.
 
 ## Rules that must always hold
 1. A client never sees part of a set, even if salvage is killed or the power fails.
@@ -34,6 +28,8 @@
 15. With `--swap`, on a disk that allows it, a touch-up that the exporter finishes and the check
     passes never takes the set out of delivered/, even for an instant.
 16. A set's folder in delivered/ never holds files from two different deliveries.
+17. The run after a kill or a power cut begins by withdrawing every set whose originals were
+    rewritten, whether or not I ask for it.
 
 ## Other rules
 - The half-written files and mixed sets that README.md lists are accepted limits on rules 3 and 4.
@@ -41,6 +37,8 @@
 - Any exit but 0 is a crash, and so is being stopped by salvage.
 - Removing a file is a rewrite, so the set is withdrawn. With `--swap` it stays until the exporter
   ends, since the file may yet be written. So does a set with an untouched original that differs.
+- With `--swap`, an old set is withdrawn when the exporter ends without finishing its new version,
+  even if a later attempt will export it again.
 - With `--swap`, a version that can't be copied or published counts as refused. A refusal withdraws
   nothing if the exporter has touched the set again by then.
 - A set with only some of its files is doubtful. Missing means that it has none that count.
@@ -56,7 +54,10 @@
   doubtful and stays in withdrawn/. The same happens to a requested set if that original just has
   its mode changed.
 - A set that the run didn't ask for is withdrawn only for what happens during the run, and not at
-  all if one of its files has the same path as another set's.
+  all if one of its files has the same path as another set's. The exception is the start of the run
+  after a kill or a power cut, when its originals are compared as a requested set's are. If that
+  withdraws it, it's missing until the exporter touches it. If that run then writes no lists, only
+  its standard error names the set.
 - The lists cover the run's own photographs, and any earlier set that it withdrew and didn't deliver
   again. They replace the last run's when it ends. If salvage is killed, the exporter dies too, and
   running it with `true` as the exporter makes lists.
@@ -101,7 +102,7 @@
 - An exit with 0 that leaves processes behind isn't a crash, so it gives no next list.
 - An attempt in which salvage goes wrong, as when a set can't be withdrawn, is the last.
 - If the first attempt can't be started, salvage exits with 2 and writes no lists, though it may
-  have moved files. If there's nothing to export, it writes the lists and exits with 0.
+  have moved files. If there's nothing to export, it just writes the lists.
 - An attempt alone counts once its exporter has started, even if Ctrl-C then cuts it short.
 - An attempt that writes a photograph's files and removes them all again leaves it missing.
 - A link or a pipe in a file's place is moved to unfinished/ as it is, which can't be done between

@@ -119,8 +119,11 @@ that the rewriting helper moved on, in the same way as above.
 An earlier run's set goes the same way, so a retry can end by retagging every picture. Each file
 that the exporter didn't touch counts as finished if its original has the same bytes as the
 delivered one. If that original is absent or different, the set is doubtful. A file that the exporter
-does touch counts as new, whatever became of it between the runs. So if salvage was killed, ask for
-every photograph in the next run, which then withdraws the sets whose originals have changed.
+does touch counts as new, whatever became of it between the runs.
+
+After salvage is killed or the power fails, the next run begins by comparing every delivered set
+with its originals, requested or not. It lists any that it withdraws and doesn't deliver again. It
+can tell by the file .running, which a run keeps in the output folder until it ends.
 
 A new picture can still go out beside an old preview in these cases:
 - The exporter goes on to another photograph between the two, as when it redoes all pictures first.
@@ -145,8 +148,8 @@ The old set is still withdrawn, and listed as it would be without `--swap`, when
 It has these limits:
 - On a disk that can't exchange two folders in one step, such as NFS, the old set leaves just before
   the new one arrives. If salvage is killed in between, the old one is in withdrawn/.
-- If salvage is killed or the power fails, the old sets stay in delivered/. So ask for every
-  photograph in the next run, which withdraws those whose originals have changed.
+- If salvage is killed or the power fails, the old sets stay in delivered/ until the next run
+  begins.
 - A client that reads a set's files one after another may get some from before the exchange and some
   from after it.
 

@@ -26,7 +26,7 @@ pub type Job {
   pub readonly out: OutFolder,
   // The requested photographs, and the other sets that were in delivered/ at the latest look.
   followed: Request,
-  // This has every set that was ever followed, with the requested ones first.
+  // This has every set that was ever requested or found delivered, with the requested ones first.
   pub readonly outcomes: Map<Text, Outcome>,
   // The requested photographs that have had their attempt alone, in the order requested.
   pub readonly tried_alone: List<Text> = [],
@@ -34,18 +34,23 @@ pub type Job {
   pub readonly signal: unix.SignalKind? = none,  // the latest request to stop
 }
 
+// The output folder is left marked as running.
 pub fn Job.open(asked: Request, take out: OutFolder, setup: Setup) -> Job {
   outcomes = Map.of(asked.photos, name => (copy name, Outcome.missing))
   var job = Job { setup, asked, out, followed: asked, outcomes }
-  job.take_stock()
+  job.take_stock(is_after_kill: job.out.is_marked_running())
+  job.out.mark_running()
   job
 }
 
-// Finds the sets that are delivered, and withdraws the requested ones that shouldn't be.
-fn Job.take_stock(edit self) {
-  @followed = @asked.with_earlier(@out.delivered_sets(@asked))
-  for name in @followed.photos[@asked.photos.size..] { @outcomes[name] = :delivered }
-  for name in @asked.photos {
+// Finds the sets that are delivered, and withdraws the requested ones that shouldn't be. A run that
+// was killed may have left any set in its old form, so then that goes for the others too.
+fn Job.take_stock(edit self, is_after_kill: Bool = false) {
+  requested = Set.of(@asked.photos)
+  others = @out.delivered_sets(@asked).filter(name => not requested.has(name))
+  @followed = @asked.with_earlier(others)
+  for name in others { @outcomes[name] = :delivered }
+  for name in @asked.photos + if is_after_kill { others } else { [] } {
     // The set may have lost a file, or the last run may have ended before it could withdraw it.
     paths = @asked.paths_for(name)
     is_whole = @out.has_delivered(name, paths)
@@ -54,6 +59,9 @@ fn Job.take_stock(edit self) {
     } else {
       if @outcomes[name] is :delivered { @outcomes[name] = :missing }
       @out.withdraw(name)
+      if not requested.has(name) {
+        Log.line("salvage: {name}: withdrawn, as its originals differ")
+      }
     }
   }
 }

@@ -161,12 +161,18 @@ fn salvage(options: Options) -> Exit {
 
   var job = prepare(options)
   exit = sockets.receive_signals([:int, :term, :hup], signals => {
-    if options.retries is some(retries) {
-      job.export_in_attempts(invocation, retries, signals)
-    } else {
-      _ = job.export(invocation, signals)
+    {
+      if options.retries is some(retries) {
+        job.export_in_attempts(invocation, retries, signals)
+      } else {
+        _ = job.export(invocation, signals)
+      }
+    } catch e {
+      job.out.mark_ended()
+      fail e
     }
 
+    job.out.mark_ended()
     announce(job)
   })
 

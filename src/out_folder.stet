@@ -41,6 +41,17 @@ pub fn OutFolder.open(top: Path, patterns: [Text]) -> OutFolder {
 // Returns another handle on the folder, which relies on this one to keep it locked.
 pub fn OutFolder.share(self) -> OutFolder { OutFolder { top: @top, lock: none } }
 
+// This file outlasts a run only if that's killed or the power fails.
+fn OutFolder.running(self) -> Path { "{@top}/.running" }
+
+pub fn OutFolder.is_marked_running(self) -> Bool { io.exists(@running()) }
+pub fn OutFolder.mark_running(self) { _ = io.open_to_write(@running()) }
+
+// A mark that can't be removed only makes the next run compare more sets.
+pub fn OutFolder.mark_ended(self) {
+  io.remove(@running()) catch e { Log.line("salvage: {e}") }
+}
+
 fn OutFolder.checking(self, photo: Str) -> Path { "{@top}/checking/{photo}" }
 fn OutFolder.delivered(self, photo: Str) -> Path { "{@top}/delivered/{photo}" }
 fn OutFolder.withdrawn(self, photo: Str) -> Path { "{@top}/withdrawn/{photo}" }
