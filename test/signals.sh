@@ -28,13 +28,26 @@ kill -TERM $salvage
 expect_end 143 "" "" a
 is_gone helper
 
-begin "once the exporter has ended, a signal stops the checks" a
+begin "once the exporter has ended, it takes a second signal to stop the checks" a
 printf '#!/bin/sh\necho $$ > checker; touch ready; sleep 600\n' > check
-start_script 'export_set a' --settle 1h
+start_script 'export_set a' --settle 1h 2> log
 wait_for test -e ready
+kill -TERM $salvage
+wait_for grep -q "another .* skips them" log
+kill -0 "$(cat checker)"
 kill -TERM $salvage
 expect_end 143 "" a ""
 is_gone checker
+
+begin_pairs "one Ctrl-C during a retag's checks takes no set from the gallery" $(seq -w 100)
+start_with_lib 'for name in $(cat photos); do put $name; done' 2> log
+expect_exit 0
+printf '#!/bin/sh\nsleep 0.1\n' > check
+start_with_lib 'for picture in work/*.jpg; do echo tag >> $picture; done' --swap 2> log
+wait_for grep -q tag out/delivered/005/005.jpg
+kill -INT $salvage
+expect_printed 130 "100 delivered, 0 doubtful, 0 missing"
+expect_same "tagged pictures" 100 "$(grep -rlx tag out/delivered | wc -l)"
 
 begin "after salvage is killed, another run finds what was delivered" a b
 start_script 'echo $$ > exporter; export_set a; sleep 600'
