@@ -1090,3 +1090,50 @@ test "after a run that ended in any other way, a set that isn't asked for isn't 
   io.save("photos", "b")
   expect export(["b.jpg", "b.txt"]) == 0 and io.list_names("out/delivered") == ["a", "b"]
 }
+
+// Delivers every set, and retags them in a run whose exporter exits with 0 after 2s, perhaps
+// leaving an idle process for a second more. The checks then take 3s in all.
+fn retag_with_signals(signal: unix.SignalKind, times: [Duration], leaves_process: Bool) {
+  _ = export(["a.jpg", "a.txt", "b.jpg", "b.txt", "c.jpg", "c.txt"])
+  io.save("photos", "a\nb\nc\nd")
+  Env.arguments =
+    "--jobs 1 {each("", "--swap")} {each("", "--retries 9")} {command_line} \{list}".words()
+      .map(word => copy word)
+  Exec.register("check", Script { steps: [:sleep(1s)] })
+  register_exporter(if leaves_process { 3s } else { 2s }, 0)
+  for time in times { Signals.after(time, signal) }
+  _ = tasks.all(
+    () => main(),
+    () => {
+      _ = tasks.sleep(1s)
+      for name in ["a", "b", "c"] {
+        for ending in ["jpg", "txt"].first_items(if name == "c" { 1 } else { 2 }) {
+          _ = Fs.write("work/{name}.{ending}", "tagged")
+        }
+      }
+
+      _ = tasks.sleep(1s)
+      show_exporter(false)
+      Fs.files.swap_remove("/proc/100/task/100/stat")
+    },
+  )
+
+  expect Signals.exit_signal == signal and attempts_started() == 2
+}
+
+test "one signal costs no finished set, whenever it comes" {
+  time = 1400ms + 250ms * each(0..9)
+  retag_with_signals(each(:int, :term, :hup), [time], each(false, true))
+
+  // Until the exporter exits, it may have more of c to rewrite.
+  finished = ["a", "b", "c"].first_items(if time < 2s { 2 } else { 3 }).map(name => copy name)
+  expect listed("delivered") == finished and io.list_names("out/delivered") == finished
+  for name in finished { expect set_in("out/delivered/{name}", name)[0] == "tagged" }
+}
+
+test "a second signal skips the checks, whenever the first came" {
+  first = each(1400ms, 1900ms, 2100ms)
+  retag_with_signals(:int, [first, first + each(20ms, 100ms)], each(false, true))
+  expect listed("delivered") == [] and io.list_names("out/delivered") == []
+  expect Log.lines.count(line => line.contains("another Ctrl-C skips them")) == 1
+}
