@@ -30,6 +30,7 @@ None.
 16. A set's folder in delivered/ never holds files from two different deliveries.
 17. The run after a kill or a power cut begins by withdrawing every set whose originals were
     rewritten, whether or not I ask for it.
+18. One Ctrl-C never costs me a finished set that would pass its check.
 
 ## Other rules
 - The half-written files and mixed sets that README.md lists are accepted limits on rules 3 and 4.
@@ -87,7 +88,8 @@ None.
   out of reach, as through a link that leaves the work folder.
 - Processes that the exporter leaves behind get `--settle` plus a second, and are then killed. One
   that's told to stop gets five seconds. SIGTERM and SIGHUP act as Ctrl-C does, and salvage then
-  ends by that signal.
+  ends by that signal. Once the exporter itself has exited, it takes a second signal to cut its
+  leftover processes' time short. A signal that's repeated before salvage has read it counts once.
 - The exporter and the check share salvage's output. The exporter also gets its input, unless
   that's a terminal.
 - In the list, blank lines, repeats and spaces around a name are ignored. A name with a slash or a

@@ -38,7 +38,8 @@ exiting with 0. It mustn't change them. `salvage --help` has the other options.
 
 It prints why each doubtful photograph is doubtful. It exits with 0 if all were delivered, 1 if some
 weren't, 2 if the exporter couldn't be started, and 3 if salvage itself went wrong. Ctrl-C stops the
-exporter, checks what was finished and writes the lists. Another Ctrl-C skips those checks.
+exporter if it's still running, checks what was finished and writes the lists. Another Ctrl-C skips
+those checks.
 
 ## Carrying on after a crash
 With `--retries N`, a run is a series of attempts. Each `{list}` in the exporter's arguments becomes

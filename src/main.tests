@@ -1093,7 +1093,7 @@ test "after a run that ended in any other way, a set that isn't asked for isn't 
 
 // Delivers every set, and retags them in a run whose exporter exits with 0 after 2s, perhaps
 // leaving an idle process for a second more. The checks then take 3s in all.
-fn retag_with_signals(signal: unix.SignalKind, times: [Duration], leaves_process: Bool) {
+fn retag_with_signals(signals: [(Duration, unix.SignalKind)], leaves_process: Bool) {
   _ = export(["a.jpg", "a.txt", "b.jpg", "b.txt", "c.jpg", "c.txt"])
   io.save("photos", "a\nb\nc\nd")
   Env.arguments =
@@ -1101,7 +1101,7 @@ fn retag_with_signals(signal: unix.SignalKind, times: [Duration], leaves_process
       .map(word => copy word)
   Exec.register("check", Script { steps: [:sleep(1s)] })
   register_exporter(if leaves_process { 3s } else { 2s }, 0)
-  for time in times { Signals.after(time, signal) }
+  for (time, signal) in signals { Signals.after(time, signal) }
   _ = tasks.all(
     () => main(),
     () => {
@@ -1118,12 +1118,12 @@ fn retag_with_signals(signal: unix.SignalKind, times: [Duration], leaves_process
     },
   )
 
-  expect Signals.exit_signal == signal and attempts_started() == 2
+  expect Signals.exit_signal == signals.last()?.1 and attempts_started() == 2
 }
 
 test "one signal costs no finished set, whenever it comes" {
   time = 1400ms + 250ms * each(0..9)
-  retag_with_signals(each(:int, :term, :hup), [time], each(false, true))
+  retag_with_signals([(time, each(:int, :term, :hup))], each(false, true))
 
   // Until the exporter exits, it may have more of c to rewrite.
   finished = ["a", "b", "c"].first_items(if time < 2s { 2 } else { 3 }).map(name => copy name)
@@ -1132,8 +1132,14 @@ test "one signal costs no finished set, whenever it comes" {
 }
 
 test "a second signal skips the checks, whenever the first came" {
-  first = each(1400ms, 1900ms, 2100ms)
-  retag_with_signals(:int, [first, first + each(20ms, 100ms)], each(false, true))
-  expect listed("delivered") == [] and io.list_names("out/delivered") == []
+  first = each(1400ms, 1800ms, 2100ms)
+
+  // A signal that comes again before salvage has read it counts once.
+  (gap, second) = each((20ms, unix.SignalKind.term), (400ms, unix.SignalKind.int))
+  retag_with_signals([(first, :int), (first + gap, second)], each(false, true))
+
+  // The first check ends at about 2.3s.
+  checked: List<Text> = if first + gap > 2300ms { ["a"] } else { [] }
+  expect listed("delivered") == checked and io.list_names("out/delivered") == checked
   expect Log.lines.count(line => line.contains("another Ctrl-C skips them")) == 1
 }

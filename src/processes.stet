@@ -65,6 +65,8 @@ pub fn check_support(own_pid: Pid) { _ = io.read("/proc/{own_pid}/task/{own_pid}
 
 pub fn parent_of(pid: Pid) -> Pid? { status_of(pid, pid)?.parent }
 
+pub fn is_running(pid: Pid) -> Bool { live_thread(pid, numbers_in("/proc/{pid}/task")) is not none }
+
 fn children_of(pid: Pid, threads: [Pid]) -> List<Pid> {
   threads.flat_map(thread => {
     read_or_empty("/proc/{pid}/task/{thread}/children").words().filter_map(word => word.to_int())

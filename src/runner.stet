@@ -15,6 +15,7 @@ pub data Runner {
   delivery: Delivery,
   stall: Duration? = none,          // how long the exporter may go without changing a set's file
   signal: unix.SignalKind? = none,  // the latest request to stop
+  skips_checks: Bool = false,       // whether there has been more than one
 }
 
 pub data Report {
@@ -32,7 +33,7 @@ const short_quiet = 5ms
 const long_quiet = 250ms
 
 // Whatever goes wrong, this returns an outcome for every photograph. A signal stops the exporter,
-// or the checks if the exporter has ended.
+// and a second stops the checks.
 pub fn Runner.run(edit self, take exporter: Exporter, signals: SignalQueue) -> Report {
   var ending = Ending.crashed, has_failed = false
   {
@@ -53,9 +54,13 @@ pub fn Runner.run(edit self, take exporter: Exporter, signals: SignalQueue) -> R
   Report { photos: @progress.photos, has_crashed: ending is :crashed, has_failed }
 }
 
-fn Runner.is_told_to_stop(edit self, signals: SignalQueue) -> Bool {
-  @signal = signals.next(wait: 0s) else return false
-  true
+fn Runner.take_signal(edit self, signals: SignalQueue) {
+  signal = signals.next(wait: 0s) else return
+  @skips_checks = @signal is not none
+  @signal = signal
+  if not @skips_checks {
+    Log.line("salvage: the checks of finished sets will still run, but another Ctrl-C skips them")
+  }
 }
 
 fn Runner.follow(edit self, edit exporter: Exporter, signals: SignalQueue) -> Ending {
@@ -64,7 +69,10 @@ fn Runner.follow(edit self, edit exporter: Exporter, signals: SignalQueue) -> En
   while not exporter.has_ended() {
     @delivery.wait(max(next_look - Clock.monotonic(), 0s))
     @work.hear(edit @progress, short_quiet)
-    if @is_told_to_stop(signals) { return @stop(exporter) }
+    @take_signal(signals)
+
+    // Stopping counts as a crash, so an exporter that has exited is left to end as it would have.
+    if @skips_checks or @signal is not none and exporter.is_running() { return @stop(exporter) }
 
     if Clock.monotonic() >= next_look {
       if @look_at(edit exporter) is some(running_at) and @has_stalled(started, running_at) {
@@ -126,7 +134,9 @@ fn Runner.conclude(edit self, ending: Ending) {
 }
 
 fn Runner.finish_checks(edit self, signals: SignalQueue) {
-  while not @is_told_to_stop(signals) {
+  loop {
+    @take_signal(signals)
+    if @skips_checks { return }
     @delivery.advance(edit @work, edit @progress)
     if @delivery.is_idle() { return }
     @delivery.wait(look_interval)
