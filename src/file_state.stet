@@ -28,6 +28,7 @@ pub type Sighting =
   | removed
   | held(by: List<Pid>)  // It's open for writing now.
   | found                // It has changed, at some time up to now, and may well be closed.
+  | dated                // Its date has been set, with no sign that its bytes have changed.
   | differs              // It's inherited, but its original isn't what was delivered.
 
 // One look at the exporter's processes.
@@ -51,6 +52,11 @@ pub fn FileState.after(self, sighting: Sighting, now: MonotonicTime, writes: Int
   claim if sighting is :written | :held(_) { result is :open(_) }
   claim if result is :closed(close) { close.at == now }
 
+  // A date neither adds to what speaks for a close, nor takes from it.
+  claim if sighting is :dated and self is :closed(close) {
+    result == :closed(Close { ..close, at: now })
+  }
+
   holders: List<Pid> = match self {
     :open(holders) => holders
     :closed(close) => close.holders
@@ -62,6 +68,10 @@ pub fn FileState.after(self, sighting: Sighting, now: MonotonicTime, writes: Int
     :held(by) => :open(by)
     :closed | :renamed_in => :closed(Close { at: now, holders, writes_before: writes })
     :found => :closed(Close { at: now, holders, writes_before: none })
+    :dated => {
+      writes_before = if self is :closed(close) { close.writes_before } else { none }
+      :closed(Close { at: now, holders, writes_before })
+    }
     :removed | :differs => :unwritten
   }
 }

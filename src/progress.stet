@@ -105,6 +105,7 @@ pub fn Progress.observe(edit self, file: FileId, sighting: Sighting, now: Monoto
   match sighting {
     :written => @writing = file
     :closed | :renamed_in | :removed | :found | :differs => if @writing == file { @writing = none }
+    :dated => {}
     :held(pids) => {
       @helpers.see_held(file, pids)
       for pid in pids {

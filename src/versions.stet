@@ -24,7 +24,7 @@ pub fn Versions.observe(edit self, part: Size, sighting: Sighting) {
     // A look can be ahead of the events, so this waits for the write or the close.
     :held(_) => return
     :written | :removed | :differs => :partial
-    :found => :found
+    :found | :dated => :found
     :closed | :renamed_in => :whole
   }
 

@@ -2,6 +2,8 @@
 //
 // Events give the order of writes and closes, but can be lost and don't cover everything. So each
 // file's stat is kept too, and Linux is asked whether anyone still has a file open.
+part dating
+
 import file_watch
 import io
 import system
@@ -90,7 +92,8 @@ pub fn WorkFolder.hear(edit self, edit progress: Progress, quiet: Duration) {
     @recover(edit progress)
   }
 
-  for change in @collect(quiet) { @handle(change, edit progress) }
+  changes = @collect(quiet)
+  for at in 0..changes.size { @handle(changes, at, edit progress) }
 }
 
 fn WorkFolder.collect(edit self, quiet: Duration) -> List<unix.Change> {
@@ -106,7 +109,8 @@ fn WorkFolder.collect(edit self, quiet: Duration) -> List<unix.Change> {
   changes
 }
 
-fn WorkFolder.handle(edit self, change: unix.Change, edit progress: Progress) {
+fn WorkFolder.handle(edit self, changes: [unix.Change], at: Size, edit progress: Progress) {
+  change = changes[at]
   if change.kind is :events_lost | :watch_ended { return @recover(edit progress) }
 
   path = system.decode_file_name(change.name)
@@ -123,6 +127,7 @@ fn WorkFolder.handle(edit self, change: unix.Change, edit progress: Progress) {
 
   // The watch makes up events for what it finds in a new folder, and their order means nothing.
   if change.was_listed { return @compare(file, edit progress) }
+  if @handle_dating(file, changes, at, edit progress) { return }
 
   now = Clock.monotonic()
   if change.kind is :created | :written | :closed_after_write | :moved_here { @changed_at = now }
