@@ -13,3 +13,28 @@ for dating in 'touch -c -d 2027-01-02' 'touch -c -m' touch; do
   expect_printed 1 "gallery: a b" "doubtful c: c.jpg may have been open at the end" \
     "2 delivered, 1 doubtful, 0 missing"
 done
+
+no_caption="doubtful c: this run left no c.txt"
+
+begin_pairs "dating the pictures before a crash costs no delivered set" a b c
+start_with_lib 'put a; put b; echo old > work/c.jpg; await a b; touch work/*.jpg; sleep 1; exit 1'
+expect_printed 1 "$no_caption" "2 delivered, 1 doubtful, 0 missing"
+
+echo "# nor an earlier run's, with --swap"
+start_with_lib 'echo new > work/c.jpg; sleep 0.8; touch -c -d 2027-01-02 work/*.jpg; sleep 1
+  kill -KILL $$' --swap
+expect_printed 1 "$no_caption" "2 delivered, 1 doubtful, 0 missing"
+expect_same date 2027-01-02 "$(date -r out/delivered/a/a.jpg +%F)"
+
+begin_pairs "dating doesn't vouch for a dead helper's picture" a b c
+start_with_lib 'put a; echo old > work/c.jpg; await a; echo old > work/b.txt
+  sh -c "exec > work/b.jpg; echo half; sleep 0.5; kill -KILL \$\$"
+  touch work/*.jpg; touch -c -d 2027-01-02 work/*.jpg; sleep 1.5; exit 1'
+expect_printed 1 "doubtful b: b.jpg may have been open at the end" "$no_caption" \
+  "1 delivered, 2 doubtful, 0 missing"
+
+begin_pairs "nor does it end a rewrite" a b c
+start_with_lib 'put a; put b; echo old > work/c.jpg; await a b; echo new > work/a.jpg
+  touch work/*.jpg; sleep 1; exit 1'
+expect_printed 1 "doubtful a: the exporter ended as it was rewriting the set" "$no_caption" \
+  "1 delivered, 2 doubtful, 0 missing"
