@@ -116,3 +116,108 @@ test "however each set's files are dated, it's finished once the next one's help
     expect studio.finished() == [0, 1, 2].first_items(photo)
   }
 }
+
+type Step =
+  | export(PhotoNumber, is_seen: Bool)
+  | touch_up(PhotoNumber, is_seen: Bool)
+  | look
+  | pause
+  | date(PhotoNumber, PartNumber, Way)
+  | date_all(PartNumber, Way)
+  | verify(PhotoNumber)  // Salvage gets to the set's check, perhaps ahead of the events.
+
+type Steps = List<Step> where it.size <= 8
+
+fn Step.is_write(self) -> Bool { self is :export(_, _) | :touch_up(_, _) }
+fn Step.is_date(self) -> Bool { self is :date(_, _, _) | :date_all(_, _) }
+fn without_writes(steps: [Step]) -> List<Step> { steps.filter(step => not step.is_write()) }
+
+fn Studio.play(edit self, steps: [Step]) {
+  for step in steps {
+    match step {
+      :export(photo, is_seen) => for part in 0..2 { @write(FileId { photo, part }, is_seen) }
+      :touch_up(photo, is_seen) => @write(FileId { photo, part: 0 }, is_seen)
+      :look => @look()
+      :pause => @look(settle)
+      :date(photo, part, way) => @date(FileId { photo, part }, way)
+      :date_all(part, way) => for photo in 0..4 { @date(FileId { photo, part }, way) }
+      :verify(photo) => @work.verify(photo, edit @progress)
+    }
+  }
+}
+
+// Returns the sets that the crash leaves finished.
+fn Studio.crash(edit self) -> List<Int> {
+  @work.hear(edit @progress, 5ms)
+  @work.see_writers(Map(), edit @progress)
+  @work.compare_all(edit @progress)
+  @progress.end(:crashed)
+  @finished()
+}
+
+// Its sets are new, or an earlier run's.
+fn Studio.with_sets(folder: Str, is_kept: Bool) -> Studio {
+  var studio = Studio.new(folder)
+  studio.play([0, 1, 2, 3].map(photo => Step.export(photo, false)))
+  if not is_kept { return studio }
+  Studio { ..Studio.new(folder), progress: Progress.new([true; 4], 2, settle) }
+}
+
+test "dates that are set once the writing is over change the fate of no set but the last" (
+  is_kept: Bool,
+  before: Steps,
+  last: (PhotoNumber, Bool),
+  after: Steps,
+) {
+  writing = before.filter(step => not step.is_date() and step is not :verify(_))
+  steps = writing + [:export(last.0, last.1)] + without_writes(after) + [:pause]
+  var dated = Studio.with_sets("dated", is_kept)
+  dated.play(steps)
+  with_dates = dated.crash()
+
+  var plain = Studio.with_sets("plain", is_kept)
+  plain.play(steps.filter(step => not step.is_date()))
+  without = plain.crash()
+  expect with_dates.filter(photo => photo != last.0) == without.filter(photo => photo != last.0)
+}
+
+test "dates cost no set that the exporter has moved on from, even if it crashes at once" (
+  is_kept: Bool,
+  steps: Steps,
+) {
+  var studio = Studio.with_sets("work", is_kept)
+  studio.play([:look, :export(3, false)] + without_writes(steps) + [:date(3, 0, :opening)])
+  expect studio.crash() == [0, 1, 2]
+}
+
+test "no date gets a dead helper's picture finished, even one that no look saw" (
+  is_kept: Bool,
+  is_seen: Bool,
+  steps: Steps,
+) {
+  var studio = Studio.with_sets("work", is_kept)
+  studio.look(settle)
+  studio.write(FileId { photo: 1, part: 1 }, false)
+  studio.write(FileId { photo: 1, part: 0 }, is_seen)
+
+  // If it wasn't seen, only a date that comes at once, and for just that file, keeps it back.
+  rest = without_writes(steps).filter(step => is_seen or not step.dates_caption_of(1))
+  studio.play(if is_seen { rest } else { [Step.date(1, 0, :opening)] + rest })
+  expect not studio.crash().has(1)
+}
+
+fn Step.dates_caption_of(self, photo: Int) -> Bool {
+  self is :date_all(1, _) or self is :date(dated, 1, _) and dated == photo
+}
+
+test "no date ends a rewrite, unless it's given to the file that wasn't rewritten" (
+  is_kept: Bool,
+  is_seen: Bool,
+  before: Steps,
+  after: Steps,
+) {
+  var studio = Studio.with_sets("work", is_kept)
+  studio.play([Step.pause] + without_writes(before) + [:pause, :touch_up(1, is_seen)])
+  studio.play(without_writes(after).filter(step => not step.dates_caption_of(1)))
+  expect not studio.crash().has(1)
+}
