@@ -150,6 +150,7 @@ fn Studio.play(edit self, steps: [Step]) {
 fn Studio.crash(edit self) -> List<Int> {
   @work.hear(edit @progress, 5ms)
   @work.see_writers(Map(), edit @progress)
+  @work.doubt_last_closes(edit @progress)
   @work.compare_all(edit @progress)
   @progress.end(:crashed)
   @finished()

@@ -20,6 +20,9 @@ pub data Close {
   writes_before: Int?,
 }
 
+// The place of a close that was believed, for a file that has only had its date set since.
+const before_any_write = -1
+
 // Something that was seen of a file.
 pub type Sighting =
   | written
@@ -68,12 +71,19 @@ pub fn FileState.after(self, sighting: Sighting, now: MonotonicTime, writes: Int
     :held(by) => :open(by)
     :closed | :renamed_in => :closed(Close { at: now, holders, writes_before: writes })
     :found => :closed(Close { at: now, holders, writes_before: none })
-    :dated => {
-      writes_before = if self is :closed(close) { close.writes_before } else { none }
-      :closed(Close { at: now, holders, writes_before })
-    }
+    :dated => :closed(match self {
+      :closed(close) => Close { ..close, at: now }
+      :finished | :inherited => Close { at: now, holders, writes_before: before_any_write }
+      :unwritten | :open(_) => Close { at: now, holders, writes_before: none }
+    })
     :removed | :differs => :unwritten
   }
+}
+
+// Whether nothing has been written since the file's close, and no look saw who had it open. If that
+// was a helper, it may have died.
+pub fn FileState.is_last_and_unseen(self, writes: Int) -> Bool {
+  self is :closed(close) and close.writes_before == writes and close.holders.is_empty()
 }
 
 // Whether the exporter went on to write something else.

@@ -65,7 +65,15 @@ pub fn Photo.inherited_parts(self) -> List<Size> {
   List.filled_by(@files.size, part => Size(part)).filter(part => @files[part] is :inherited)
 }
 
-pub fn Photo.observe(edit self, part: Size, sighting: Sighting, now: MonotonicTime, writes: Int) {
+// If the exporter `is_rewriting` the set, and hasn't moved on, a date counts as part of that.
+pub fn Photo.observe(
+  edit self,
+  part: Size,
+  sighting: Sighting,
+  now: MonotonicTime,
+  writes: Int,
+  is_rewriting: Bool = false,
+) {
   // Any sign of a change recalls a published set, and voids a check that's under way.
   claim if old @stage is :published { @stage is :recalled }
   claim if old @stage is :checking { @stage is :outdated }
@@ -85,7 +93,11 @@ pub fn Photo.observe(edit self, part: Size, sighting: Sighting, now: MonotonicTi
     @versions.disown(part, @inherited_parts().filter(other => other != part))
   } else {
     if @files[part] is :finished { @versions.settle(part) }
-    @versions.observe(part, sighting)
+    if sighting is :dated and not is_rewriting {
+      @versions.date(part, is_suspect: @files[part].is_last_and_unseen(writes))
+    } else {
+      @versions.observe(part, sighting)
+    }
   }
 
   @files[part] = @files[part].after(sighting, now, writes)

@@ -28,7 +28,8 @@ pub type Progress {
   unsettled: Set<Size> = Set(),
   to_check: Deque<Size> = Deque(),
   to_withdraw: Deque<Size> = Deque(),
-  // The partly rewritten sets, before and after another photograph's file has been written.
+  // The partly rewritten sets, before and after another photograph's file has been written. One
+  // that dates alone have made whole again still counts.
   rewriting: Set<Size> = Set(),
   overtaken: Set<Size> = Set(),
 
@@ -88,14 +89,20 @@ pub fn Progress.observe(edit self, file: FileId, sighting: Sighting, now: Monoto
     @photos[file.photo].observe(file.part, :held(@workers.keys()), now, @writes)
   }
 
-  @photos[file.photo].observe(file.part, sighting, now, @writes)
+  @photos[file.photo].observe(file.part, sighting, now, @writes, @rewriting.has(file.photo))
   if @photos[file.photo].stage is :recalled and not was_recalled {
     if @swaps { @photos[file.photo].keep_as_stand_in() } else { @to_withdraw.push_back(file.photo) }
   }
 
   @unsettled.add(file.photo)
-  @overtaken.swap_remove(file.photo)
-  if @photos[file.photo].is_half_rewritten() { @rewriting.add(file.photo) }
+  if sighting is not :dated {
+    @overtaken.swap_remove(file.photo)
+    @rewriting.swap_remove(file.photo)
+  }
+
+  if @photos[file.photo].is_half_rewritten() and not @overtaken.has(file.photo) {
+    @rewriting.add(file.photo)
+  }
 
   is_write = sighting is :written | :renamed_in
   if is_write and @writing is some(other) and other != file {

@@ -7,7 +7,7 @@ import ./exporter { Exporter }
 import ./file_state { Ending, Look }
 import ./photo { Photo }
 import ./progress { Progress }
-import ./work_folder { WorkFolder }
+import ./work_folder { WorkFolder, long_quiet, short_quiet }
 
 pub data Runner {
   work: WorkFolder,
@@ -27,10 +27,6 @@ pub data Report {
 
 // How often to look at the exporter's processes.
 const look_interval = 50ms
-
-// How long events have to pause before they count as all heard, in each round and at the end.
-const short_quiet = 5ms
-const long_quiet = 250ms
 
 // Whatever goes wrong, this returns an outcome for every photograph. A signal stops the exporter,
 // and a second stops the checks.
@@ -128,6 +124,7 @@ fn Runner.look_at(edit self, edit exporter: Exporter) -> MonotonicTime? {
 fn Runner.conclude(edit self, ending: Ending) {
   @work.hear(edit @progress, long_quiet)
   @work.see_writers(Map(), edit @progress)
+  @work.doubt_last_closes(edit @progress)
   @work.compare_all(edit @progress)
   @delivery.find_outdated(@work.top, edit @progress)
   @progress.end(ending)

@@ -8,6 +8,7 @@ pub type Version =
   | partial  // It's absent, or being written.
   | found    // It seems whole, but the events of its writing may be yet to come.
   | whole
+  | dated       // It's whole, and has had its date set since.
   | superseded  // It's whole, but another file of its set has been rewritten since.
 
 pub type Versions { pub readonly parts: List<Version>, was_whole: Bool }
@@ -24,11 +25,11 @@ pub fn Versions.observe(edit self, part: Size, sighting: Sighting) {
     // A look can be ahead of the events, so this waits for the write or the close.
     :held(_) => return
     :written | :removed | :differs => :partial
-    :found | :dated => :found
-    :closed | :renamed_in => :whole
+    :found => :found
+    :closed | :renamed_in | :dated => :whole
   }
 
-  if @was_whole and @parts[part] is :whole {
+  if @was_whole and @parts[part] is :whole | :dated {
     for edit version in @parts {
       if version is not :partial { version = :superseded }
     }
@@ -36,6 +37,17 @@ pub fn Versions.observe(edit self, part: Size, sighting: Sighting) {
 
   @parts[part] = next
   if not @parts.has(:partial) { @was_whole = true }
+}
+
+// A date makes no new version. But if the file `is_suspect`, its set waits as if it had been
+// rewritten, unless the others are dated too.
+pub fn Versions.date(edit self, part: Size, is_suspect: Bool) {
+  if not @was_whole or @parts[part] is not :whole { return }
+  @parts[part] = :dated
+  if not is_suspect { return }
+  for edit version in @parts {
+    if version is :whole | :found { version = :superseded }
+  }
 }
 
 // An earlier run's file is of no use, so writing it will be part of a rewrite of the `others` that

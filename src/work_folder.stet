@@ -4,16 +4,21 @@
 // file's stat is kept too, and Linux is asked whether anyone still has a file open.
 part dating
 
+import file_details
 import file_watch
 import io
 import system
 import tasks
 import unix
 import ./contents
-import ./file_state { Pid }
+import ./file_state { FileState, Pid }
 import ./processes { Inode }
 import ./progress { Progress }
 import ./request { FileId, Request }
+
+// How long events have to pause before they count as all heard, in each round and at the end.
+pub const short_quiet = 5ms
+pub const long_quiet = 250ms
 
 pub type WorkFolder {
   pub readonly top: Path,
@@ -23,6 +28,7 @@ pub type WorkFolder {
   // Each file as it was when it was last closed or compared, or else when the run began.
   known: Map<FileId, io.Stat> = Map(),
   by_inode: Map<Inode, FileId> = Map(),
+  dates: Dates = Dates {},
   // When a change to any of the files was last noticed, which is never before it was made.
   pub readonly changed_at: MonotonicTime? = none,
 }
@@ -176,6 +182,8 @@ pub fn WorkFolder.compare_open(edit self, edit progress: Progress) {
 // Reports any file of the set that has changed or is open, without relying on events.
 pub fn WorkFolder.verify(edit self, photo: Size, edit progress: Progress) {
   for file in @request.files_of(photo) {
+    // Only its events can tell a date from a rewrite of the same size.
+    if @is_redated(file, @stat(file)) { @hear(edit progress, short_quiet) }
     @compare(file, edit progress)
     if @is_open(file) == true { progress.observe(file, :held([]), Clock.monotonic()) }
   }
