@@ -89,7 +89,7 @@ pub fn Delivery.finish(edit self, edit progress: Progress) {
 pub fn Delivery.compare_waiting(self, work: Path, edit progress: Progress) {
   for photo in 0..progress.photos.size {
     if progress.photos[photo].outcome() is :doubtful(:half_rewritten | :unwritten(_)) {
-      disown(@differing_files(photo, work, progress), edit progress)
+      disown(@differing_files(photo, inherited_files(photo, progress), work), edit progress)
     }
   }
 }
@@ -98,9 +98,9 @@ fn inherited_files(photo: Size, progress: Progress) -> List<FileId> {
   progress.photos[photo].inherited_parts().map(part => FileId { photo, part })
 }
 
-// Returns the set's inherited files whose originals can't be shown to be the same.
-fn Delivery.differing_files(self, photo: Size, work: Path, progress: Progress) -> List<FileId> {
-  inherited_files(photo, progress).filter(file => {
+// Returns those of the set's files whose originals can't be shown to be what was last delivered.
+fn Delivery.differing_files(self, photo: Size, files: [FileId], work: Path) -> List<FileId> {
+  files.filter(file => {
     is_same = @out.has_same_original(@request.photos[photo], @request.path_of(file), work) catch e {
       Log.line("salvage: {e}")
       false
@@ -116,6 +116,12 @@ fn disown(files: [FileId], edit progress: Progress) {
   }
 }
 
+fn report_rewritten(files: [FileId], edit progress: Progress) {
+  for file in files {
+    if progress.state_of(file) is :finished { progress.observe(file, :found, Clock.monotonic()) }
+  }
+}
+
 fn Delivery.withdraw(self, photo: Size, edit progress: Progress) {
   name = @request.photos[photo]
   @out.withdraw(name) catch e {
@@ -128,8 +134,11 @@ fn Delivery.withdraw(self, photo: Size, edit progress: Progress) {
 
 fn Delivery.begin_check(edit self, photo: Size, edit work: WorkFolder, edit progress: Progress) {
   // These are compared first, so that a rewrite which begins meanwhile is seen as one.
-  differing = @differing_files(photo, work.top, progress)
+  is_just_dated = progress.just_dated.has(photo)
+  compared = if is_just_dated { @request.files_of(photo) } else { inherited_files(photo, progress) }
+  differing = @differing_files(photo, compared, work.top)
   work.verify(photo, edit progress)
+  if is_just_dated { report_rewritten(differing, edit progress) }
   disown(differing, edit progress)
   if progress.photos[photo].stage is :outdated { return progress.end_check(photo, none) }
   for file in @request.files_of(photo) {

@@ -235,6 +235,34 @@ fn Bench.swapping() -> Bench {
   bench
 }
 
+test "a delivered set whose bytes have changed under cover of a date waits as any rewrite does" {
+  var bench = Bench {
+    ..Bench.new(),
+    progress: Progress.new([false; 3], 2, 250ms, each(false, true)),
+  }
+
+  bench.rewrite("old")
+  bench.end_check()
+  (is_changed, moves_on, is_crash) = (each(true, false), each(true, false), each(true, false))
+  if is_changed { Fs.files["work/a.jpg"] = copy "new".bytes }
+  file_details.set_times(
+    "work/a.jpg",
+    system.FileTime.from_seconds(1),
+    system.FileTime.from_seconds(1),
+  )
+  if moves_on { io.save("work/b.jpg", "next") }
+  for _ in 0..2 {
+    bench.hear_and_advance()
+    bench.progress.see_running(Look { at: Clock.monotonic() + 1s, running: [7] })
+    bench.hear_and_advance()
+  }
+
+  bench.progress.end(if is_crash { :crashed } else { :succeeded })
+  bench.hear_and_advance()
+  is_lost = is_changed and is_crash and not moves_on
+  expect bench.finish() == if is_lost { :doubtful(:half_rewritten) } else { :delivered }
+}
+
 fn shows(folder: Str, contents: Str) -> Bool {
   ["jpg", "txt"].all(ending => Fs.files.get("out/{folder}/a/a.{ending}")?.utf8_lossy() == contents)
 }

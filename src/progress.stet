@@ -33,6 +33,11 @@ pub type Progress {
   rewriting: Set<Size> = Set(),
   overtaken: Set<Size> = Set(),
 
+  // The delivered sets that seem only to have been dated, until anything shows that the exporter
+  // has moved on. A write through a mapping can look just the same, so their bytes have to be
+  // compared.
+  pub readonly just_dated: Set<Size> = Set(),
+
   // The sets that a process which outlived the exporter has worked on.
   with_survivors: Set<Size> = Set(),
 }
@@ -83,6 +88,11 @@ pub fn Progress.observe(edit self, file: FileId, sighting: Sighting, now: Monoto
   }
 
   was_recalled = @photos[file.photo].stage is :recalled
+  if sighting is not :dated | :held(_) {
+    @just_dated.swap_remove(file.photo)
+  } else if @photos[file.photo].stage is :published | :kept {
+    @just_dated.add(file.photo)
+  }
 
   // A file can be opened and closed between two looks. Any of the workers may have had it then.
   if sighting is :closed | :found and @state_of(file) == :open([]) {
@@ -129,6 +139,7 @@ pub fn Progress.observe(edit self, file: FileId, sighting: Sighting, now: Monoto
 fn Progress.count_write(edit self, file: FileId) {
   @writes += 1
   @helpers.see_write(file, @writes)
+  @just_dated.clear()
   for photo in @rewriting.filter(photo => photo != file.photo) {
     @rewriting.swap_remove(photo)
     @overtaken.add(photo)
@@ -294,6 +305,7 @@ pub fn Progress.end(edit self, ending: Ending) {
 
   @is_running = false
   @has_ended = true
+  if ending is not :crashed { @just_dated.clear() }
   @helpers.see_running([], Map(), @photos, @is_one_writer())
   @end_rewrites()
   @confirm_survivors(ending, @writes_in_turn())

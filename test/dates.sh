@@ -38,3 +38,24 @@ start_with_lib 'put a; put b; echo old > work/c.jpg; await a b; echo new > work/
   touch work/*.jpg; sleep 1; exit 1'
 expect_printed 1 "doubtful a: the exporter ended as it was rewriting the set" "$no_caption" \
   "1 delivered, 2 doubtful, 0 missing"
+
+cat > "$top/redraw.py" <<'END'
+# Redraws a's picture through a mapping, too quickly to be seen, and sets its date WHEN it's told to.
+import mmap, os, sys
+before = os.stat("work/a.jpg")
+def date(when):
+    if when == sys.argv[1]: os.utime("work/a.jpg", ns=(before.st_atime_ns, before.st_mtime_ns))
+with open("work/a.jpg", "r+b") as file, mmap.mmap(file.fileno(), 0) as picture:
+    date("before")
+    picture[:3] = b"new"
+    date("during")
+date("after")
+END
+
+for when in never before during after; do
+  begin_pairs "a rewrite through a mapping isn't taken for a date that's set: $when" a b c
+  start_with_lib 'put a; put b; echo old > work/c.jpg; await a b; python3 ../redraw.py '$when'
+    touch work/*.jpg; sleep 1.5; exit 1'
+  expect_printed 1 "doubtful a: the exporter ended as it was rewriting the set" "$no_caption" \
+    "1 delivered, 2 doubtful, 0 missing"
+done
