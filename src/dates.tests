@@ -24,6 +24,7 @@ type Way =
   | by_name        // touch -c, or os.utime
   | modified_only  // touch -c -m, which Linux reports as a write with no close
   | opening        // touch
+  | lingering      // the same, but later, and a look sees it with the file open
 
 type Studio {
   folder: Text,
@@ -42,7 +43,12 @@ fn Studio.new(folder: Str) -> Studio {
 fn Studio.path_of(self, file: FileId) -> Path { "./{@folder}/{@request.path_of(file)}" }
 
 // `holder` is a helper and the file that it has open.
-fn Studio.look(edit self, after: Duration = 50ms, holder: (Pid, FileId)? = none) {
+fn Studio.look(
+  edit self,
+  after: Duration = 50ms,
+  holder: (Pid, FileId)? = none,
+  is_mapped: Bool = false,
+) {
   @work.hear(edit @progress, 5ms)
   _ = tasks.sleep(after)
   var look = Look { at: Clock.monotonic(), running: [exporter] }
@@ -53,7 +59,7 @@ fn Studio.look(edit self, after: Duration = 50ms, holder: (Pid, FileId)? = none)
     writers[io.open(@path_of(file)).stat().inode] = [pid]
   }
 
-  @work.see_writers(writers, edit @progress)
+  @work.see_writers(writers, edit @progress, if is_mapped { Set.of(writers.keys()) } else { Set() })
   @progress.see_running(look)
 }
 
@@ -84,9 +90,16 @@ fn Studio.date(edit self, file: FileId, way: Way) {
       Watch.after(0s, :written, "{@folder}/{@request.path_of(file)}")
       @look()
     }
-    :opening => {
+    :opening | :lingering => {
+      // Until a look has found the file closed, whoever is seen with it may be its writer.
+      if way is :lingering { @look() }
       opened = io.open_to_write(@path_of(file))
       @set_times(file)
+      if way is :lingering {
+        @last_pid += 1
+        @look(holder: (@last_pid, file))
+      }
+
       opened.close()
     }
   }
@@ -149,8 +162,8 @@ fn Studio.play(edit self, steps: [Step]) {
 // Returns the sets that the crash leaves finished.
 fn Studio.crash(edit self) -> List<Int> {
   @work.hear(edit @progress, 5ms)
+  @work.end_dating(edit @progress)
   @work.see_writers(Map(), edit @progress)
-  @work.doubt_last_closes(edit @progress)
   @work.compare_all(edit @progress)
   @progress.end(:crashed)
   @finished()
@@ -209,6 +222,59 @@ test "no date gets a dead helper's picture finished, even one that no look saw" 
 
 fn Step.dates_caption_of(self, photo: Int) -> Bool {
   self is :date_all(1, _) or self is :date(dated, 1, _) and dated == photo
+}
+
+test "dates that are set while a helper has a picture open don't hide its death" (
+  is_kept: Bool,
+  is_mapped: Bool,
+  ways: (Way, Way),
+  after: Steps,
+) {
+  var studio = Studio.with_sets("work", is_kept)
+  studio.look(settle)
+  picture = FileId { photo: 1, part: 0 }
+  opened = io.open_to_write(studio.path_of(picture))
+  for way in [ways.0, ways.1].filter(way => way is :by_name | :opening) {
+    studio.look(holder: (9, picture), is_mapped: is_mapped)
+    studio.date(picture, way)
+  }
+
+  studio.look(holder: (9, picture), is_mapped: is_mapped)
+  if each(true, false) { studio.date(picture, :opening) }
+  if not is_mapped { opened.write_at(0, "ha") }
+  opened.close()
+  studio.play(without_writes(after))
+  expect not studio.crash().has(1)
+}
+
+// How a half picture that's still open can come to look closed.
+type Disguise = renamed_in | closed_by_touch | events_lost
+
+test "nor do they if its half picture seemed closed when the helper was first seen" (
+  way: Way,
+  after: Steps,
+) {
+  var studio = Studio.new("work")
+  studio.play([:export(0, false), :pause])
+  studio.write(FileId { photo: 1, part: 1 }, false)
+  picture = FileId { photo: 1, part: 0 }
+  disguise = each(Disguise.all)
+  opened = io.open_to_write(if disguise is :closed_by_touch { "work/b.jpg" } else { "draft" })
+  opened.add("ha")
+  match disguise {
+    :renamed_in => io.rename("draft", "work/b.jpg")
+    :closed_by_touch => studio.date(picture, :opening)
+    :events_lost => {
+      io.rename("draft", "work/b.jpg")
+      Watch.emit(-1, :events_lost, false, 0, [])
+    }
+  }
+
+  for _ in 0..2 { studio.look(holder: (9, picture)) }
+  if way is :by_name | :opening { studio.date(picture, way) }
+  opened.close()
+  studio.play(without_writes(after) + [:pause])
+  expect not studio.crash().has(1)
 }
 
 test "no date ends a rewrite, unless it's given to the file that wasn't rewritten" (

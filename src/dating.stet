@@ -9,10 +9,16 @@
 // Plain `touch -m` has a write's very events, so it counts as one.
 part of work_folder
 
+// A closed file has been seen open again, with no sign of a write so far.
+data Reopening { close: Close, holders: List<Pid> = [], was_found_closed: Bool = false }
+
 type Dates {
   // The files whose metadata has changed since their last close, and whether that was reported as a
   // date. It can't be if the new date was already there when that close was heard.
   changed: Map<FileId, Bool> = Map(),
+  // The files that were closed or renamed since the last look, whose writers may still have them.
+  just_closed: Set<FileId> = Set(),
+  unwritten: Map<FileId, Reopening> = Map(),
   // When each file was closed after getting a date, unless the exporter has done something since.
   last_closes: Map<FileId, MonotonicTime> = Map(),
 }
@@ -27,26 +33,39 @@ fn WorkFolder.handle_dating(
 ) -> Bool {
   kind = changes[at].kind
   state = progress.state_of(file)
-  was_closed = state is :closed(_) | :finished | :inherited
-  was_reported = @dates.changed.swap_remove(file)
-  if kind is :closed_after_write {
-    if not was_closed or not @closes_dating(file, state, was_reported, changes, at) { return false }
-    if was_reported != true { @report_date(file, edit progress) }
-    @dates.last_closes[file] = Clock.monotonic()
-    return true
+  is_date = match (kind, state) {
+    (_, :unwritten) => false
+    (:closed_after_write, :open(_)) => @closes_unwritten(file, changes, at)
+    (_, :open(_)) => false
+    (:closed_after_write, _) => @closes_dating(file, state, changes, at)
+    (:metadata_changed, _) => @is_redated(file, @stat(file))
+    (:written, _) => @is_bare_write(file, changes, at)
+    _ => false
+  }
+
+  was_reported = kind is :closed_after_write and @dates.changed.get(file) == true
+  if is_date and state is :open(_) { @release(file, edit progress) }
+  if is_date and not was_reported { @report_date(file, edit progress) }
+  @dates.note(file, kind, is_date)
+  is_date
+}
+
+fn Dates.note(edit self, file: FileId, kind: unix.ChangeKind, is_date: Bool) {
+  if kind is :metadata_changed {
+    @changed[file] = is_date
+  } else {
+    @changed.swap_remove(file)
+    @unwritten.swap_remove(file)
   }
 
   // A crash closes files, but only a live process does anything else.
-  @dates.last_closes.clear()
-  is_date = was_closed and match kind {
-    :metadata_changed => @is_redated(file, @stat(file))
-    :written => @is_bare_write(file, changes, at)
-    else => false
+  if kind is not :closed_after_write {
+    @last_closes.clear()
+  } else if is_date {
+    @last_closes[file] = Clock.monotonic()
   }
 
-  if kind is :metadata_changed { @dates.changed[file] = is_date }
-  if is_date { @report_date(file, edit progress) }
-  is_date
+  if kind is :closed_after_write | :moved_here and not is_date { @just_closed.add(file) }
 }
 
 // A real write is followed by a close, or its file is still open.
@@ -62,16 +81,14 @@ fn WorkFolder.closes_dating(
   self,
   file: FileId,
   state: FileState,
-  was_reported: Bool?,
   changes: [unix.Change],
   at: Size,
 ) -> Bool {
   // This may be the very close of a file that was only found.
-  if state is :closed(close) and close.writes_before is none and was_reported != true {
-    return false
-  }
+  is_found = state is :closed(close) and close.writes_before is none
+  if is_found and @dates.changed.get(file) != true { return false }
 
-  if was_reported is not none {
+  if @dates.changed.has(file) {
     is_right_after = at > 0 and changes[at - 1].name == changes[at].name
     return is_right_after or @stat(file) == @known.get(file)
   }
@@ -83,11 +100,27 @@ fn WorkFolder.closes_dating(
     and details.changed != details.modified
 }
 
-// Whether a change of one of these kinds comes later to the same file, or may have been lost.
-fn is_followed_by(changes: [unix.Change], at: Size, kinds: [unix.ChangeKind]) -> Bool {
-  changes[at + 1..].any(later => {
+// Whether whoever was seen with the file only set its date. The close may instead be another
+// program's, which has dated the file under them.
+fn WorkFolder.closes_unwritten(self, file: FileId, changes: [unix.Change], at: Size) -> Bool {
+  if not @dates.unwritten.has(file) or not @dates.changed.has(file) { return false }
+  is_written_later = next_of(changes, at, [:written]) is some(write)
+    and is_followed_by(changes, write, [:closed_after_write])
+  if is_written_later or @is_open(file) == true { return false }
+  @stat(file) == @known.get(file) or is_followed_by(changes, at, [:metadata_changed])
+}
+
+// Finds the same file's next change of one of these kinds, or else where that may have been lost.
+fn next_of(changes: [unix.Change], at: Size, kinds: [unix.ChangeKind]) -> Size? {
+  offset = try changes[at + 1..].find_where(later => {
     later.kind is :events_lost or kinds.has(later.kind) and later.name == changes[at].name
   })
+
+  at + 1 + offset
+}
+
+fn is_followed_by(changes: [unix.Change], at: Size, kinds: [unix.ChangeKind]) -> Bool {
+  next_of(changes, at, kinds) is not none
 }
 
 // Whether the stat differs from the known one in just its date.
@@ -103,10 +136,49 @@ fn WorkFolder.report_date(edit self, file: FileId, edit progress: Progress) {
   progress.observe(file, :dated, now)
 }
 
-// Call this once the exporter has ended. Those files may have been open as it crashed, so their
-// closes count as any others do.
-pub fn WorkFolder.doubt_last_closes(self, edit progress: Progress) {
+// A look may catch a program that has opened a file only to set its date. But unless an earlier
+// look has found the file closed, this may still be its writer.
+fn WorkFolder.report_held(edit self, file: FileId, pids: [Pid], edit progress: Progress) {
+  now = Clock.monotonic()
+  if progress.state_of(file).last_close(now) is some(close)
+      and close.writes_before is not none
+      and not @dates.just_closed.has(file) {
+    @dates.unwritten[file] = Reopening { close }
+  }
+
+  if edit @dates.unwritten.get(file) is some(reopening) {
+    for pid in pids { reopening.holders.push_unique(pid) }
+  }
+
+  progress.observe(file, :held(copy pids), now)
+}
+
+fn WorkFolder.release(edit self, file: FileId, edit progress: Progress) {
+  reopening = @dates.unwritten.swap_remove(file) else panic("only a reopened file is released")
+  progress.observe(file, :released(reopening.close, reopening.holders), Clock.monotonic())
+}
+
+// Takes a file that a look has found closed. Returns false unless it may just have been dated.
+fn WorkFolder.see_unwritten_closed(edit self, file: FileId, edit progress: Progress) -> Bool {
+  edit reopening = @dates.unwritten.get(file) else return false
+
+  // Its events are probably on their way. But a file still counts as open just after its close.
+  if not replace(edit reopening.was_found_closed, true) { return true }
+  if @stat(file) != @known.get(file) {
+    @dates.unwritten.swap_remove(file)
+    return false
+  }
+
+  @release(file, edit progress)
+  true
+}
+
+// Call this once the exporter's last events have been heard. The files that it closed last may have
+// been open as it crashed, so those closes count as any others do.
+pub fn WorkFolder.end_dating(edit self, edit progress: Progress) {
   for file, at in @dates.last_closes {
     if progress.state_of(file) is :closed(_) { progress.observe(file, :closed, at) }
   }
+
+  @dates = Dates {}
 }

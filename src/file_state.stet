@@ -32,7 +32,9 @@ pub type Sighting =
   | held(by: List<Pid>)  // It's open for writing now.
   | found                // It has changed, at some time up to now, and may well be closed.
   | dated                // Its date has been set, with no sign that its bytes have changed.
-  | differs              // It's inherited, but its original isn't what was delivered.
+  // Those who were seen with it have closed it unwritten, so its earlier close stands.
+  | released(Close, by: List<Pid>)
+  | differs  // It's inherited, but its original isn't what was delivered.
 
 // One look at the exporter's processes.
 pub data Look {
@@ -60,6 +62,8 @@ pub fn FileState.after(self, sighting: Sighting, now: MonotonicTime, writes: Int
     result == :closed(Close { ..close, at: now })
   }
 
+  claim if sighting is :dated and self is :unwritten | :open(_) { result == self }
+
   holders: List<Pid> = match self {
     :open(holders) => holders
     :closed(close) => close.holders
@@ -71,12 +75,18 @@ pub fn FileState.after(self, sighting: Sighting, now: MonotonicTime, writes: Int
     :held(by) => :open(by)
     :closed | :renamed_in => :closed(Close { at: now, holders, writes_before: writes })
     :found => :closed(Close { at: now, holders, writes_before: none })
-    :dated => :closed(match self {
-      :closed(close) => Close { ..close, at: now }
-      :finished | :inherited => Close { at: now, holders, writes_before: before_any_write }
-      :unwritten | :open(_) => Close { at: now, holders, writes_before: none }
-    })
+    :dated => if @last_close(now) is some(close) { :closed(close) } else { copy self }
+    :released(close, _) => :closed(Close { ..close, at: now })
     :removed | :differs => :unwritten
+  }
+}
+
+// Returns what speaks for the file's bytes, as a close that has to settle again from `now`.
+pub fn FileState.last_close(self, now: MonotonicTime) -> Close? {
+  match self {
+    :closed(close) => Close { ..close, at: now }
+    :finished | :inherited => Close { at: now, holders: [], writes_before: before_any_write }
+    :unwritten | :open(_) => none
   }
 }
 

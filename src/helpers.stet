@@ -37,6 +37,13 @@ pub fn Helpers.see_held(edit self, file: FileId, pids: [Pid]) {
   for pid in pids { @held.push((pid, file)) }
 }
 
+// These processes had the file open, but didn't write it, so it needn't wait for them.
+pub fn Helpers.forget(edit self, file: FileId, pids: [Pid]) {
+  @holds.retain(hold => {
+    not (hold.file == file and hold.holder.last() is some(birth) and pids.has(birth.pid))
+  })
+}
+
 // `number` counts this write and all those before it.
 pub fn Helpers.see_write(edit self, file: FileId, number: Int) {
   @written.get_or_insert(file, Span { first: number, last: number }).last = number

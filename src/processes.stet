@@ -12,6 +12,7 @@ pub data Survey {
   parents: Map<Pid, Pid> = Map(),  // This has the dead too, until their parents wait for them.
   // Inodes from every disk are mixed here, so a match is only a hint.
   writers: Map<Inode, List<Pid>> = Map(),
+  mapped: Set<Inode> = Set(),  // those that are written through a mapping
 }
 
 data Status { parent: Pid, is_exiting: Bool }
@@ -99,9 +100,10 @@ fn Survey.add_descendants(edit self, tops: [Pid]) {
     // The first thread may have exited and left the others to work.
     thread = live_thread(pid, threads) else continue
     @running.push(pid)
-    for inode in opened_by(pid, thread) + mapped_by(pid, thread) {
-      @writers.get_or_insert(inode, []).push_unique(pid)
-    }
+    opened = opened_by(pid, thread)
+    mapped = mapped_by(pid, thread)
+    @mapped.extend(mapped)
+    for inode in opened + mapped { @writers.get_or_insert(inode, []).push_unique(pid) }
   }
 }
 

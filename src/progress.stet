@@ -88,7 +88,7 @@ pub fn Progress.observe(edit self, file: FileId, sighting: Sighting, now: Monoto
   }
 
   was_recalled = @photos[file.photo].stage is :recalled
-  if sighting is not :dated | :held(_) {
+  if sighting is not :dated | :held(_) | :released(_, _) {
     @just_dated.swap_remove(file.photo)
   } else if @photos[file.photo].stage is :published | :kept {
     @just_dated.add(file.photo)
@@ -123,6 +123,7 @@ pub fn Progress.observe(edit self, file: FileId, sighting: Sighting, now: Monoto
     :written => @writing = file
     :closed | :renamed_in | :removed | :found | :differs => if @writing == file { @writing = none }
     :dated => {}
+    :released(close, pids) => @helpers.forget(file, pids.filter(pid => not close.holders.has(pid)))
     :held(pids) => {
       @helpers.see_held(file, pids)
       for pid in pids {

@@ -109,7 +109,7 @@ fn Runner.look_at(edit self, edit exporter: Exporter) -> MonotonicTime? {
   // The time is read first, so that whatever is found running was still running then.
   at = Clock.monotonic()
   survey = exporter.survey()
-  @work.see_writers(survey.writers, edit @progress)
+  @work.see_writers(survey.writers, edit @progress, survey.mapped)
   if survey.running.has(exporter.pid) {
     @progress.see_running(Look { at, running: survey.running, parents: survey.parents })
     at
@@ -123,8 +123,8 @@ fn Runner.look_at(edit self, edit exporter: Exporter) -> MonotonicTime? {
 // Decides about the files that were closed too late for a look to confirm them.
 fn Runner.conclude(edit self, ending: Ending) {
   @work.hear(edit @progress, long_quiet)
+  @work.end_dating(edit @progress)
   @work.see_writers(Map(), edit @progress)
-  @work.doubt_last_closes(edit @progress)
   @work.compare_all(edit @progress)
   @delivery.find_outdated(@work.top, edit @progress)
   @progress.end(ending)

@@ -23,7 +23,7 @@ pub fn Versions.is_mixed(self) -> Bool { @parts.any(version => version is :super
 pub fn Versions.observe(edit self, part: Size, sighting: Sighting) {
   next: Version = match sighting {
     // A look can be ahead of the events, so this waits for the write or the close.
-    :held(_) => return
+    :held(_) | :released(_, _) => return
     :written | :removed | :differs => :partial
     :found => :found
     :closed | :renamed_in | :dated => :whole

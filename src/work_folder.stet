@@ -11,7 +11,7 @@ import system
 import tasks
 import unix
 import ./contents
-import ./file_state { FileState, Pid }
+import ./file_state { Close, FileState, Pid }
 import ./processes { Inode }
 import ./progress { Progress }
 import ./request { FileId, Request }
@@ -167,6 +167,7 @@ fn WorkFolder.compare(edit self, file: FileId, edit progress: Progress) {
 
 fn WorkFolder.recover(edit self, edit progress: Progress) {
   progress.forget_order(Clock.monotonic())
+  @dates = Dates {}
   @compare_all(edit progress)
 }
 
@@ -185,23 +186,34 @@ pub fn WorkFolder.verify(edit self, photo: Size, edit progress: Progress) {
     // Only its events can tell a date from a rewrite of the same size.
     if @is_redated(file, @stat(file)) { @hear(edit progress, short_quiet) }
     @compare(file, edit progress)
-    if @is_open(file) == true { progress.observe(file, :held([]), Clock.monotonic()) }
+    if @is_open(file) == true { @report_held(file, [], edit progress) }
   }
 }
 
-// Takes the files that the exporter's processes have open for writing.
-pub fn WorkFolder.see_writers(edit self, writers: Map<Inode, List<Pid>>, edit progress: Progress) {
+// Takes the files that the exporter's processes have open for writing, and which of them are
+// mapped.
+pub fn WorkFolder.see_writers(
+  edit self,
+  writers: Map<Inode, List<Pid>>,
+  edit progress: Progress,
+  mapped: Set<Inode> = Set(),
+) {
   var held = Set<FileId>()
   for inode, pids in writers {
     if @by_inode.get(inode) is some(file) and @is_open(file) != false {
-      progress.observe(file, :held(pids), Clock.monotonic())
+      @report_held(file, pids, edit progress)
+      if mapped.has(inode) { @dates.unwritten.swap_remove(file) }
       held.add(file)
     }
   }
 
+  @dates.just_closed.clear()
+
   // No close ever comes for a file that was made by a hard link, or whose close was lost.
   for file in progress.open_files() {
-    if not held.has(file) and @is_open(file) == false {
+    if not held.has(file)
+        and @is_open(file) == false
+        and not @see_unwritten_closed(file, edit progress) {
       stat = @stat(file)
       @remember(file, stat)
       progress.observe(file, if stat is none { :removed } else { :found }, Clock.monotonic())

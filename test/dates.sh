@@ -59,3 +59,24 @@ for when in never before during after; do
   expect_printed 1 "doubtful a: the exporter ended as it was rewriting the set" "$no_caption" \
     "1 delivered, 2 doubtful, 0 missing"
 done
+
+begin_pairs "helpers that are seen with the pictures open, only to date them, cost no set" a b c
+start_with_lib 'put a; put b; echo old > work/c.jpg; await a b
+  for picture in work/*.jpg; do (exec >> $picture; touch -c $picture; sleep 0.3); done
+  sleep 0.5; exit 1'
+expect_printed 1 "$no_caption" "2 delivered, 1 doubtful, 0 missing"
+
+begin_pairs "a picture that's dated while a helper has it mapped waits for that helper" a b
+printf '#!/bin/sh\nsleep 2\n' > check
+cat > draw.py <<'END'
+import mmap, os, time
+picture = mmap.mmap(os.open("work/a.jpg", os.O_RDWR), 0)
+os.closerange(3, 64)
+picture[:2] = b"ha"
+time.sleep(0.5)
+os.utime("work/a.jpg")
+os.kill(os.getpid(), 9)
+END
+start_with_lib 'put a; put b; sleep 0.6; python3 draw.py; touch work/*.jpg; sleep 1; exit 1'
+expect_printed 1 "doubtful a: a.jpg may have been open at the end" \
+  "1 delivered, 1 doubtful, 0 missing"
