@@ -79,6 +79,13 @@ pub fn Photo.observe(
   claim if old @stage is :checking { @stage is :outdated }
   claim @files[part] is not :finished | :inherited
 
+  // Outside a rewrite, a date mixes no set whose file was finished, and it never unmixes one.
+  claim if sighting is :dated and not is_rewriting {
+    if old @is_half_rewritten() or old @files[part] is :finished | :inherited {
+      @is_half_rewritten() == old @is_half_rewritten()
+    }
+  }
+
   // Clearing away an earlier run's originals withdraws nothing, and any other sign of a change
   // does.
   claim if old @stage is :kept {

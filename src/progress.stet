@@ -82,6 +82,9 @@ pub fn Progress.observe(edit self, file: FileId, sighting: Sighting, now: Monoto
   claim @state_of(file) is not :finished | :inherited
   claim if @state_of(file) is :closed(close) { close.at == now }
 
+  // A date never shows that the export carried on, or stops a file from waiting for that.
+  claim if sighting is :dated { @writes == old @writes and identical(@helpers, old @helpers) }
+
   // A published set that changes is known to be stale, so that it's replaced or withdrawn.
   claim if old @photos[file.photo].stage is :published or old @photos[file.photo].is_stale() {
     @photos[file.photo].is_stale()
