@@ -57,7 +57,7 @@ pub fn Exporter.start(invocation: Invocation, settle: Duration) -> Exporter {
   Exporter { child, pid, keeper: processes.parent_of(pid), last_seen }
 }
 
-// Whether the exporter itself is, whatever it has started.
+// This is only about its own process, and not those that it has started.
 pub fn Exporter.is_running(self) -> Bool { processes.is_running(@pid) }
 
 // Whether all of its processes have gone.

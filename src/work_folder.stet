@@ -153,7 +153,10 @@ fn WorkFolder.handle(edit self, changes: [unix.Change], at: Size, edit progress:
 
 // Reports the file if it's gone, or has changed since it was last closed.
 fn WorkFolder.compare(edit self, file: FileId, edit progress: Progress) {
-  stat = @stat(file)
+  @compare_stat(file, @stat(file), edit progress)
+}
+
+fn WorkFolder.compare_stat(edit self, file: FileId, stat: io.Stat?, edit progress: Progress) {
   is_changed = stat != @known.get(file)
   if is_changed { @changed_at = Clock.monotonic() }
   if stat is none {
@@ -183,9 +186,14 @@ pub fn WorkFolder.compare_open(edit self, edit progress: Progress) {
 // Reports any file of the set that has changed or is open, without relying on events.
 pub fn WorkFolder.verify(edit self, photo: Size, edit progress: Progress) {
   for file in @request.files_of(photo) {
-    // Only its events can tell a date from a rewrite of the same size.
-    if @is_redated(file, @stat(file)) { @hear(edit progress, short_quiet) }
-    @compare(file, edit progress)
+    var stat = @stat(file)
+    if @is_redated(file, stat) {
+      // Only its events can tell a date from a rewrite of the same size.
+      @hear(edit progress, short_quiet)
+      stat = @stat(file)
+    }
+
+    @compare_stat(file, stat, edit progress)
     if @is_open(file) == true { @report_held(file, [], edit progress) }
   }
 }
