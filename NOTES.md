@@ -1,7 +1,13 @@
 # Notes
 
 ## Open questions about the spec
-None.
+- **Which half of rule 19 gives way when they clash?** An append shows that the export carried on,
+  so it saves the last set of each helper that has ended. A date that did so would also deliver a
+  dead helper's half picture, so it doesn't. Those sets are lost as they would be with no dating,
+  which can be more than with appending. README.md lists the other cases in which a date costs one.
+- **Is a set finished, for rule 18, as soon as its files are closed?** It's taken to mean finished
+  as README.md has it. Stopping an exporter that's still running counts as a crash, so it costs what
+  a crash would, such as a parallel export's last `--settle`.
 
 ## Rules that must always hold
 1. A client never sees part of a set, even if salvage is killed or the power fails.
@@ -31,6 +37,8 @@ None.
 17. The run after a kill or a power cut begins by withdrawing every set whose originals were
     rewritten, whether or not I ask for it.
 18. One Ctrl-C never costs me a finished set that would pass its check.
+19. Setting files' dates costs no more good sets than appending to them would, and doesn't get a
+    dead helper's half picture delivered.
 
 ## Other rules
 - The half-written files and mixed sets that README.md lists are accepted limits on rules 3 and 4.
@@ -63,8 +71,11 @@ None.
   again. They replace the last run's when it ends. If salvage is killed, the exporter dies too, and
   running it with `true` as the exporter makes lists.
 - If the lists can't be saved, every photograph is printed with its outcome.
-- Opening a file to write counts as a rewrite, and so does changing its time. Reading it doesn't.
-  So a file that's only been through `touch` is this run's, and rule 10 doesn't cover it.
+- Opening a file to write counts as a rewrite, unless that's only to set its date. Reading it
+  doesn't. A file that's only had its date set is this run's, and rule 10 doesn't cover it.
+- A dated set that differs from its delivered version, as after a retouch there, counts as partly
+  rewritten.
+- Only a mapping that's shared and writable shows who has a file open.
 - Adding to a file of a whole set is a rewrite, even if the set has only just become whole.
 - If a helper closes a file and is still running `--settle` later, the file stays finished when the
   helper ends.

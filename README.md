@@ -119,8 +119,8 @@ that the rewriting helper moved on, in the same way as above.
 
 An earlier run's set goes the same way, so a retry can end by retagging every picture. Each file
 that the exporter didn't touch counts as finished if its original has the same bytes as the
-delivered one. If that original is absent or different, the set is doubtful. A file that the exporter
-does touch counts as new, whatever became of it between the runs.
+delivered one. If that original is absent or different, the set is doubtful. A file that the
+exporter does touch counts as new, whatever became of it between the runs.
 
 After salvage is killed or the power fails, the next run begins by comparing every delivered set
 with its originals, requested or not. It lists any that it withdraws and doesn't deliver again. It
@@ -134,6 +134,23 @@ A new picture can still go out beside an old preview in these cases:
   may then take the start of that set's next rewrite for the end of this one.
 - The rewrite came within `--settle` of a file whose close wasn't heard, as in a folder that had
   just been made, or it came while events were being lost.
+
+## When a date is set
+A set whose file only gets a new date counts as touched, and is checked and delivered again with
+that date. It doesn't wait as a rewritten one does, and a crash doesn't cost it. But a date isn't a
+write, so it doesn't show that the export carried on after a helper, or end another set's rewrite.
+In a set that's being rewritten, it counts as part of that.
+
+- If the last file written is dated within `--settle`, and no look saw who wrote it, its set waits
+  as if rewritten, unless all of its files are dated.
+- A crash within `--settle` costs the last file that was opened to be dated, as `touch` does without
+  `-c`. After `touch -a`, it costs all that were dated in that time.
+- Plain `touch -m` looks just like a write, so it counts as one, even after a helper's death.
+- A date counts as a rewrite if it comes while events are being lost, or if the file is opened and
+  closed apart from it, or just after `touch -c -m`. So does one whose program is seen with the file
+  by the first look after it was written.
+- A rewrite through a mapping can pass for a date, if no look sees it and the date is set before the
+  close. For a set that has been delivered, salvage compares the bytes to tell.
 
 ## Keeping a set in the gallery
 With `--swap`, a delivered set that the exporter touches stays in delivered/, as it was, while its
@@ -154,11 +171,46 @@ It has these limits:
 - A client that reads a set's files one after another may get some from before the exchange and some
   from after it.
 
+## Other limits
+REVIEWS.md has an example of each.
+
+A half-written file can get past all but your check:
+- If its writer isn't one of the exporter's processes, such as a service that it calls.
+- If a crash left it in the work folder and a later run without `--retries` touches or renames it.
+
+Good sets or files can be lost:
+- A parallel export's crash costs all that was finished while salvage was paused or copying a huge
+  set.
+- So can an exit with 0 during such a copy, if the exporter leaves a process behind.
+- If all helpers start at once, nothing is published before the end, and a crash costs every set.
+- Files that are written through a link inside the work folder aren't followed, so a crash costs
+  them.
+- An exporter that clears the work folder as it ends has that run's sets withdrawn, as missing.
+- A very large `--jobs` can run out of open files, and then good sets are refused.
+- Work done by hand in delivered/ is deleted when the set is delivered again.
+- With `--swap`, a broken check takes every touched set out of the gallery, and a retag won't
+  restore it.
+- With `--swap`, a touch-up in two passes takes sets out in between, if the first alone fails the
+  check.
+
+With `--retries`:
+- An exporter that retags every picture and then fails can lose a good set in a bad one's attempt.
+- An exporter that sorts its list can use up every retry on one photograph.
+- A photograph's own folder stays in the work folder, so an exporter that skips those never redoes
+  it.
+- After `chmod -R` on the work folder, every attempt compares all delivered files again, which is
+  slow.
+
+Also:
+- An exporter that uses the terminal, as to ask for a password, hangs with no message.
+- The exporter gets no descriptors above 2, so `<(…)` in its arguments names no file.
+- A `chmod` that comes after a set is delivered doesn't reach delivered/.
+
 ## What's proved, and what's tested
 The proofs are about what salvage decides from its own records. That those records match what
 really happened is only tested. That covers reading the list of names, inotify and /proc, what's
-done when events are lost, telling one writer from several and a crash from an exit with 0, and
-deciding which files and sets have to wait.
+done when events are lost, telling one writer from several, a date from a write and a crash from an
+exit with 0, and deciding which files and sets have to wait.
 
 Proved of the lists and the attempts:
 - Each requested photograph goes in exactly one of the three lists, and in the retry list unless it
@@ -202,11 +254,14 @@ Proved of when a file counts as finished:
   waiting, and never takes back one that was finished. With one writer, it finishes every other file
   whose close was heard before a write.
 - An exit with 0 that leaves no process behind finishes every closed file.
+- A date doesn't count as a write or release a waiting file, and a close keeps its place among the
+  writes. It's only tested that a finished file which is dated counts, for the rules above, as
+  closed with a write after it, and that a program seen with it only to date it isn't waited for.
 
 Nothing proves that a good set does get delivered, even when all of its files are finished. So it's
 only tested that a crash costs just the unfinished sets, and that a touched-up set comes back. So is
 all else that's said of a kill, a power cut, a signal, a second run, a stall or processes that the
-exporter leaves behind. REVIEWS.md has cases in which good sets are lost.
+exporter leaves behind. The limits above have cases in which good sets are lost.
 
 Checked as it runs: when a check ends, its copy must have the stats that it had before, and the same
 bytes as the work folder. A check that changes a file and then restores it exactly isn't noticed.
@@ -218,12 +273,14 @@ families of processes in which any one dies, and in two or three runs of the who
 same folders. One plays the same touch-ups on an earlier run's sets and on this run's, and expects
 the same outcomes. Another compares generated attempts with a plain model of `--retries`. With
 `--swap`, generated runs have to end as they do without it, and delivered/ is looked at after every
-change to the disk, to show that a good touch-up never takes a set away.
+change to the disk, to show that a good touch-up never takes a set away. Other exports are played
+with and without dates, and have to end the same. The power is cut at each step of a rewrite before
+a smaller run, and signals come at each stage of a run.
 
 The scripts in test/ use real crashes, hangs, signals, parallel workers, `xargs -P`, lost events,
-exports that end during a large copy, and 2,000 photographs. In runs by hand, 2,000 sets of 4 MB
-from four workers took 24 s and under 20 MB of memory, with a check that did nothing. About 4 s of
-that is comparing bytes. Retagging them all in a later run took about as long. With 2,000
-photographs, each attempt adds about 0.4 s, and moving all of their files within one disk took under
-4 s. With `--swap` and a check of 0.1 s, retagging 2,000 sets of 1 MB took 122 s and 14 MB, and a
-program that kept looking never found one away.
+mappings, dates, exports that end during a large copy, and 2,000 photographs. In runs by hand, 2,000
+sets of 4 MB from four workers took 24 s and under 20 MB of memory, with a check that did nothing.
+About 4 s of that is comparing bytes. Retagging them all in a later run took about as long. With
+2,000 photographs, each attempt adds about 0.4 s, and moving all of their files within one disk took
+under 4 s. With `--swap` and a check of 0.1 s, retagging 2,000 sets of 1 MB took 122 s and 14 MB,
+and a program that kept looking never found one away.

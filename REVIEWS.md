@@ -1,4 +1,6 @@
 # Reviews
+Bugs 1, 2, 5 and 6 have been fixed, and so has the retag after a killed `--swap` run. README.md
+gives the other findings as limits.
 
 ## 2027-01-07, of 0d156bf
 Four bugs, each seen in the built program. In the inputs, `photos` has the names a, b and c, and:
