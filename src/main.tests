@@ -1031,6 +1031,7 @@ fn cut_off_rewrite(changes: Int) -> Bool {
 type Interlude = nothing | mistake_in_list | no_exporter | power_cut(changes: Int)
 
 test "whenever the power fails, no later run keeps a set that was being rewritten, or retags it" {
+  set_time_limit(120s)
   changes = each(0..=60)
   is_half = cut_off_rewrite(changes)
   if changes == 60 { expect not is_half }  // So no change was left out.

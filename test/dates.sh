@@ -40,7 +40,7 @@ expect_printed 1 "doubtful a: the exporter ended as it was rewriting the set" "$
   "1 delivered, 2 doubtful, 0 missing"
 
 cat > "$top/redraw.py" <<'END'
-# Redraws a's picture through a mapping, too quickly to be seen, and sets its date WHEN it's told to.
+# Redraws a's picture through a mapping, and sets its date WHEN it's told to.
 import mmap, os, sys
 before = os.stat("work/a.jpg")
 def date(when):
@@ -54,8 +54,14 @@ END
 
 for when in never before during after; do
   begin_pairs "a rewrite through a mapping isn't taken for a date that's set: $when" a b c
-  start_with_lib 'put a; put b; echo old > work/c.jpg; await a b; python3 ../redraw.py '$when'
-    touch work/*.jpg; sleep 1.5; exit 1'
+  start_with_lib 'put a; put b; echo old > work/c.jpg; await a b; touch ready
+    wait_for test -e paused; python3 ../redraw.py '$when'; touch redrawn
+    touch work/*.jpg; sleep 2; exit 1'
+  wait_for test -e ready
+  kill -STOP $salvage  # so that no look sees the mapping
+  touch paused
+  wait_for test -e redrawn
+  kill -CONT $salvage
   expect_printed 1 "doubtful a: the exporter ended as it was rewriting the set" "$no_caption" \
     "1 delivered, 2 doubtful, 0 missing"
 done

@@ -30,4 +30,4 @@ for dating in touch 'touch -d 2027-01-02' 'touch -c' 'touch -m' 'touch -c -m' 't
 done
 
 begin_pairs "nor does it in a whole wedding" $(seq 2000) z
-date_and_crash "$export_all" touch --check true
+date_and_crash "$export_all; await 1" touch --check true
