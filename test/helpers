@@ -85,6 +85,13 @@ expect_printed() {
   printf '%s\n' "$@" | diff - printed
 }
 
+# expect_refused WORD: salvage didn't start the exporter, and the file log has the word.
+expect_refused() {
+  expect_exit 2
+  expect_same printed "" "$(cat printed)"
+  grep -qF "$1" log
+}
+
 # expect_end CODE DELIVERED DOUBTFUL MISSING
 expect_end() {
   expect_exit "$1"
