@@ -36,6 +36,8 @@ pub type Sighting =
   | released(Close, by: List<Pid>)
   | differs  // It's inherited, but its original isn't what was delivered.
 
+pub fn Sighting.is_write(self) -> Bool { self is :written | :renamed_in }
+
 // One look at the exporter's processes.
 pub data Look {
   at: MonotonicTime,

@@ -3,7 +3,7 @@
 //
 // Events don't say who wrote a file. So a write shows that the export carried on only if it would
 // whoever made it, of all the processes that could have.
-import ./file_state { FileState, Pid }
+import ./file_state { FileState, Pid, Sighting }
 import ./photo { Photo }
 import ./process_tree {
   Birth, End, Lineage, LookNumber, Process, ProcessTree, is_within, may_still_be_heard,
@@ -33,12 +33,16 @@ pub type Helpers {
 
 pub fn Helpers.new() -> Helpers { Helpers {} }
 
-pub fn Helpers.see_held(edit self, file: FileId, pids: [Pid]) {
-  for pid in pids { @held.push((pid, file)) }
+pub fn Helpers.observe(edit self, file: FileId, sighting: Sighting) {
+  match sighting {
+    :held(pids) => for pid in pids { @held.push((pid, file)) }
+    :released(close, pids) => @forget(file, pids.filter(pid => not close.holders.has(pid)))
+    else => {}  // No other sighting says who had the file.
+  }
 }
 
 // These processes had the file open, but didn't write it, so it needn't wait for them.
-pub fn Helpers.forget(edit self, file: FileId, pids: [Pid]) {
+fn Helpers.forget(edit self, file: FileId, pids: [Pid]) {
   @holds.retain(hold => {
     not (hold.file == file and hold.holder.last() is some(birth) and pids.has(birth.pid))
   })

@@ -4,24 +4,16 @@ import ./file_state { Ending, FileState, Look, Pid, Sighting }
 import ./helpers { Helpers }
 import ./photo { Photo }
 import ./request { FileId }
+import ./writers { Writers }
 
 pub type Progress {
   pub readonly photos: List<Photo>,
   settle: Duration,
   swaps: Bool,  // whether a delivered set stays while its new version is on its way
 
-  // How many writes were heard of while the exporter was running.
-  writes: Int = 0,
   is_running: Bool = true,
   has_ended: Bool = false,  // Once this is true, no more files will be finished.
-  // The file that was written last, until it's closed.
-  writing: FileId? = none,
-  // How many writes had been heard when two files were first being written at once.
-  first_overlap: Int? = none,
-  most_processes: Size = 0,
-  // The first file that each running process was seen to hold, and those seen with another too.
-  first_held: Map<Pid, FileId> = Map(),
-  workers: Set<Pid> = Set(),
+  writers: Writers = Writers.new(),
   helpers: Helpers = Helpers.new(),
 
   // These list the photographs that may need something done, to save searching them all.
@@ -41,7 +33,6 @@ pub type Progress {
   // The sets that a process which outlived the exporter has worked on.
   with_survivors: Set<Size> = Set(),
 }
-  claim 0 <= (@first_overlap else 0) <= @writes
   // No look overlooks a closed file.
   claim every index, photo in @photos {
     @unsettled.has(index) or every file in photo.files { file is not :closed(_) }
@@ -83,7 +74,9 @@ pub fn Progress.observe(edit self, file: FileId, sighting: Sighting, now: Monoto
   claim if @state_of(file) is :closed(close) { close.at == now }
 
   // A date never shows that the export carried on, or stops a file from waiting for that.
-  claim if sighting is :dated { @writes == old @writes and identical(@helpers, old @helpers) }
+  claim if sighting is :dated {
+    @writers.writes == old @writers.writes and identical(@helpers, old @helpers)
+  }
 
   // A published set that changes is known to be stale, so that it's replaced or withdrawn.
   claim if old @photos[file.photo].stage is :published or old @photos[file.photo].is_stale() {
@@ -99,10 +92,10 @@ pub fn Progress.observe(edit self, file: FileId, sighting: Sighting, now: Monoto
 
   // A file can be opened and closed between two looks. Any of the workers may have had it then.
   if sighting is :closed | :found and @state_of(file) == :open([]) {
-    @photos[file.photo].observe(file.part, :held(@workers.keys()), now, @writes)
+    @photos[file.photo].observe(file.part, :held(@writers.workers.keys()), now, @writers.writes)
   }
 
-  @photos[file.photo].observe(file.part, sighting, now, @writes, @rewriting.has(file.photo))
+  @photos[file.photo].observe(file.part, sighting, now, @writers.writes, @rewriting.has(file.photo))
   if @photos[file.photo].stage is :recalled and not was_recalled {
     if @swaps { @photos[file.photo].keep_as_stand_in() } else { @to_withdraw.push_back(file.photo) }
   }
@@ -117,32 +110,18 @@ pub fn Progress.observe(edit self, file: FileId, sighting: Sighting, now: Monoto
     @rewriting.add(file.photo)
   }
 
-  is_write = sighting is :written | :renamed_in
-  if is_write and @writing is some(other) and other != file {
-    @first_overlap = @first_overlap else @writes
-  }
-
-  match sighting {
-    :written => @writing = file
-    :closed | :renamed_in | :removed | :found | :differs => if @writing == file { @writing = none }
-    :dated => {}
-    :released(close, pids) => @helpers.forget(file, pids.filter(pid => not close.holders.has(pid)))
-    :held(pids) => {
-      @helpers.see_held(file, pids)
-      for pid in pids {
-        if @first_held.get_or_insert(pid, file) != file { @workers.add(pid) }
-      }
-    }
-  }
+  @writers.observe(file, sighting)
+  @helpers.observe(file, sighting)
 
   // A rename is counted after its own close, since only a live process could have made it.
-  if is_write and @is_running { @count_write(file) }
-  if is_write and not @is_running { @with_survivors.add(file.photo) }
+  if sighting.is_write() {
+    if @is_running { @count_write(file) } else { @with_survivors.add(file.photo) }
+  }
 }
 
 fn Progress.count_write(edit self, file: FileId) {
-  @writes += 1
-  @helpers.see_write(file, @writes)
+  @writers.count_write()
+  @helpers.see_write(file, @writers.writes)
   @just_dated.clear()
   for photo in @rewriting.filter(photo => photo != file.photo) {
     @rewriting.swap_remove(photo)
@@ -150,7 +129,7 @@ fn Progress.count_write(edit self, file: FileId) {
   }
 
   // With more processes, it takes a look to tell whether the rewriter is the one that moved on.
-  if @most_processes == 1 { @end_rewrites() }
+  if @writers.is_one_process() { @end_rewrites() }
 }
 
 // Lets each overtaken set stand as it is, unless its rewriter may have more to write.
@@ -159,7 +138,7 @@ fn Progress.end_rewrites(edit self) {
   claim every photo, set in old @photos { @photos[photo].files == set.files }
 
   for photo in @overtaken.filter(
-    photo => @most_processes == 1 or not @helpers.is_busy_with(photo)
+    photo => @writers.is_one_process() or not @helpers.is_busy_with(photo)
   ) {
     @overtaken.swap_remove(photo)
     @photos[photo].end_rewrite()
@@ -215,14 +194,20 @@ pub fn Progress.see_running(edit self, look: Look) {
 
   // It finishes every outlived file that isn't waiting, and changes no other.
   claim every photo, set in old @photos {
-    is_looked_over(photo, set, @photos[photo], look, old @writes, old @settle, @helpers.waiting)
+    is_looked_over(
+      photo,
+      set,
+      @photos[photo],
+      look,
+      old @writers.writes,
+      old @settle,
+      @helpers.waiting,
+    )
   }
 
   @is_running = true
-  @most_processes = max(@most_processes, look.running.size)
-  @first_held.retain((pid, _) => look.running.has(pid))
-  @workers.retain(pid => look.running.has(pid))
-  @helpers.see_running(look.running, look.parents, @photos, @is_one_writer())
+  @writers.see_running(look.running)
+  @helpers.see_running(look.running, look.parents, @photos, @writers.is_one_writer())
   @end_rewrites()
   @confirm_outlived(look)
 }
@@ -230,10 +215,10 @@ pub fn Progress.see_running(edit self, look: Look) {
 fn Progress.confirm_outlived(edit self, look: Look) {
   claim @photos.size == old @photos.size
   claim every photo, set in old @photos {
-    is_looked_over(photo, set, @photos[photo], look, @writes, @settle, @helpers.waiting)
+    is_looked_over(photo, set, @photos[photo], look, @writers.writes, @settle, @helpers.waiting)
   }
 
-  writes = @writes
+  writes = @writers.writes
   settle = @settle
   waiting = @helpers.waiting
   photos = @unsettled.keys()
@@ -263,17 +248,6 @@ pub fn Progress.see_stopped(edit self, survivors: [Pid] = []) {
   @with_survivors.extend(@helpers.photos_in_hands_of(survivors))
 }
 
-// Whether nothing can have been written after a crash closed a file. That's so of one process,
-// however many threads it has, and of helpers that take turns.
-fn Progress.is_one_writer(self) -> Bool { @most_processes == 1 or @first_overlap is none }
-
-// How many of the writes were made by one writer at a time, as far as can be told. If no look ever
-// saw the exporter, an overlap may have been the start of its workers.
-fn Progress.writes_in_turn(self) -> Int {
-  if @is_one_writer() { return @writes }
-  if @most_processes == 0 and @first_overlap is some(writes) { writes } else { 0 }
-}
-
 // Whether the file is open, or was closed with no write heard after it. A crash leaves the files
 // that it closes in one of those states.
 spec fn may_be_cut_short(file: FileState, writes: Int) -> Bool {
@@ -286,7 +260,7 @@ pub fn Progress.end(edit self, ending: Ending) {
   claim every index, photo in old @photos {
     @photos[index].files.size == photo.files.size and every part, file in photo.files {
       // A crash never makes such a file count as finished, and takes away none that already did.
-      (if ending is :crashed and may_be_cut_short(file, @writes) {
+      (if ending is :crashed and may_be_cut_short(file, @writers.writes) {
         @photos[index].files[part] == file
       }) and (if file is :finished { @photos[index].files[part] is :finished })
     }
@@ -297,8 +271,8 @@ pub fn Progress.end(edit self, ending: Ending) {
   claim every photo, set in old @photos {
     every part, file in set.files {
       if file is :closed(close) {
-        is_safe = old @first_overlap is none or old @most_processes == 1
-        is_followed = (close.writes_before else old @writes) < old @writes
+        is_safe = old @writers.first_overlap is none or old @writers.most_processes == 1
+        is_followed = (close.writes_before else old @writers.writes) < old @writers.writes
         is_waiting = @helpers.waiting.has(FileId { photo, part })
         if ending is :succeeded or is_safe and is_followed and not is_waiting {
           @photos[photo].files[part] is :finished
@@ -310,9 +284,9 @@ pub fn Progress.end(edit self, ending: Ending) {
   @is_running = false
   @has_ended = true
   if ending is not :crashed { @just_dated.clear() }
-  @helpers.see_running([], Map(), @photos, @is_one_writer())
+  @helpers.see_running([], Map(), @photos, @writers.is_one_writer())
   @end_rewrites()
-  @confirm_survivors(ending, @writes_in_turn())
+  @confirm_survivors(ending, @writers.writes_in_turn())
 }
 
 fn Progress.confirm_survivors(edit self, ending: Ending, writes_in_turn: Int) {
