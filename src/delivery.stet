@@ -134,7 +134,7 @@ fn Delivery.withdraw(self, photo: Size, edit progress: Progress) {
 
 fn Delivery.begin_check(edit self, photo: Size, edit work: WorkFolder, edit progress: Progress) {
   // These are compared first, so that a rewrite which begins meanwhile is seen as one.
-  is_just_dated = progress.just_dated.has(photo)
+  is_just_dated = progress.is_just_dated(photo)
   compared = if is_just_dated { @request.files_of(photo) } else { inherited_files(photo, progress) }
   differing = @differing_files(photo, compared, work.top)
   work.verify(photo, edit progress)

@@ -4,6 +4,7 @@ import ./file_state { Ending, FileState, Look, Pid, Sighting }
 import ./helpers { Helpers }
 import ./photo { Photo }
 import ./request { FileId }
+import ./rewrites { Rewrites }
 import ./writers { Writers }
 
 pub type Progress {
@@ -15,23 +16,12 @@ pub type Progress {
   has_ended: Bool = false,  // Once this is true, no more files will be finished.
   writers: Writers = Writers.new(),
   helpers: Helpers = Helpers.new(),
+  rewrites: Rewrites = Rewrites.new(),
 
   // These list the photographs that may need something done, to save searching them all.
   unsettled: Set<Size> = Set(),
   to_check: Deque<Size> = Deque(),
   to_withdraw: Deque<Size> = Deque(),
-  // The partly rewritten sets, before and after another photograph's file has been written. One
-  // that dates alone have made whole again still counts.
-  rewriting: Set<Size> = Set(),
-  overtaken: Set<Size> = Set(),
-
-  // The delivered sets that seem only to have been dated, until anything shows that the exporter
-  // has moved on. A write through a mapping can look just the same, so their bytes have to be
-  // compared.
-  pub readonly just_dated: Set<Size> = Set(),
-
-  // The sets that a process which outlived the exporter has worked on.
-  with_survivors: Set<Size> = Set(),
 }
   // No look overlooks a closed file.
   claim every index, photo in @photos {
@@ -48,6 +38,8 @@ pub fn Progress.new(kept: [Bool], parts: Size, settle: Duration, swaps: Bool = f
 }
 
 pub fn Progress.state_of(self, file: FileId) -> FileState { @photos[file.photo].files[file.part] }
+
+pub fn Progress.is_just_dated(self, photo: Size) -> Bool { @rewrites.is_just_dated(photo) }
 
 pub fn Progress.open_files(self) -> List<FileId> {
   var files = List<FileId>()
@@ -83,50 +75,39 @@ pub fn Progress.observe(edit self, file: FileId, sighting: Sighting, now: Monoto
     @photos[file.photo].is_stale()
   }
 
-  was_recalled = @photos[file.photo].stage is :recalled
-  if sighting is not :dated | :held(_) | :released(_, _) {
-    @just_dated.swap_remove(file.photo)
-  } else if @photos[file.photo].stage is :published | :kept {
-    @just_dated.add(file.photo)
-  }
-
-  // A file can be opened and closed between two looks. Any of the workers may have had it then.
-  if sighting is :closed | :found and @state_of(file) == :open([]) {
-    @photos[file.photo].observe(file.part, :held(@writers.workers.keys()), now, @writers.writes)
-  }
-
-  @photos[file.photo].observe(file.part, sighting, now, @writers.writes, @rewriting.has(file.photo))
-  if @photos[file.photo].stage is :recalled and not was_recalled {
-    if @swaps { @photos[file.photo].keep_as_stand_in() } else { @to_withdraw.push_back(file.photo) }
-  }
-
-  @unsettled.add(file.photo)
-  if sighting is not :dated {
-    @overtaken.swap_remove(file.photo)
-    @rewriting.swap_remove(file.photo)
-  }
-
-  if @photos[file.photo].is_half_rewritten() and not @overtaken.has(file.photo) {
-    @rewriting.add(file.photo)
-  }
-
+  was_delivered = @photos[file.photo].stage is :published | :kept
+  @record(file, sighting, now)
+  @rewrites.observe(file.photo, sighting, was_delivered, @photos[file.photo].is_half_rewritten())
   @writers.observe(file, sighting)
   @helpers.observe(file, sighting)
 
   // A rename is counted after its own close, since only a live process could have made it.
   if sighting.is_write() {
-    if @is_running { @count_write(file) } else { @with_survivors.add(file.photo) }
+    if @is_running { @count_write(file) } else { @rewrites.see_leftover_at(file.photo) }
+  }
+}
+
+// Updates the file's own set. If that recalls it, it's left as a stand-in or queued for withdrawal.
+fn Progress.record(edit self, file: FileId, sighting: Sighting, now: MonotonicTime) {
+  @unsettled.add(file.photo)
+  edit set = @photos[file.photo]
+  was_recalled = set.stage is :recalled
+
+  // A file can be opened and closed between two looks. Any of the workers may have had it then.
+  if sighting is :closed | :found and set.files[file.part] == :open([]) {
+    set.observe(file.part, :held(@writers.workers.keys()), now, @writers.writes)
+  }
+
+  set.observe(file.part, sighting, now, @writers.writes, @rewrites.is_under_way(file.photo))
+  if set.stage is :recalled and not was_recalled {
+    if @swaps { set.keep_as_stand_in() } else { @to_withdraw.push_back(file.photo) }
   }
 }
 
 fn Progress.count_write(edit self, file: FileId) {
   @writers.count_write()
   @helpers.see_write(file, @writers.writes)
-  @just_dated.clear()
-  for photo in @rewriting.filter(photo => photo != file.photo) {
-    @rewriting.swap_remove(photo)
-    @overtaken.add(photo)
-  }
+  @rewrites.see_write(file.photo)
 
   // With more processes, it takes a look to tell whether the rewriter is the one that moved on.
   if @writers.is_one_process() { @end_rewrites() }
@@ -137,10 +118,10 @@ fn Progress.end_rewrites(edit self) {
   claim @photos.size == old @photos.size
   claim every photo, set in old @photos { @photos[photo].files == set.files }
 
-  for photo in @overtaken.filter(
+  for photo in @rewrites.overtaken.filter(
     photo => @writers.is_one_process() or not @helpers.is_busy_with(photo)
   ) {
-    @overtaken.swap_remove(photo)
+    @rewrites.end(photo)
     @photos[photo].end_rewrite()
     @queue_next_step(photo)
   }
@@ -242,10 +223,10 @@ fn Progress.confirm_outlived(edit self, look: Look) {
 }
 
 // The exporter has died or is about to be stopped. What its helpers write from now on vouches for
-// nothing. `survivors` are the processes that were found running without it.
-pub fn Progress.see_stopped(edit self, survivors: [Pid] = []) {
+// nothing. `leftovers` are the processes that were found running without it.
+pub fn Progress.see_stopped(edit self, leftovers: [Pid] = []) {
   @is_running = false
-  @with_survivors.extend(@helpers.photos_in_hands_of(survivors))
+  for photo in @helpers.photos_in_hands_of(leftovers) { @rewrites.see_leftover_at(photo) }
 }
 
 // Whether the file is open, or was closed with no write heard after it. A crash leaves the files
@@ -283,13 +264,13 @@ pub fn Progress.end(edit self, ending: Ending) {
 
   @is_running = false
   @has_ended = true
-  if ending is not :crashed { @just_dated.clear() }
+  @rewrites.see_ending(ending)
   @helpers.see_running([], Map(), @photos, @writers.is_one_writer())
   @end_rewrites()
-  @confirm_survivors(ending, @writers.writes_in_turn())
+  @confirm_at_end(ending, @writers.writes_in_turn())
 }
 
-fn Progress.confirm_survivors(edit self, ending: Ending, writes_in_turn: Int) {
+fn Progress.confirm_at_end(edit self, ending: Ending, writes_in_turn: Int) {
   claim @photos.size == old @photos.size
   claim every photo, set in old @photos {
     @photos[photo].files.size == set.files.size and every part, file in set.files {
@@ -307,11 +288,7 @@ fn Progress.confirm_survivors(edit self, ending: Ending, writes_in_turn: Int) {
       not is_lost and close.survives(ending, writes_in_turn, settle)
     })
 
-    // A process that had to be killed may have had more of the set to rewrite.
-    if ending is :succeeded or ending is :left_processes(_) and not @with_survivors.has(photo) {
-      @photos[photo].end_rewrite()
-    }
-
+    if @rewrites.is_ended_by(photo, ending) { @photos[photo].end_rewrite() }
     @queue_next_step(photo)
   }
 }
