@@ -7,13 +7,18 @@ import ./request { FileId }
 import ./rewrites { Rewrites }
 import ./writers { Writers }
 
+// How far the exporter has got.
+type Phase =
+  | running
+  | stopping  // It has gone or is being stopped, but its helpers may still write.
+  | ended     // No more files will be finished.
+
 pub type Progress {
   pub readonly photos: List<Photo>,
   settle: Duration,
   swaps: Bool,  // whether a delivered set stays while its new version is on its way
 
-  is_running: Bool = true,
-  has_ended: Bool = false,  // Once this is true, no more files will be finished.
+  phase: Phase = :running,
   writers: Writers = Writers.new(),
   helpers: Helpers = Helpers.new(),
   rewrites: Rewrites = Rewrites.new(),
@@ -83,7 +88,7 @@ pub fn Progress.observe(edit self, file: FileId, sighting: Sighting, now: Monoto
 
   // A rename is counted after its own close, since only a live process could have made it.
   if sighting.is_write() {
-    if @is_running { @count_write(file) } else { @rewrites.see_leftover_at(file.photo) }
+    if @phase is :running { @count_write(file) } else { @rewrites.see_leftover_at(file.photo) }
   }
 }
 
@@ -186,7 +191,7 @@ pub fn Progress.see_running(edit self, look: Look) {
     )
   }
 
-  @is_running = true
+  @phase = :running
   @writers.see_running(look.running)
   @helpers.see_running(look.running, look.parents, @photos, @writers.is_one_writer())
   @end_rewrites()
@@ -225,7 +230,7 @@ fn Progress.confirm_outlived(edit self, look: Look) {
 // The exporter has died or is about to be stopped. What its helpers write from now on vouches for
 // nothing. `leftovers` are the processes that were found running without it.
 pub fn Progress.see_stopped(edit self, leftovers: [Pid] = []) {
-  @is_running = false
+  @phase = :stopping
   for photo in @helpers.photos_in_hands_of(leftovers) { @rewrites.see_leftover_at(photo) }
 }
 
@@ -262,8 +267,7 @@ pub fn Progress.end(edit self, ending: Ending) {
     }
   }
 
-  @is_running = false
-  @has_ended = true
+  @phase = :ended
   @rewrites.see_ending(ending)
   @helpers.see_running([], Map(), @photos, @writers.is_one_writer())
   @end_rewrites()
@@ -302,7 +306,7 @@ fn Progress.queue_next_step(edit self, photo: Size) {
 pub fn Progress.must_withdraw(self, photo: Size) -> Bool {
   // With --swap, a set whose new version may yet pass is never taken from the gallery.
   claim if @swaps and result and @photos[photo].stage is not :refused(_) {
-    @has_ended and not @photos[photo].is_finished()
+    @phase is :ended and not @photos[photo].is_finished()
   }
 
   claim if @photos[photo].is_stale() and not result {
@@ -310,7 +314,7 @@ pub fn Progress.must_withdraw(self, photo: Size) -> Bool {
   }
 
   set = @photos[photo]
-  is_hopeless = set.stage is :refused(_) or @has_ended and not set.is_finished()
+  is_hopeless = set.stage is :refused(_) or @phase is :ended and not set.is_finished()
   set.stage is :recalled or set.has_stand_in and is_hopeless
 }
 
