@@ -23,23 +23,22 @@ type Dates {
   last_closes: Map<FileId, MonotonicTime> = Map(),
 }
 
-// Returns false unless the change at `at`, which is to `file`, only set a date.
+// Returns false unless the event, which is about `file`, only set a date.
 fn WorkFolder.handle_dating(
   edit self,
   file: FileId,
-  changes: [unix.Change],
-  at: Size,
+  event: Event,
   edit progress: Progress,
 ) -> Bool {
-  kind = changes[at].kind
+  kind = event.change().kind
   state = progress.state_of(file)
   is_date = match (kind, state) {
     (_, :unwritten) => false
-    (:closed_after_write, :open(_)) => @closes_unwritten(file, changes, at)
+    (:closed_after_write, :open(_)) => @closes_unwritten(file, event)
     (_, :open(_)) => false
-    (:closed_after_write, _) => @closes_dating(file, state, changes, at)
+    (:closed_after_write, _) => @closes_dating(file, state, event)
     (:metadata_changed, _) => @is_redated(file, @stat(file))
-    (:written, _) => @is_bare_write(file, changes, at)
+    (:written, _) => @is_bare_write(file, event)
     _ => false
   }
 
@@ -69,58 +68,38 @@ fn Dates.note(edit self, file: FileId, kind: unix.ChangeKind, is_date: Bool) {
 }
 
 // A real write is followed by a close, or its file is still open.
-fn WorkFolder.is_bare_write(self, file: FileId, changes: [unix.Change], at: Size) -> Bool {
-  if is_followed_by(changes, at, [:closed_after_write]) or @is_open(file) != false { return false }
+fn WorkFolder.is_bare_write(self, file: FileId, event: Event) -> Bool {
+  if event.is_followed_by([:closed_after_write]) or @is_open(file) != false { return false }
   stat = @stat(file)
   stat == @known.get(file) or @is_redated(file, stat)
 }
 
 // Whether a close with no write before it ends the setting of a date. It may also end a write
 // through a mapping, which has no event of its own.
-fn WorkFolder.closes_dating(
-  self,
-  file: FileId,
-  state: FileState,
-  changes: [unix.Change],
-  at: Size,
-) -> Bool {
+fn WorkFolder.closes_dating(self, file: FileId, state: FileState, event: Event) -> Bool {
   // This may be the very close of a file that was only found.
   is_found = state is :closed(close) and close.writes_before is none
   if is_found and @dates.changed.get(file) != true { return false }
 
   if @dates.changed.has(file) {
-    is_right_after = at > 0 and changes[at - 1].name == changes[at].name
-    return is_right_after or @stat(file) == @known.get(file)
+    return event.is_right_after_same_file() or @stat(file) == @known.get(file)
   }
 
   // A write gives the file's bytes and its metadata the same time, unless a date hides that.
   @stat(file) == @known.get(file)
-    and not is_followed_by(changes, at, [:metadata_changed, :written])
+    and not event.is_followed_by([:metadata_changed, :written])
     and file_details.metadata(@path_of(file), false) is some(details)
     and details.changed != details.modified
 }
 
 // Whether whoever was seen with the file only set its date. The close may instead be another
 // program's, which has dated the file under them.
-fn WorkFolder.closes_unwritten(self, file: FileId, changes: [unix.Change], at: Size) -> Bool {
+fn WorkFolder.closes_unwritten(self, file: FileId, event: Event) -> Bool {
   if not @dates.unwritten.has(file) or not @dates.changed.has(file) { return false }
-  is_written_later = next_of(changes, at, [:written]) is some(write)
-    and is_followed_by(changes, write, [:closed_after_write])
+  is_written_later =
+    event.next_of([:written]) is some(write) and write.is_followed_by([:closed_after_write])
   if is_written_later or @is_open(file) == true { return false }
-  @stat(file) == @known.get(file) or is_followed_by(changes, at, [:metadata_changed])
-}
-
-// Finds the same file's next change of one of these kinds, or else where that may have been lost.
-fn next_of(changes: [unix.Change], at: Size, kinds: [unix.ChangeKind]) -> Size? {
-  offset = try changes[at + 1..].find_where(later => {
-    later.kind is :events_lost or kinds.has(later.kind) and later.name == changes[at].name
-  })
-
-  at + 1 + offset
-}
-
-fn is_followed_by(changes: [unix.Change], at: Size, kinds: [unix.ChangeKind]) -> Bool {
-  next_of(changes, at, kinds) is not none
+  @stat(file) == @known.get(file) or event.is_followed_by([:metadata_changed])
 }
 
 // Whether the stat differs from the known one in just its date.

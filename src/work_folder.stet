@@ -11,6 +11,7 @@ import system
 import tasks
 import unix
 import ./contents
+import ./event { Event }
 import ./file_state { Close, FileState, Pid }
 import ./processes { Inode }
 import ./progress { Progress }
@@ -99,7 +100,7 @@ pub fn WorkFolder.hear(edit self, edit progress: Progress, quiet: Duration) {
   }
 
   changes = @collect(quiet)
-  for at in 0..changes.size { @handle(changes, at, edit progress) }
+  for at in 0..changes.size { @handle(Event.new(changes, at), edit progress) }
 }
 
 fn WorkFolder.collect(edit self, quiet: Duration) -> List<unix.Change> {
@@ -115,8 +116,8 @@ fn WorkFolder.collect(edit self, quiet: Duration) -> List<unix.Change> {
   changes
 }
 
-fn WorkFolder.handle(edit self, changes: [unix.Change], at: Size, edit progress: Progress) {
-  change = changes[at]
+fn WorkFolder.handle(edit self, event: Event, edit progress: Progress) {
+  change = event.change()
   if change.kind is :events_lost | :watch_ended { return @recover(edit progress) }
 
   path = system.decode_file_name(change.name)
@@ -133,7 +134,7 @@ fn WorkFolder.handle(edit self, changes: [unix.Change], at: Size, edit progress:
 
   // The watch makes up events for what it finds in a new folder, and their order means nothing.
   if change.was_listed { return @compare(file, edit progress) }
-  if @handle_dating(file, changes, at, edit progress) { return }
+  if @handle_dating(file, event, edit progress) { return }
 
   now = Clock.monotonic()
   if change.kind is :created | :written | :closed_after_write | :moved_here { @changed_at = now }
