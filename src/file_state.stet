@@ -32,7 +32,7 @@ pub type Sighting =
   | held(by: List<Pid>)  // It's open for writing now.
   | found                // It has changed, at some time up to now, and may well be closed.
   | dated                // Its date has been set, with no sign that its bytes have changed.
-  // Those who were seen with it have closed it unwritten, so its earlier close stands.
+  // Those who were seen with it have closed it without a write, so its earlier close stands.
   | released(Close, by: List<Pid>)
   | differs  // It's inherited, but its original isn't what was delivered.
 

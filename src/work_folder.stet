@@ -11,8 +11,9 @@ import system
 import tasks
 import unix
 import ./contents
+import ./date_clues { DateClues }
 import ./event { Event }
-import ./file_state { Close, FileState, Pid }
+import ./file_state { FileState, Pid }
 import ./processes { Inode }
 import ./progress { Progress }
 import ./request { FileId, Request }
@@ -29,7 +30,7 @@ pub type WorkFolder {
   // Each file as it was when it was last closed or compared, or else when the run began.
   known: Map<FileId, io.Stat> = Map(),
   by_inode: Map<Inode, FileId> = Map(),
-  dates: Dates = Dates {},
+  clues: DateClues = DateClues.new(),
   // When a change to any of the files was last noticed, which is never before it was made.
   pub readonly changed_at: MonotonicTime? = none,
 }
@@ -171,7 +172,7 @@ fn WorkFolder.compare_stat(edit self, file: FileId, stat: io.Stat?, edit progres
 
 fn WorkFolder.recover(edit self, edit progress: Progress) {
   progress.forget_order(Clock.monotonic())
-  @dates = Dates {}
+  @clues = DateClues.new()
   @compare_all(edit progress)
 }
 
@@ -211,21 +212,32 @@ pub fn WorkFolder.see_writers(
   for inode, pids in writers {
     if @by_inode.get(inode) is some(file) and @is_open(file) != false {
       @report_held(file, pids, edit progress)
-      if mapped.has(inode) { @dates.unwritten.swap_remove(file) }
+      if mapped.has(inode) { @clues.see_mapped(file) }
       held.add(file)
     }
   }
 
-  @dates.just_closed.clear()
+  @clues.end_look()
 
   // No close ever comes for a file that was made by a hard link, or whose close was lost.
   for file in progress.open_files() {
-    if not held.has(file)
-        and @is_open(file) == false
-        and not @see_unwritten_closed(file, edit progress) {
-      stat = @stat(file)
-      @remember(file, stat)
-      progress.observe(file, if stat is none { :removed } else { :found }, Clock.monotonic())
+    if held.has(file) or @is_open(file) != false { continue }
+    if @clues.is_reopened(file) {
+      @see_reopened_closed(file, edit progress)
+    } else {
+      @report_found_closed(file, edit progress)
     }
   }
+}
+
+fn WorkFolder.report_held(edit self, file: FileId, pids: [Pid], edit progress: Progress) {
+  now = Clock.monotonic()
+  @clues.see_held(file, pids, progress.state_of(file).last_close(now))
+  progress.observe(file, :held(copy pids), now)
+}
+
+fn WorkFolder.report_found_closed(edit self, file: FileId, edit progress: Progress) {
+  stat = @stat(file)
+  @remember(file, stat)
+  progress.observe(file, if stat is none { :removed } else { :found }, Clock.monotonic())
 }
