@@ -89,37 +89,23 @@ pub fn Delivery.finish(edit self, edit progress: Progress) {
 pub fn Delivery.compare_waiting(self, work: Path, edit progress: Progress) {
   for photo in 0..progress.photos.size {
     if progress.photos[photo].outcome() is :doubtful(:half_rewritten | :unwritten(_)) {
-      disown(@differing_files(photo, inherited_files(photo, progress), work), edit progress)
+      differing = @differing_files(progress.inherited_files(photo), work)
+      progress.see_differing(differing, Clock.monotonic())
     }
   }
 }
 
-fn inherited_files(photo: Size, progress: Progress) -> List<FileId> {
-  progress.photos[photo].inherited_parts().map(part => FileId { photo, part })
-}
-
-// Returns those of the set's files whose originals can't be shown to be what was last delivered.
-fn Delivery.differing_files(self, photo: Size, files: [FileId], work: Path) -> List<FileId> {
+// Returns those of the files whose originals can't be shown to be what was last delivered.
+fn Delivery.differing_files(self, files: [FileId], work: Path) -> List<FileId> {
   files.filter(file => {
-    is_same = @out.has_same_original(@request.photos[photo], @request.path_of(file), work) catch e {
+    name = @request.photos[file.photo]
+    is_same = @out.has_same_original(name, @request.path_of(file), work) catch e {
       Log.line("salvage: {e}")
       false
     }
 
     not is_same
   })
-}
-
-fn disown(files: [FileId], edit progress: Progress) {
-  for file in files {
-    if progress.state_of(file) is :inherited { progress.observe(file, :differs, Clock.monotonic()) }
-  }
-}
-
-fn report_rewritten(files: [FileId], edit progress: Progress) {
-  for file in files {
-    if progress.state_of(file) is :finished { progress.observe(file, :found, Clock.monotonic()) }
-  }
 }
 
 fn Delivery.withdraw(self, photo: Size, edit progress: Progress) {
@@ -134,12 +120,9 @@ fn Delivery.withdraw(self, photo: Size, edit progress: Progress) {
 
 fn Delivery.begin_check(edit self, photo: Size, edit work: WorkFolder, edit progress: Progress) {
   // These are compared first, so that a rewrite which begins meanwhile is seen as one.
-  is_just_dated = progress.is_just_dated(photo)
-  compared = if is_just_dated { @request.files_of(photo) } else { inherited_files(photo, progress) }
-  differing = @differing_files(photo, compared, work.top)
+  differing = @differing_files(progress.presumed_unchanged(photo), work.top)
   work.verify(photo, edit progress)
-  if is_just_dated { report_rewritten(differing, edit progress) }
-  disown(differing, edit progress)
+  progress.see_differing(differing, Clock.monotonic())
   if progress.photos[photo].stage is :outdated { return progress.end_check(photo, none) }
   for file in @request.files_of(photo) {
     if not work.is_regular_file(file) {
@@ -225,7 +208,7 @@ fn Delivery.publish_if_passed(
   if refusal_of(status) is some(reason) { return reason }
   name = @request.photos[photo]
   files = @request.paths_of(photo)
-  inherited = inherited_files(photo, progress).map(file => @request.path_of(file))
+  inherited = progress.inherited_files(photo).map(file => @request.path_of(file))
   {
     @out.remove_strays(name, files)
     if @out.copy_stats(name, files) != @copies[photo] { return "the check changed its files" }

@@ -44,8 +44,6 @@ pub fn Progress.new(kept: [Bool], parts: Size, settle: Duration, swaps: Bool = f
 
 pub fn Progress.state_of(self, file: FileId) -> FileState { @photos[file.photo].files[file.part] }
 
-pub fn Progress.is_just_dated(self, photo: Size) -> Bool { @rewrites.is_just_dated(photo) }
-
 pub fn Progress.open_files(self) -> List<FileId> {
   var files = List<FileId>()
   for photo in @unsettled {
@@ -55,6 +53,31 @@ pub fn Progress.open_files(self) -> List<FileId> {
   }
 
   files
+}
+
+pub fn Progress.inherited_files(self, photo: Size) -> List<FileId> {
+  @photos[photo].inherited_parts().map(part => FileId { photo, part })
+}
+
+// Returns the set's files that are taken to have the bytes that were last delivered. If it seems
+// only to have been dated, that's all of them. But a write through a mapping can look just like a
+// date, so they have to be compared.
+pub fn Progress.presumed_unchanged(self, photo: Size) -> List<FileId> {
+  if not @rewrites.is_just_dated(photo) { return @inherited_files(photo) }
+  List.filled_by(@photos[photo].files.size, part => FileId { photo, part })
+}
+
+// Takes files that were presumed unchanged, but aren't. One that has been touched since it was
+// compared is already known to be new.
+pub fn Progress.see_differing(edit self, files: [FileId], now: MonotonicTime) {
+  // What passed for a date was a rewrite. This comes first, while the set still counts as whole.
+  for file in files {
+    if @state_of(file) is :finished { @observe(file, :found, now) }
+  }
+
+  for file in files {
+    if @state_of(file) is :inherited { @observe(file, :differs, now) }
+  }
 }
 
 // Sightings have to be given in the order that they happened.
