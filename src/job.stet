@@ -1,7 +1,5 @@
 // The whole run: what was asked for, and what has become of each photograph so far.
 import io
-import sockets { SignalQueue }
-import unix
 import ./delivery { CheckOptions, Delivery }
 import ./exporter { Exporter, Invocation }
 import ./out_folder { OutFolder }
@@ -10,6 +8,7 @@ import ./plan { Plan, Retries }
 import ./progress { Progress }
 import ./request { Request }
 import ./runner { Runner }
+import ./stop_requests { StopRequests }
 import ./work_folder { WorkFolder }
 
 pub data Setup { work: Path, check: CheckOptions, settle: Duration, stall: Duration?, swaps: Bool }
@@ -31,7 +30,6 @@ pub type Job {
   // The requested photographs that have had their attempt alone, in the order requested.
   pub readonly tried_alone: List<Text> = [],
   pub readonly has_gone_wrong: Bool = false,
-  pub readonly signal: unix.SignalKind? = none,  // the latest request to stop
 }
 
 // The output folder is left marked as running.
@@ -67,7 +65,7 @@ fn Job.take_stock(edit self, is_after_kill: Bool = false) {
 }
 
 // Runs the exporter once, and returns whether it crashed. Fails only if it wasn't started.
-pub fn Job.export(edit self, invocation: Invocation, signals: SignalQueue) -> Bool {
+pub fn Job.export(edit self, invocation: Invocation, edit stops: StopRequests) -> Bool {
   kept = @followed.photos.map(name => @outcomes[name] is :delivered)
   work = WorkFolder.open(@setup.work, @followed)
   var progress = Progress.new(kept, @followed.patterns.size, @setup.settle, @setup.swaps)
@@ -75,14 +73,13 @@ pub fn Job.export(edit self, invocation: Invocation, signals: SignalQueue) -> Bo
   delivery = Delivery.new(@out.share(), @followed, @setup.check)
   var runner = Runner { work, progress, delivery, stall: @setup.stall }
 
-  report = runner.run(Exporter.start(invocation, @setup.settle), signals)
+  report = runner.run(Exporter.start(invocation, @setup.settle), edit stops)
   for photo, name in @followed.photos {
     @outcomes[name] = report.photos[photo].outcome_after(@outcomes[name])
   }
 
   is_stale = @outcomes.any((_, outcome) => outcome is :doubtful(:not_withdrawn))
   @has_gone_wrong = report.has_failed or is_stale
-  @signal = runner.signal
   report.has_crashed
 }
 
@@ -93,17 +90,17 @@ pub fn Job.export_in_attempts(
   edit self,
   invocation: Invocation,
   retries: Retries,
-  signals: SignalQueue,
+  edit stops: StopRequests,
 ) {
   var plan = Plan.new(@asked_outcomes(), retries), is_first = true
-  while not plan.list.is_empty() and not @has_gone_wrong and not @is_told_to_stop(signals) {
+  while not plan.list.is_empty() and not @has_gone_wrong and not stops.poll() {
     names = plan.list.map(photo => copy @asked.photos[photo])
     has_crashed = {
       if not is_first { @take_stock() }
-      @clear_unfinished(signals)
-      if @is_told_to_stop(signals) { break }
+      @clear_unfinished(edit stops)
+      if stops.poll() { break }
       Log.line("salvage: exporting {names.size} of {@asked.photos.size}")
-      @export(invocation.with_list(@out.save_attempt(names)), signals)
+      @export(invocation.with_list(@out.save_attempt(names)), edit stops)
     } catch e {
       if is_first and e is not CannotMove(_) { fail e }
       Log.line("salvage: {e}")
@@ -122,7 +119,7 @@ pub fn Job.export_in_attempts(
 }
 
 // Leaves nothing for an exporter to skip because it exists, and no half file for it to retag.
-fn Job.clear_unfinished(edit self, signals: SignalQueue) {
+fn Job.clear_unfinished(edit self, edit stops: StopRequests) {
   claim before OutFolder.take_unfinished(_, name, path, _) {
     (old @asked).photos.has(name)
       and (old @outcomes).get(name) is not some(:delivered)
@@ -130,14 +127,9 @@ fn Job.clear_unfinished(edit self, signals: SignalQueue) {
   }
 
   for name in @asked.photos.filter(name => @outcomes[name] is not :delivered) {
-    if @is_told_to_stop(signals) { return }
+    if stops.poll() { return }
     for path in @asked.paths_for(name).filter(path => work_folder.has_file(@setup.work, path)) {
       @out.take_unfinished(name, path, @setup.work) catch cause { fail CannotMove { path, cause } }
     }
   }
-}
-
-fn Job.is_told_to_stop(edit self, signals: SignalQueue) -> Bool {
-  if signals.next(wait: 0s) is some(signal) { @signal = signal }
-  @signal is not none
 }

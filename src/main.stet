@@ -15,6 +15,7 @@ import ./plan { Retries }
 import ./processes
 import ./progress { Progress }
 import ./request { Request }
+import ./stop_requests { StopRequests }
 
 // Nothing is published but at the end of a check.
 claim never uses OutFolder.publish except [Delivery.publish_if_passed]
@@ -160,12 +161,13 @@ fn salvage(options: Options) -> Exit {
   if options.retries is not none and not invocation.takes_list() { fail NoList {} }
 
   var job = prepare(options)
-  exit = sockets.receive_signals([:int, :term, :hup], signals => {
+  (exit, last_signal) = sockets.receive_signals([:int, :term, :hup], signals => {
+    var stops = StopRequests.new(signals)
     {
       if options.retries is some(retries) {
-        job.export_in_attempts(invocation, retries, signals)
+        job.export_in_attempts(invocation, retries, edit stops)
       } else {
-        _ = job.export(invocation, signals)
+        _ = job.export(invocation, edit stops)
       }
     } catch e {
       job.out.mark_ended()
@@ -173,11 +175,11 @@ fn salvage(options: Options) -> Exit {
     }
 
     job.out.mark_ended()
-    announce(job)
+    (announce(job), stops.latest)
   })
 
   // Ending by the signal tells a shell's retry loop to stop too.
-  if job.signal is some(signal) { Signals.exit_with_signal(signal) }
+  if last_signal is some(signal) { Signals.exit_with_signal(signal) }
   exit
 }
 

@@ -1,21 +1,18 @@
 // The loop that follows the exporter, and delivers sets as they're finished.
 import io
-import sockets { SignalQueue }
-import unix
 import ./delivery { Delivery }
 import ./exporter { Exporter }
 import ./file_state { Ending, Look }
 import ./photo { Photo }
 import ./progress { Progress }
+import ./stop_requests { StopRequests }
 import ./work_folder { WorkFolder, long_quiet, short_quiet }
 
 pub data Runner {
   work: WorkFolder,
   progress: Progress,
   delivery: Delivery,
-  stall: Duration? = none,          // how long the exporter may go without changing a set's file
-  signal: unix.SignalKind? = none,  // the latest request to stop
-  skips_checks: Bool = false,       // whether there has been more than one
+  stall: Duration? = none,  // how long the exporter may go without changing a set's file
 }
 
 pub data Report {
@@ -30,12 +27,12 @@ const look_interval = 50ms
 
 // Whatever goes wrong, this returns an outcome for every photograph. A signal stops the exporter,
 // and a second stops the checks.
-pub fn Runner.run(edit self, take exporter: Exporter, signals: SignalQueue) -> Report {
+pub fn Runner.run(edit self, take exporter: Exporter, edit stops: StopRequests) -> Report {
   var ending = Ending.crashed, has_failed = false
   {
-    ending = @follow(edit exporter, signals)
+    ending = @follow(edit exporter, edit stops)
     @conclude(ending)
-    @finish_checks(signals)
+    @finish_checks(edit stops)
   } catch io.Error(e) {
     Log.line("salvage: {e}")
     has_failed = true
@@ -50,25 +47,23 @@ pub fn Runner.run(edit self, take exporter: Exporter, signals: SignalQueue) -> R
   Report { photos: @progress.photos, has_crashed: ending is :crashed, has_failed }
 }
 
-fn Runner.take_signal(edit self, signals: SignalQueue) {
-  signal = signals.next(wait: 0s) else return
-  @skips_checks = @signal is not none
-  @signal = signal
-  if not @skips_checks {
+// Reads any new request to stop. If it's the first, this tells the user what another would do.
+fn acknowledge(edit stops: StopRequests) {
+  if stops.receive() and not stops.is_repeated {
     Log.line("salvage: the checks of finished sets will still run, but another Ctrl-C skips them")
   }
 }
 
-fn Runner.follow(edit self, edit exporter: Exporter, signals: SignalQueue) -> Ending {
+fn Runner.follow(edit self, edit exporter: Exporter, edit stops: StopRequests) -> Ending {
   started = Clock.monotonic()
   var next_look = started + look_interval
   while not exporter.has_ended() {
     @delivery.wait(max(next_look - Clock.monotonic(), 0s))
     @work.hear(edit @progress, short_quiet)
-    @take_signal(signals)
+    acknowledge(edit stops)
 
     // Stopping counts as a crash, so an exporter that has exited is left to end as it would have.
-    if @skips_checks or @signal is not none and exporter.is_running() { return @stop(exporter) }
+    if stops.is_repeated or stops.has_any() and exporter.is_running() { return @stop(exporter) }
 
     if Clock.monotonic() >= next_look {
       if @look_at(edit exporter) is some(running_at) and @has_stalled(started, running_at) {
@@ -130,10 +125,10 @@ fn Runner.conclude(edit self, ending: Ending) {
   @progress.end(ending)
 }
 
-fn Runner.finish_checks(edit self, signals: SignalQueue) {
+fn Runner.finish_checks(edit self, edit stops: StopRequests) {
   loop {
-    @take_signal(signals)
-    if @skips_checks { return }
+    acknowledge(edit stops)
+    if stops.is_repeated { return }
     @delivery.advance(edit @work, edit @progress)
     if @delivery.is_idle() { return }
     @delivery.wait(look_interval)
