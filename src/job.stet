@@ -32,40 +32,62 @@ pub type Job {
   pub readonly has_gone_wrong: Bool = false,
 }
 
-// The output folder is left marked as running.
 pub fn Job.open(asked: Request, take out: OutFolder, setup: Setup) -> Job {
   outcomes = Map.of(asked.photos, name => (copy name, Outcome.missing))
+  is_after_kill = out.is_marked_running()
   var job = Job { setup, asked, out, followed: asked, outcomes }
-  job.take_stock(is_after_kill: job.out.is_marked_running())
-  job.out.mark_running()
+  job.take_stock()
+  if is_after_kill { job.compare_unrequested() }
   job
 }
 
-// Finds the sets that are delivered, and withdraws the requested ones that shouldn't be. A run that
-// was killed may have left any set in its old form, so then that goes for the others too.
-fn Job.take_stock(edit self, is_after_kill: Bool = false) {
+// Finds the sets that are delivered, and withdraws the requested ones that shouldn't be.
+fn Job.take_stock(edit self) {
   requested = Set.of(@asked.photos)
   others = @out.delivered_sets(@asked).filter(name => not requested.has(name))
   @followed = @asked.with_earlier(others)
   for name in others { @outcomes[name] = :delivered }
-  for name in @asked.photos + if is_after_kill { others } else { [] } {
-    // The set may have lost a file, or the last run may have ended before it could withdraw it.
-    paths = @asked.paths_for(name)
-    is_whole = @out.has_delivered(name, paths)
-    if is_whole and not paths.any(path => @out.is_outdated(name, path, @setup.work)) {
-      @outcomes[name] = :delivered
-    } else {
-      if @outcomes[name] is :delivered { @outcomes[name] = :missing }
-      @out.withdraw(name)
-      if not requested.has(name) {
-        Log.line("salvage: {name}: withdrawn, as its originals differ")
-      }
+  for name in requested {
+    if @may_stay_delivered(name) { @outcomes[name] = :delivered } else { @withdraw(name) }
+  }
+}
+
+// A run that was killed may have left any set in its old form, and not only a requested one.
+fn Job.compare_unrequested(edit self) {
+  names = @outcomes.keys()
+  for name in names[@asked.photos.size..] {
+    if not @may_stay_delivered(name) {
+      @withdraw(name)
+      Log.line("salvage: {name}: withdrawn, as its originals differ")
     }
   }
 }
 
+// The set may have lost a file, or the last run may have ended before it could withdraw it.
+fn Job.may_stay_delivered(self, name: Str) -> Bool {
+  paths = @asked.paths_for(name)
+  @out.has_delivered(name, paths)
+    and not paths.any(path => @out.is_outdated(name, path, @setup.work))
+}
+
+fn Job.withdraw(edit self, name: Str) {
+  if @outcomes[name] is :delivered { @outcomes[name] = :missing }
+  @out.withdraw(name)
+}
+
+// Does all of the exporting. Fails only if the exporter wasn't started.
+pub fn Job.run(edit self, invocation: Invocation, retries: Retries?, edit stops: StopRequests) {
+  @out.share().while_running(() => {
+    if retries is some(count) {
+      @export_in_attempts(invocation, count, edit stops)
+    } else {
+      _ = @export(invocation, edit stops)
+    }
+  })
+}
+
 // Runs the exporter once, and returns whether it crashed. Fails only if it wasn't started.
-pub fn Job.export(edit self, invocation: Invocation, edit stops: StopRequests) -> Bool {
+fn Job.export(edit self, invocation: Invocation, edit stops: StopRequests) -> Bool {
   kept = @followed.photos.map(name => @outcomes[name] is :delivered)
   work = WorkFolder.open(@setup.work, @followed)
   var progress = Progress.new(kept, @followed.patterns.size, @setup.settle, @setup.swaps)
@@ -86,7 +108,7 @@ pub fn Job.export(edit self, invocation: Invocation, edit stops: StopRequests) -
 fn Job.asked_outcomes(self) -> List<Outcome> { @asked.photos.map(name => @outcomes[name]) }
 
 // Runs the exporter as often as it takes. Fails only if the first attempt couldn't be started.
-pub fn Job.export_in_attempts(
+fn Job.export_in_attempts(
   edit self,
   invocation: Invocation,
   retries: Retries,

@@ -163,18 +163,7 @@ fn salvage(options: Options) -> Exit {
   var job = prepare(options)
   (exit, last_signal) = sockets.receive_signals([:int, :term, :hup], signals => {
     var stops = StopRequests.new(signals)
-    {
-      if options.retries is some(retries) {
-        job.export_in_attempts(invocation, retries, edit stops)
-      } else {
-        _ = job.export(invocation, edit stops)
-      }
-    } catch e {
-      job.out.mark_ended()
-      fail e
-    }
-
-    job.out.mark_ended()
+    job.run(invocation, options.retries, edit stops)
     (announce(job), stops.latest)
   })
 

@@ -45,10 +45,20 @@ pub fn OutFolder.share(self) -> OutFolder { OutFolder { top: @top, lock: none } 
 fn OutFolder.running(self) -> Path { "{@top}/.running" }
 
 pub fn OutFolder.is_marked_running(self) -> Bool { io.exists(@running()) }
-pub fn OutFolder.mark_running(self) { _ = io.open_to_write(@running()) }
+
+// Keeps the folder marked as running until `work` ends, even if that's by failing.
+pub fn OutFolder.while_running<E>(self, work: fn() fails E) {
+  _ = io.open_to_write(@running())
+  work() catch e {
+    @mark_ended()
+    fail e
+  }
+
+  @mark_ended()
+}
 
 // A mark that can't be removed only makes the next run compare more sets.
-pub fn OutFolder.mark_ended(self) {
+fn OutFolder.mark_ended(self) {
   io.remove(@running()) catch e { Log.line("salvage: {e}") }
 }
 
