@@ -29,7 +29,7 @@ pub type Job {
   pub readonly outcomes: Map<Text, Outcome>,
   // The requested photographs that have had their attempt alone, in the order requested.
   pub readonly tried_alone: List<Text> = [],
-  pub readonly has_gone_wrong: Bool = false,
+  pub readonly has_gone_wrong: Bool = false,  // whether salvage itself has
 }
 
 pub fn Job.open(asked: Request, take out: OutFolder, setup: Setup) -> Job {
@@ -100,8 +100,7 @@ fn Job.export(edit self, invocation: Invocation, edit stops: StopRequests) -> Bo
     @outcomes[name] = report.photos[photo].outcome_after(@outcomes[name])
   }
 
-  is_stale = @outcomes.any((_, outcome) => outcome is :doubtful(:not_withdrawn))
-  @has_gone_wrong = report.has_failed or is_stale
+  @has_gone_wrong = report.has_gone_wrong
   report.has_crashed
 }
 

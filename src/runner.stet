@@ -18,8 +18,8 @@ pub data Runner {
 pub data Report {
   photos: List<Photo>,
   has_crashed: Bool,
-  // Whether salvage itself went wrong, so that the outcomes may not be up to date.
-  has_failed: Bool,
+  // Whether salvage itself went wrong, so that the outcomes or delivered/ may not be up to date.
+  has_gone_wrong: Bool,
 }
 
 // How often to look at the exporter's processes.
@@ -28,14 +28,14 @@ const look_interval = 50ms
 // Whatever goes wrong, this returns an outcome for every photograph. A signal stops the exporter,
 // and a second stops the checks.
 pub fn Runner.run(edit self, take exporter: Exporter, edit stops: StopRequests) -> Report {
-  var ending = Ending.crashed, has_failed = false
+  var ending = Ending.crashed, has_gone_wrong = false
   {
     ending = @follow(edit exporter, edit stops)
     @conclude(ending)
     @finish_checks(edit stops)
   } catch io.Error(e) {
     Log.line("salvage: {e}")
-    has_failed = true
+    has_gone_wrong = true
     if not exporter.has_ended() { _ = exporter.stop() }
 
     // It may have rewritten a published set since the last event was heard.
@@ -44,7 +44,8 @@ pub fn Runner.run(edit self, take exporter: Exporter, edit stops: StopRequests) 
 
   @delivery.finish(edit @progress)
   @delivery.compare_waiting(@work.top, edit @progress)
-  Report { photos: @progress.photos, has_crashed: ending is :crashed, has_failed }
+  if @progress.photos.any(photo => photo.is_stale()) { has_gone_wrong = true }
+  Report { photos: @progress.photos, has_crashed: ending is :crashed, has_gone_wrong }
 }
 
 // Reads any new request to stop. If it's the first, this tells the user what another would do.
