@@ -33,7 +33,7 @@ pub fn Delivery.wait(edit self, limit: Duration) { tasks.limit_waits(limit, () =
 // Does whatever can be done now.
 pub fn Delivery.advance(edit self, edit work: WorkFolder, edit progress: Progress) {
   claim before Delivery.withdraw(_, withdrawn, _) {
-    last Progress.must_withdraw(_, asked) returned true and asked == withdrawn
+    last Progress.must_withdraw(_, judged) returned true and judged == withdrawn
   }
 
   // A refusal may be due to a change that hadn't been heard of yet, which gives the set another
@@ -60,7 +60,7 @@ pub fn Delivery.advance(edit self, edit work: WorkFolder, edit progress: Progres
 pub fn Delivery.find_outdated(self, work: Path, edit progress: Progress) {
   delivered = @request.files().filter(file => {
     stage = progress.photos[file.photo].stage
-    stage is :published or stage is :kept and file.photo < @request.asked
+    stage is :published or stage is :kept and file.photo < @request.requested_count
   })
 
   for file in delivered {
@@ -123,7 +123,7 @@ fn Delivery.begin_check(edit self, photo: Size, edit work: WorkFolder, edit prog
   differing = @differing_files(progress.presumed_unchanged(photo), work.top)
   work.verify(photo, edit progress)
   progress.see_differing(differing, Clock.monotonic())
-  if progress.photos[photo].stage is :outdated { return progress.end_check(photo, none) }
+  if progress.photos[photo].stage is :check_voided { return progress.end_check(photo, none) }
   for file in @request.files_of(photo) {
     if not work.is_regular_file(file) {
       return @refuse(photo, "{@request.path_of(file)} isn't a regular file", edit progress)

@@ -21,7 +21,7 @@ pub CannotMove is Shown {
 
 pub type Job {
   setup: Setup,
-  pub readonly asked: Request,
+  pub readonly request: Request,
   pub readonly out: OutFolder,
   // The requested photographs, and the other sets that were in delivered/ at the latest look.
   followed: Request,
@@ -32,10 +32,10 @@ pub type Job {
   pub readonly has_gone_wrong: Bool = false,  // whether salvage itself has
 }
 
-pub fn Job.open(asked: Request, take out: OutFolder, setup: Setup) -> Job {
-  outcomes = Map.of(asked.photos, name => (copy name, Outcome.missing))
+pub fn Job.open(request: Request, take out: OutFolder, setup: Setup) -> Job {
+  outcomes = Map.of(request.photos, name => (copy name, Outcome.missing))
   is_after_kill = out.is_marked_running()
-  var job = Job { setup, asked, out, followed: asked, outcomes }
+  var job = Job { setup, request, out, followed: request, outcomes }
   job.take_stock()
   if is_after_kill { job.compare_unrequested() }
   job
@@ -43,9 +43,9 @@ pub fn Job.open(asked: Request, take out: OutFolder, setup: Setup) -> Job {
 
 // Finds the sets that are delivered, and withdraws the requested ones that shouldn't be.
 fn Job.take_stock(edit self) {
-  requested = Set.of(@asked.photos)
-  others = @out.delivered_sets(@asked).filter(name => not requested.has(name))
-  @followed = @asked.with_earlier(others)
+  requested = Set.of(@request.photos)
+  others = @out.delivered_sets(@request).filter(name => not requested.has(name))
+  @followed = @request.with_earlier(others)
   for name in others { @outcomes[name] = :delivered }
   for name in requested {
     if @may_stay_delivered(name) { @outcomes[name] = :delivered } else { @withdraw(name) }
@@ -55,7 +55,7 @@ fn Job.take_stock(edit self) {
 // A run that was killed may have left any set in its old form, and not only a requested one.
 fn Job.compare_unrequested(edit self) {
   names = @outcomes.keys()
-  for name in names[@asked.photos.size..] {
+  for name in names[@request.photos.size..] {
     if not @may_stay_delivered(name) {
       @withdraw(name)
       Log.line("salvage: {name}: withdrawn, as its originals differ")
@@ -65,7 +65,7 @@ fn Job.compare_unrequested(edit self) {
 
 // The set may have lost a file, or the last run may have ended before it could withdraw it.
 fn Job.may_stay_delivered(self, name: Str) -> Bool {
-  paths = @asked.paths_for(name)
+  paths = @request.paths_for(name)
   @out.has_delivered(name, paths)
     and not paths.any(path => @out.is_outdated(name, path, @setup.work))
 }
@@ -104,7 +104,7 @@ fn Job.export(edit self, invocation: Invocation, edit stops: StopRequests) -> Bo
   report.has_crashed
 }
 
-fn Job.asked_outcomes(self) -> List<Outcome> { @asked.photos.map(name => @outcomes[name]) }
+fn Job.requested_outcomes(self) -> List<Outcome> { @request.photos.map(name => @outcomes[name]) }
 
 // Runs the exporter as often as it takes. Fails only if the first attempt couldn't be started.
 fn Job.export_in_attempts(
@@ -113,14 +113,14 @@ fn Job.export_in_attempts(
   retries: Retries,
   edit stops: StopRequests,
 ) {
-  var plan = Plan.new(@asked_outcomes(), retries), is_first = true
+  var plan = Plan.new(@requested_outcomes(), retries), is_first = true
   while not plan.list.is_empty() and not @has_gone_wrong and not stops.poll() {
-    names = plan.list.map(photo => copy @asked.photos[photo])
+    names = plan.list.map(photo => copy @request.photos[photo])
     has_crashed = {
       if not is_first { @take_stock() }
       @clear_unfinished(edit stops)
       if stops.poll() { break }
-      Log.line("salvage: exporting {names.size} of {@asked.photos.size}")
+      Log.line("salvage: exporting {names.size} of {@request.photos.size}")
       @export(invocation.with_list(@out.save_attempt(names)), edit stops)
     } catch e {
       if is_first and e is not CannotMove(_) { fail e }
@@ -129,12 +129,12 @@ fn Job.export_in_attempts(
       break
     }
 
-    plan.advance(@asked_outcomes(), has_crashed)
+    plan.advance(@requested_outcomes(), has_crashed)
     is_first = false
   }
 
   if plan.has_run_out() { Log.line("salvage: the retries have run out") }
-  for photo, name in @asked.photos {
+  for photo, name in @request.photos {
     if plan.was_alone[photo] { @tried_alone.push(name) }
   }
 }
@@ -142,14 +142,14 @@ fn Job.export_in_attempts(
 // Leaves nothing for an exporter to skip because it exists, and no half file for it to retag.
 fn Job.clear_unfinished(edit self, edit stops: StopRequests) {
   claim before OutFolder.take_unfinished(_, name, path, _) {
-    (old @asked).photos.has(name)
+    (old @request).photos.has(name)
       and (old @outcomes).get(name) is not some(:delivered)
-      and (old @asked).paths_for(name).has(path)
+      and (old @request).paths_for(name).has(path)
   }
 
-  for name in @asked.photos.filter(name => @outcomes[name] is not :delivered) {
+  for name in @request.photos.filter(name => @outcomes[name] is not :delivered) {
     if stops.poll() { return }
-    for path in @asked.paths_for(name).filter(path => work_folder.has_file(@setup.work, path)) {
+    for path in @request.paths_for(name).filter(path => work_folder.has_file(@setup.work, path)) {
       @out.take_unfinished(name, path, @setup.work) catch cause { fail CannotMove { path, cause } }
     }
   }

@@ -14,8 +14,9 @@ spec fn times_listed(lists: Lists, name: Text) -> Int {
   times_in(lists.delivered, name) + times_in(lists.doubtful, name) + times_in(lists.missing, name)
 }
 
-// The names after the first `asked` are earlier runs', and are listed only if they've been lost.
-pub fn Lists.of(names: [Text], outcomes: [Outcome], asked: Size) -> Lists {
+// The names after the first `requested_count` are earlier runs', and are listed only if they've
+// been lost.
+pub fn Lists.of(names: [Text], outcomes: [Outcome], requested_count: Size) -> Lists {
   require outcomes.size == names.size
 
   // A name is in the three lists no more often than it was given, which is once or never.
@@ -26,7 +27,7 @@ pub fn Lists.of(names: [Text], outcomes: [Outcome], asked: Size) -> Lists {
 
   claim every at, name in names {
     match outcomes[at] {
-      :delivered => result.delivered.has(name) or at >= asked
+      :delivered => result.delivered.has(name) or at >= requested_count
       :doubtful(_) => result.doubtful.has(name)
       :missing => result.missing.has(name)
     }
@@ -35,7 +36,7 @@ pub fn Lists.of(names: [Text], outcomes: [Outcome], asked: Size) -> Lists {
   var lists = Lists {}
   for at, name in names {
     match outcomes[at] {
-      :delivered => if at < asked { lists.delivered.push(name) }
+      :delivered => if at < requested_count { lists.delivered.push(name) }
       :doubtful(_) => lists.doubtful.push(name)
       :missing => lists.missing.push(name)
     }

@@ -81,7 +81,7 @@ NoList is Shown {
 
 // Finds every mistake that it can before anything is exported.
 fn prepare(options: Options) -> Job {
-  asked = Request.parse(io.read_text(options.photos.path()), options.patterns)
+  request = Request.parse(io.read_text(options.photos.path()), options.patterns)
   work_path = options.work.path()
   out_path = options.out.path()
   if io.is_within(work_path, out_path) or io.is_within(out_path, work_path) {
@@ -107,7 +107,7 @@ fn prepare(options: Options) -> Job {
     swaps: options.swap,
   }
 
-  Job.open(asked, OutFolder.open(out_path, asked.patterns), setup)
+  Job.open(request, OutFolder.open(out_path, request.patterns), setup)
 }
 
 // `paths` are those of the set's files.
@@ -125,8 +125,8 @@ fn explain(doubt: Doubt, paths: [Text]) -> Text {
 // Saves the lists, and prints what's doubtful and why.
 fn announce(job: Job) -> Exit {
   names = job.outcomes.keys()
-  asked = job.asked.photos.size
-  lists = Lists.of(names, job.outcomes.values(), asked)
+  requested_count = job.request.photos.size
+  lists = Lists.of(names, job.outcomes.values(), requested_count)
   var is_saved = true
   job.out.save_lists(lists) catch e {
     Log.line("salvage: the lists couldn't be saved, so they're printed in full: {e}")
@@ -135,10 +135,10 @@ fn announce(job: Job) -> Exit {
 
   for photo, name in names {
     match job.outcomes[name] {
-      :delivered => if not is_saved and photo < asked { Console.line("delivered {name}") }
+      :delivered => if not is_saved and photo < requested_count { Console.line("delivered {name}") }
       :missing => if not is_saved { Console.line("missing {name}") }
       :doubtful(doubt) => {
-        reason = explain(doubt, job.asked.paths_for(name))
+        reason = explain(doubt, job.request.paths_for(name))
         Console.line("doubtful {name}: {system.unquoted_line(reason)}")
       }
     }

@@ -5,7 +5,7 @@ import ./versions { Versions }
 pub type Stage =
   | waiting
   | checking
-  | outdated       // It's being checked, but has changed since it was copied.
+  | check_voided   // It's being checked, but has changed since it was copied.
   | refused(Text)  // It gets another chance if it changes.
   | published
   | kept      // An earlier run published it, and this one hasn't touched it.
@@ -40,7 +40,7 @@ pub type Photo {
     every file in @files { file is :unwritten | :inherited }
   }
   // A stand-in never counts as the set's delivery.
-  claim if @has_stand_in { @stage is :waiting | :checking | :outdated | :refused(_) }
+  claim if @has_stand_in { @stage is :waiting | :checking | :check_voided | :refused(_) }
 
 pub fn Photo.new(parts: Size, is_kept: Bool) -> Photo {
   Photo {
@@ -76,7 +76,7 @@ pub fn Photo.observe(
 ) {
   // Any sign of a change recalls a published set, and voids a check that's under way.
   claim if old @stage is :published { @stage is :recalled }
-  claim if old @stage is :checking { @stage is :outdated }
+  claim if old @stage is :checking { @stage is :check_voided }
   claim @files[part] is not :finished | :inherited
 
   // Outside a rewrite, a date mixes no set whose file was finished, and it never unmixes one.
@@ -97,9 +97,9 @@ pub fn Photo.observe(
   @is_touched = true
   is_cleared = sighting is :removed and @stage is :kept
   if is_cleared or sighting is :differs {
-    @versions.disown(part, @inherited_parts().filter(other => other != part))
+    @versions.drop_inherited(part, @inherited_parts().filter(other => other != part))
   } else {
-    if @files[part] is :finished { @versions.settle(part) }
+    if @files[part] is :finished { @versions.mark_finished(part) }
     if sighting is :dated and not is_rewriting {
       @versions.date(part, is_suspect: @files[part].is_last_and_unseen(writes))
     } else {
@@ -111,7 +111,7 @@ pub fn Photo.observe(
   if is_cleared { return }
   @stage = match @stage {
     :waiting | :refused(_) => :waiting
-    :checking | :outdated => :outdated
+    :checking | :check_voided => :check_voided
     :published | :kept | :recalled => :recalled
   }
 }
@@ -151,11 +151,11 @@ pub fn Photo.begin_check(edit self) -> Bool {
 
 // Records that the set was published, in the place of any stand-in, or else why it wasn't.
 pub fn Photo.end_check(edit self, refusal: Text?) {
-  require @stage is :checking | :outdated
+  require @stage is :checking | :check_voided
   claim (@stage is :published) == (old @stage is :checking and refusal is none)
   claim @has_stand_in == (old @has_stand_in and @stage is not :published)
 
-  @stage = if @stage is :outdated {
+  @stage = if @stage is :check_voided {
     :waiting
   } else if refusal is some(reason) {
     :refused(reason)

@@ -4,9 +4,10 @@
 pub data FileId { photo: Size, part: Size }
 
 pub type Request {
-  // The first `asked` are the user's. The rest are earlier runs' sets, in case they're rewritten.
+  // The first `requested_count` are the user's. The rest are earlier runs' sets, in case they're
+  // rewritten.
   pub readonly photos: List<Text>,
-  pub readonly asked: Size,
+  pub readonly requested_count: Size,
   pub readonly patterns: List<Text>,
   by_path: Map<Text, FileId>,
   by_folder: Map<Text, List<FileId>>,
@@ -76,10 +77,12 @@ pub fn Request.with_earlier(self, delivered: [Text]) -> Request {
     if @paths_for(name).all(path => uses[path] == 1) { names.add(name) }
   }
 
-  Request.of(names.keys(), @asked, @patterns) catch _ { panic("no two of these share a path") }
+  Request.of(names.keys(), @requested_count, @patterns) catch _ {
+    panic("no two of these share a path")
+  }
 }
 
-fn Request.of(photos: [Text], asked: Size, patterns: [Text]) -> Request {
+fn Request.of(photos: [Text], requested_count: Size, patterns: [Text]) -> Request {
   proved require every name in photos { photos.count(each => each == name) == 1 }
 
   var by_path = Map<Text, FileId>(), by_folder = Map<Text, List<FileId>>()
@@ -95,7 +98,7 @@ fn Request.of(photos: [Text], asked: Size, patterns: [Text]) -> Request {
     }
   }
 
-  Request { photos, asked, patterns, by_path, by_folder }
+  Request { photos, requested_count, patterns, by_path, by_folder }
 }
 
 // Returns the file's path, relative to the work folder.

@@ -28,8 +28,8 @@ test "no file can belong to two sets" {
 }
 
 test "earlier runs' sets come after those asked for, unless they share a file with another" {
-  asked = Request.parse("b\na_small", ["\{}.jpg", "\{}_small.jpg"])
-  request = asked.with_earlier(["a", "b", "c", "d", "d_small"])
-  expect request.photos == ["b", "a_small", "c"] and request.asked == 2
+  parsed = Request.parse("b\na_small", ["\{}.jpg", "\{}_small.jpg"])
+  request = parsed.with_earlier(["a", "b", "c", "d", "d_small"])
+  expect request.photos == ["b", "a_small", "c"] and request.requested_count == 2
   expect request.file_at("c_small.jpg") == FileId { photo: 2, part: 1 }
 }

@@ -52,14 +52,14 @@ pub fn Versions.date(edit self, part: Size, is_suspect: Bool) {
 
 // An earlier run's file is of no use, so writing it will be part of a rewrite of the `others` that
 // are left from that run. If none are, it will be part of a first version.
-pub fn Versions.disown(edit self, part: Size, others: [Size]) {
+pub fn Versions.drop_inherited(edit self, part: Size, others: [Size]) {
   @parts[part] = :partial
   for other in others { @parts[other] = :superseded }
   if others.is_empty() { @was_whole = false }
 }
 
 // The file counts as finished, so any event from now on is a new change.
-pub fn Versions.settle(edit self, part: Size) {
+pub fn Versions.mark_finished(edit self, part: Size) {
   if @parts[part] is :found { @parts[part] = :whole }
 }
 
