@@ -25,10 +25,14 @@ fn programs() -> FakeExec {
   fake
 }
 
-const command_line =
-  "--photos photos --file \{}.jpg --file \{}.txt --work work --out out --check check export"
+const usual_options =
+  "--photos photos --file \{}.jpg --file \{}.txt --work work --out out --check check"
 
-with Env = FakeEnv { arguments: command_line.words().map(word => copy word) },
+fn command_line(options: Str, arguments: Str) -> List<Text> {
+  "{options} {usual_options} export {arguments}".words().map(word => copy word)
+}
+
+with Env = FakeEnv { arguments: command_line("", "") },
   Fs, Disk, Disks, FileInfo, FileControl = machine(),
   Watch = FakeWatch.new(),
   Exec, Scripts = programs(),
@@ -40,21 +44,39 @@ with Env = FakeEnv { arguments: command_line.words().map(word => copy word) },
   Stdout, Console = FakeStdout.new(),
   Log = FakeLog.new()
 
-// Runs main while the exporter writes these files, and returns the exit code.
-fn export(files: [Str], denied: [Text] = []) -> u8 {
+// Gives later runs these options as well as the usual ones, and their exporter these arguments.
+fn set_options(options: Str, arguments: Str = "") {
+  Env.arguments = command_line(options, arguments)
+}
+
+// Runs main, has `exporter` do its work a second in, and returns the exit code.
+fn run_beside<E>(exporter: concurrent fn() fails E) -> u8 {
   (code, _) = tasks.all(
     () => main(),
     () => {
       _ = tasks.sleep(1s)
-      Fs.denied = denied
-      for file in files { _ = Fs.write("work/{file}", file) }
+      exporter()
     },
   )
 
   code
 }
 
+// Runs main while the exporter writes these files, each with `text` or else with its own name.
+fn export(files: [Str], denied: [Text] = [], text: Str? = none) -> u8 {
+  run_beside(() => {
+    Fs.denied = denied
+    for file in files { _ = Fs.write("work/{file}", text else file) }
+  })
+}
+
+fn exports_started() -> Int { Exec.calls.count(call => call[0] == "export") }
+
 fn printed() -> Text { Stdout.out.utf8_lossy() }
+
+fn listed(list: Str) -> List<Text> {
+  io.read_text("out/lists/{list}.txt").lines().map(name => copy name)
+}
 
 test "it delivers what's whole, and lists the rest" {
   expect export(["a.jpg", "a.txt", "b.jpg"]) == 1
@@ -78,23 +100,17 @@ fn Obstacle.put_at(self, path: Path) {
 // Runs main while the exporter writes sets a and b, each with a file two folders down, and then
 // does something more.
 fn export_with_folders(then: concurrent fn() fails io.Error) -> u8 {
-  Env.arguments = ["--file", "\{}/web/page"] + Env.arguments
-  (code, _) = tasks.all(
-    () => main(),
-    () => {
-      _ = tasks.sleep(1s)
-      for name in ["a", "b"] {
-        io.make_folders("work/{name}/web")
-        for path in ["{name}.jpg", "{name}.txt"] { io.save("work/{path}", "good") }
-        io.save("work/{name}/web/page", "good")
-      }
+  set_options("--file \{}/web/page")
+  run_beside(() => {
+    for name in ["a", "b"] {
+      io.make_folders("work/{name}/web")
+      for path in ["{name}.jpg", "{name}.txt"] { io.save("work/{path}", "good") }
+      io.save("work/{name}/web/page", "good")
+    }
 
-      _ = tasks.sleep(200ms)
-      then()
-    },
-  )
-
-  code
+    _ = tasks.sleep(200ms)
+    then()
+  })
 }
 
 test "whatever takes the place of a set's folder costs only that set, in this run and the next" {
@@ -182,14 +198,10 @@ test "a run leaves alone the sets that it neither asks for nor writes, and anyth
 }
 
 test "files that come with no write or close are found at the end" {
-  (code, _) = tasks.all(
-    () => main(),
-    () => {
-      _ = tasks.sleep(1s)
-      Fs.files["work/a.jpg"] = copy "unheard".bytes
-      file_details.make_hard_link("photos", "work/a.txt")
-    },
-  )
+  code = run_beside(() => {
+    Fs.files["work/a.jpg"] = copy "unheard".bytes
+    file_details.make_hard_link("photos", "work/a.txt")
+  })
 
   expect code == 1 and listed("delivered") == ["a"]
 }
@@ -236,7 +248,7 @@ fn register_exporter(time: Duration, code: Int) {
 }
 
 test "a set is published once the exporter itself has outlived it by --settle" {
-  Env.arguments = ["--settle", "2s"] + Env.arguments
+  set_options("--settle 2s")
   register_exporter(10s, 1)
   is_alive = each(true, false)
   _ = tasks.all(
@@ -278,7 +290,7 @@ test "what's written after the exporter's death vouches for nothing" {
 // Runs main with a --stall of 1s on an exporter that does `act` after 500 ms, and exits with 0
 // after a minute. Returns how long the run took.
 fn time_with_stall(act: concurrent fn() fails io.Error) -> Duration {
-  Env.arguments = ["--stall", "1s"] + Env.arguments
+  set_options("--stall 1s")
   register_exporter(1m, 0)
   started = Clock.monotonic()
   (ended, _) = tasks.all(
@@ -362,13 +374,7 @@ fn retry(code: Int, before: fn() fails io.Error, act: concurrent fn() fails io.E
   before()
   Stdout.out = []
   register_exporter(5s, code)
-  _ = tasks.all(
-    () => main(),
-    () => {
-      _ = tasks.sleep(1s)
-      act()
-    },
-  )
+  _ = run_beside(() => { act() })
 }
 
 fn retouch(file: Str) { io.save("out/delivered/a/{file}", "retouched") }
@@ -406,8 +412,6 @@ data Attempt { files: Text, code: Int = 1 }
 
 const list_path = "/here/out/attempt.txt"
 
-fn attempts_started() -> Int { Exec.calls.count(call => call[0] == "export") }
-
 // Runs main with --retries, and returns its exit code and each attempt's list. `during` is called
 // with each attempt's number, from 0, once its files are written.
 fn run_attempts(
@@ -415,23 +419,23 @@ fn run_attempts(
   attempts: [Attempt],
   during: concurrent fn(Int) fails io.Error,
 ) -> (u8, List<Text>) {
-  Env.arguments = "--retries {retries} {command_line} \{list}".words().map(word => copy word)
+  set_options("--retries {retries}", arguments: "\{list}")
   for attempt in attempts {
     script = Script { steps: [:sleep(1s)], code: attempt.code }
     Exec.register_once("export", script, [list_path])
   }
 
-  before = attempts_started()
+  before = exports_started()
   tasks.all(
     () => main(),
     () => {
       var lists = List<Text>()
       for number, attempt in attempts {
         for _ in 0..500 {
-          if attempts_started() == before + number { _ = tasks.sleep(20ms) }
+          if exports_started() == before + number { _ = tasks.sleep(20ms) }
         }
 
-        if attempts_started() == before + number { break }
+        if exports_started() == before + number { break }
         lists.push(io.read_text(list_path).replace("\n", ""))
         for file in attempt.files.words() {
           if file.strip_prefix("-") is some(gone) {
@@ -451,9 +455,9 @@ fn run_attempts(
 }
 
 fn expect_attempts(retries: Int, attempts: [Attempt], code: u8, lists: List<Text>) {
-  before = attempts_started()
+  before = exports_started()
   expect run_attempts(retries, attempts, _ => {}) == (code, lists)
-  expect attempts_started() == before + lists.size
+  expect exports_started() == before + lists.size
 }
 
 const crash_in_a = Attempt { files: "a.jpg" }
@@ -534,7 +538,7 @@ test "only undelivered, requested sets' files are moved, and they stay until it'
   expect io.list_names("out/unfinished") == ["c"]
   expect io.read_text("out/unfinished/c/c.jpg") == "c.jpg"
 
-  Env.arguments = command_line.words().map(word => copy word)
+  set_options("")
   expect export(["c.jpg", "c.txt"]) == 0 and io.list_names("out/unfinished") == []
 }
 
@@ -811,8 +815,6 @@ fn Studio.take_step(edit self, step: Step) {
   if @swaps { @expect_stand_ins(step is :pause(:long)) }
 }
 
-fn exports_started() -> Int { Exec.calls.count(call => call == ["export"]) }
-
 // Plays the exporter's part in a run.
 fn Studio.act(edit self, steps: [Step], finish: Finish) {
   while exports_started() < @runs { _ = tasks.sleep(5ms) }
@@ -866,10 +868,6 @@ fn Studio.prepare(edit self, start: Start, meddling: Meddling?) {
   @note_fit_versions()
 }
 
-fn listed(list: Str) -> List<Text> {
-  io.read_text("out/lists/{list}.txt").lines().map(name => copy name)
-}
-
 fn Studio.run(edit self, run: Run) {
   @runs += 1
   @prepare(run.start, run.meddling)
@@ -920,7 +918,7 @@ test "the same holds after a run that has delivered every set" (runs: LaterRuns)
 }
 
 fn Studio.swapping() -> Studio {
-  Env.arguments = ["--swap"] + Env.arguments
+  set_options("--swap")
   Studio { swaps: true }
 }
 
@@ -964,17 +962,8 @@ test "with --swap, touch-ups that are finished and pass never take a set out, ev
 
 // Runs main with --swap, while the exporter writes these files a second time.
 fn export_anew(files: [Str], denied: [Text] = []) -> u8 {
-  Env.arguments = "--swap {command_line}".words().map(word => copy word)
-  (code, _) = tasks.all(
-    () => main(),
-    () => {
-      _ = tasks.sleep(1s)
-      Fs.denied = denied
-      for file in files { _ = Fs.write("work/{file}", "new") }
-    },
-  )
-
-  code
+  set_options("--swap")
+  export(files, denied, "new")
 }
 
 test "with --swap, a set that can be neither replaced nor withdrawn isn't listed as delivered" {
@@ -1012,16 +1001,12 @@ fn cut_off_rewrite(changes: Int) -> Bool {
   _ = export(["a.jpg", "a.txt"])
   io.sync_tree("work")
   io.save("photos", "c")
-  Env.arguments = ["--swap"] + Env.arguments
+  set_options("--swap")
   Exec.register_once("export", Script { steps: [:sleep(2s)], code: 1 })
   Disk.power_loss_after = changes
-  (code, _) = tasks.all(
-    () => main(),
-    () => {
-      _ = tasks.sleep(1s)
-      io.save("work/a.jpg", "half") catch _ {}
-    },
-  )
+  code = run_beside(() => {
+    io.save("work/a.jpg", "half") catch _ {}
+  })
 
   Disk.restart(changes)
   code != 1 and io.read_text("work/a.jpg") == "half"
@@ -1037,7 +1022,7 @@ test "whenever the power fails, no later run keeps a set that was being rewritte
   if changes == 60 { expect not is_half }  // So no change was left out.
   if not is_half { return }
 
-  if each(true, false) { Env.arguments = command_line.words().map(word => copy word) }
+  if each(true, false) { set_options("") }
   was_delivered = io.exists("out/delivered/a")
   interlude = match each(0..12) {
     0 => Interlude.nothing
@@ -1097,29 +1082,23 @@ test "after a run that ended in any other way, a set that isn't asked for isn't 
 fn retag_with_signals(signals: [(Duration, unix.SignalKind)], leaves_process: Bool) {
   _ = export(["a.jpg", "a.txt", "b.jpg", "b.txt", "c.jpg", "c.txt"])
   io.save("photos", "a\nb\nc\nd")
-  Env.arguments =
-    "--jobs 1 {each("", "--swap")} {each("", "--retries 9")} {command_line} \{list}".words()
-      .map(word => copy word)
+  set_options("--jobs 1 {each("", "--swap")} {each("", "--retries 9")}", arguments: "\{list}")
   Exec.register("check", Script { steps: [:sleep(1s)] })
   register_exporter(if leaves_process { 3s } else { 2s }, 0)
   for (time, signal) in signals { Signals.after(time, signal) }
-  _ = tasks.all(
-    () => main(),
-    () => {
-      _ = tasks.sleep(1s)
-      for name in ["a", "b", "c"] {
-        for ending in ["jpg", "txt"].first_items(if name == "c" { 1 } else { 2 }) {
-          _ = Fs.write("work/{name}.{ending}", "tagged")
-        }
+  _ = run_beside(() => {
+    for name in ["a", "b", "c"] {
+      for ending in ["jpg", "txt"].first_items(if name == "c" { 1 } else { 2 }) {
+        _ = Fs.write("work/{name}.{ending}", "tagged")
       }
+    }
 
-      _ = tasks.sleep(1s)
-      show_exporter(false)
-      Fs.files.swap_remove("/proc/100/task/100/stat")
-    },
-  )
+    _ = tasks.sleep(1s)
+    show_exporter(false)
+    Fs.files.swap_remove("/proc/100/task/100/stat")
+  })
 
-  expect Signals.exit_signal == signals.last()?.1 and attempts_started() == 2
+  expect Signals.exit_signal == signals.last()?.1 and exports_started() == 2
 }
 
 test "one signal costs no finished set, whenever it comes" {
