@@ -1,200 +1,16 @@
-// These run the real main with fakes. The first are for the failures that the scripts in test/
-// can't cause. Their exporter doesn't show in the fake /proc, so its sets are delivered once it has
-// ended.
-import clock { FakeRandom }
-import exec { FakeExec, FakeStreams, Script, Scripts }
+// Runs the real main on plain exports, on the machine in main.fakes. The tests in runs/ do the same
+// for each other subject.
+import exec { Script }
 import file_details
-import net
-import sim
-import sockets { FakeSignals }
-import system { Disks, FakeDisk, FakeEnv, FakeLog, FakeStdout }
 import tasks
-import unix { FakeProcess, FakeTerminal, FakeWatch }
 
-fn machine() -> FakeDisk {
-  var disk = FakeDisk.new()
-  disk.files["photos"] = copy "a\nb\nc\n".bytes
-  disk.files["/proc/4242/task/4242/children"] = []
-  disk
-}
-
-fn programs() -> FakeExec {
-  var fake = FakeExec.new()
-  fake.register("export", Script { steps: [:sleep(2s)] })
-  fake.register("check", Script {})
-  fake
-}
-
-const usual_options =
-  "--photos photos --file \{}.jpg --file \{}.txt --work work --out out --check check"
-
-fn command_line(options: Str, arguments: Str) -> List<Text> {
-  "{options} {usual_options} export {arguments}".words().map(word => copy word)
-}
-
-with Env = FakeEnv { arguments: command_line("", "") },
-  Fs, Disk, Disks, FileInfo, FileControl = machine(),
-  Watch = FakeWatch.new(),
-  Exec, Scripts = programs(),
-  Net = FakeStreams.new(),
-  Signals = FakeSignals.new(),
-  Process = FakeProcess.new(),
-  Terminal = FakeTerminal.new(),
-  Random = FakeRandom.new(),
-  Stdout, Console = FakeStdout.new(),
-  Log = FakeLog.new()
-
-// Gives later runs these options as well as the usual ones, and their exporter these arguments.
-fn set_options(options: Str, arguments: Str = "") {
-  Env.arguments = command_line(options, arguments)
-}
-
-// Runs main, has `exporter` do its work a second in, and returns the exit code.
-fn run_beside<E>(exporter: concurrent fn() fails E) -> u8 {
-  (code, _) = tasks.all(
-    () => main(),
-    () => {
-      _ = tasks.sleep(1s)
-      exporter()
-    },
-  )
-
-  code
-}
-
-// Runs main while the exporter writes these files, each with `text` or else with its own name.
-fn export(files: [Str], denied: [Text] = [], text: Str? = none) -> u8 {
-  run_beside(() => {
-    Fs.denied = denied
-    for file in files { _ = Fs.write("work/{file}", text else file) }
-  })
-}
-
-fn exports_started() -> Int { Exec.calls.count(call => call[0] == "export") }
-
-fn printed() -> Text { Stdout.out.utf8_lossy() }
-
-fn listed(list: Str) -> List<Text> {
-  io.read_text("out/lists/{list}.txt").lines().map(name => copy name)
-}
+with main
 
 test "it delivers what's whole, and lists the rest" {
   expect export(["a.jpg", "a.txt", "b.jpg"]) == 1
   expect printed() == "doubtful b: this run left no b.txt\n1 delivered, 1 doubtful, 1 missing\n"
   expect io.read_text("out/lists/retry.txt") == "b\nc\n"
   expect export(["b.jpg", "b.txt", "c.jpg", "c.txt"]) == 0
-}
-
-type Obstacle = file | empty_folder | dead_link | link_to_file
-
-fn Obstacle.put_at(self, path: Path) {
-  io.remove_tree(path)
-  match self {
-    :file => io.save(path, "failed")
-    :empty_folder => io.make_folders(path)
-    :dead_link => file_details.make_symlink("nothing", path)
-    :link_to_file => file_details.make_symlink("/here/work/b.jpg", path)
-  }
-}
-
-// Runs main while the exporter writes sets a and b, each with a file two folders down, and then
-// does something more.
-fn export_with_folders(then: concurrent fn() fails io.Error) -> u8 {
-  set_options("--file \{}/web/page")
-  run_beside(() => {
-    for name in ["a", "b"] {
-      io.make_folders("work/{name}/web")
-      for path in ["{name}.jpg", "{name}.txt"] { io.save("work/{path}", "good") }
-      io.save("work/{name}/web/page", "good")
-    }
-
-    _ = tasks.sleep(200ms)
-    then()
-  })
-}
-
-test "whatever takes the place of a set's folder costs only that set, in this run and the next" {
-  obstacle = each(Obstacle.all)
-  place: Path = if each(true, false) { "work/a" } else { "work/a/web" }
-  expect export_with_folders(() => obstacle.put_at(place)) == 1
-  expect listed("delivered") == ["b"] and listed("doubtful") == ["a"]
-  expect main() == 1 and listed("delivered") == ["b"]
-}
-
-test "a delivered set whose folder has been replaced is withdrawn, and the run goes on" {
-  _ = export_with_folders(() => {})
-  each(Obstacle.file, :empty_folder, :dead_link).put_at("out/delivered/a/a")
-  expect main() == 1 and io.list_names("out/delivered") == ["b"]
-}
-
-test "whatever takes the place of the work folder, nothing in it stays delivered" {
-  obstacle = each(Obstacle.file, :empty_folder, :dead_link)
-  expect export_with_folders(() => obstacle.put_at("work")) == 1
-  expect listed("missing") == ["a", "b", "c"]
-}
-
-test "lists that can't be saved are printed" {
-  expect export(["a.jpg", "a.txt"], denied: ["out/.lists"]) == 3
-  expect printed() == "delivered a\nmissing b\nmissing c\n1 delivered, 0 doubtful, 2 missing\n"
-}
-
-test "a set that can't be withdrawn isn't listed as delivered" {
-  _ = export(["a.jpg", "a.txt"])
-  expect export(["a.jpg"], denied: ["out/withdrawn/a"]) == 3
-  expect io.read_text("out/lists/doubtful.txt") == "a\n"
-}
-
-test "if the watch fails, the exporter is stopped and the lists are still saved" {
-  Watch.read.answer_next(:failed(:other))
-  expect main() == 3 and Exec.signals.has(:term)
-  expect io.read_text("out/lists/missing.txt") == "a\nb\nc\n"
-}
-
-test "a set that's rewritten as the watch fails is still withdrawn" {
-  _ = export(["a.jpg", "a.txt"])
-  Exec.register("export", Script { steps: [:sleep(2s)], ignores_signals: true })
-  Watch.read.answer_next(:failed(:other))
-  expect export(["a.jpg"]) == 3 and io.list_names("out/delivered") == []
-}
-
-test "an earlier run's set that has lost a file is no longer delivered" {
-  _ = export(["a.jpg", "a.txt"])
-  io.remove("out/delivered/a/a.txt")
-  expect export([]) == 1 and io.list_names("out/delivered") == []
-}
-
-test "a rewrite that the last run couldn't withdraw is withdrawn by the next" {
-  _ = export(["a.jpg", "a.txt"])
-  _ = tasks.sleep(1s)
-  before = file_details.metadata("work/a.jpg", false) else panic("it was just exported")
-  io.open_to_write("work/a.jpg").write_at(0, "newer")
-  if each(true, false) {
-    file_details.set_times("work/a.jpg", before.modified, before.accessed)
-  }
-
-  expect export([]) == 1 and io.list_names("out/delivered") == []
-  expect io.read_text("out/lists/retry.txt") == "a\nb\nc\n"
-}
-
-test "a smaller second run follows the sets that it didn't ask for" {
-  _ = export(["a.jpg", "a.txt"])
-  io.save("photos", "b")
-  is_whole = each(true, false)
-  code = export(["b.jpg", "b.txt", "a.jpg", "a.txt"].first_items(if is_whole { 4 } else { 3 }))
-  expect Exec.calls.count(call => call.has("./out/checking/a/a.jpg")) == 2
-  expect code == 0 and io.list_names("out/delivered") == ["a", "b"]
-  expect listed("delivered") == ["b"] and listed("retry") == []
-}
-
-test "a run leaves alone the sets that it neither asks for nor writes, and anything else there" {
-  _ = export(["a.jpg", "a.txt"])
-  _ = tasks.sleep(1s)
-  io.save("work/a.jpg", "another wedding's")
-  io.save("out/delivered/.DS_Store", "")
-  io.make_folders("out/delivered/favorites")
-  io.save("photos", "b")
-  expect export(["b.jpg", "b.txt"]) == 0 and listed("delivered") == ["b"]
-  expect io.list_names("out/delivered") == [".DS_Store", "a", "b", "favorites"]
 }
 
 test "files that come with no write or close are found at the end" {
@@ -204,20 +20,6 @@ test "files that come with no write or close are found at the end" {
   })
 
   expect code == 1 and listed("delivered") == ["a"]
-}
-
-test "an earlier run's set stays if it's retouched, or its originals are cleared away or touched" {
-  _ = export(["a.jpg", "a.txt"])
-  _ = tasks.sleep(1s)
-  match each(0..4) {
-    0 => io.save("out/delivered/a/a.jpg", "retouched")
-    1 => io.remove_tree("work")
-    2 => io.save("work/a.jpg", "a.jpg")
-    else => file_details.chmod("work/a.jpg", 0)
-  }
-
-  _ = export([])
-  expect io.read_text("out/lists/delivered.txt") == "a\n"
 }
 
 test "whenever the power fails, no set is left in part, and another run finishes the job" {
@@ -233,18 +35,6 @@ test "whenever the power fails, no set is left in part, and another run finishes
   }
 
   expect export(files) == 0
-}
-
-// From here on, the exporter shows in /proc.
-fn show_exporter(is_running: Bool) {
-  Fs.files["/proc/99/task/99/children"] = if is_running { copy "100 ".bytes } else { [] }
-  Fs.files["/proc/100/task/100/stat"] = copy "100 (export) S 99 100 9 0 -1 4194304 0".bytes
-}
-
-fn register_exporter(time: Duration, code: Int) {
-  Exec.register("export", Script { steps: [:sleep(time)], code })
-  Exec.pid.answer_next(100)
-  show_exporter(true)
 }
 
 test "a set is published once the exporter itself has outlived it by --settle" {
@@ -364,46 +154,6 @@ test "any change to a set's file puts off a stall" {
 test "an exporter that has exited doesn't stall while its leftover processes are waited for" {
   _ = time_with_stall(() => show_exporter(false))
   expect not has_stalled()
-}
-
-// Delivers a's set, and makes a second run on it, in which the exporter does `act`.
-fn retry(code: Int, before: fn() fails io.Error, act: concurrent fn() fails io.Error) {
-  io.save("photos", "a\nb")
-  _ = export(["a.jpg", "a.txt"])
-  _ = tasks.sleep(1s)
-  before()
-  Stdout.out = []
-  register_exporter(5s, code)
-  _ = run_beside(() => { act() })
-}
-
-fn retouch(file: Str) { io.save("out/delivered/a/{file}", "retouched") }
-
-test "a touched-up set is doubtful for its differing file, unchecked, however the exporter ends" {
-  retry(each(0, 1), () => retouch("a.txt"), () => io.save("work/a.jpg", "tagged"))
-  expect printed().starts_with("doubtful a: this run left no a.txt\n")
-  expect Exec.calls.count(call => call[0] == "check") == 1
-}
-
-test "a set whose old originals are of no use doesn't wait, once all of it has been written" {
-  is_cleared = each(true, false)
-  retry(
-    1,
-    () => if is_cleared { io.remove_tree("work") } else { retouch("a.txt") },
-    () => {
-      for file in ["a.jpg", "b.jpg"] { io.save("work/{file}", "new") }
-      if not is_cleared { _ = tasks.sleep(1s) }
-      io.save("work/a.txt", "new")
-    },
-  )
-
-  expect listed("delivered") == ["a"]
-}
-
-test "a retouched file isn't replaced by an original that has only had its mode changed" {
-  retry(0, () => retouch("a.jpg"), () => file_details.chmod("work/a.jpg", 0o600))
-  expect printed().starts_with("doubtful a: this run left no a.jpg\n")
-  expect io.read_text("out/withdrawn/a/a.jpg") == "retouched"
 }
 
 // What the exporter does in one attempt: it writes these files, removes those marked with a -, and
@@ -649,13 +399,6 @@ test "the attempts and their result are those of a plain model" (
     == left.filter(name => model.had_alone.has(name)).map(name => name.text)
 }
 
-// The rest plays generated runs on the same folders.
-table Name | text: Str {
-  a        | "a"
-  b        | "b"
-  c        | "c"
-}
-
 table Pause | time: Duration {
   brief     | 20ms
   unsettled | 150ms
@@ -705,11 +448,6 @@ type Studio {
   swaps: Bool = false,
   // With --swap, the sets that have been delivered and not spoiled since.
   staying: Set<Text> = Set(),
-}
-
-// This reads the fake disk directly, so that salvage can't act between two files.
-fn set_in(folder: Str, name: Str) -> List<Text?> {
-  ["jpg", "txt"].map(extension => Fs.files.get("{folder}/{name}.{extension}")?.utf8_lossy())
 }
 
 fn is_spoiled(name: Str) -> Bool {
@@ -958,26 +696,6 @@ test "with --swap, touch-ups that are finished and pass never take a set out, ev
 
   expect not Log.lines.any(line => line.contains("withdrawn"))
   expect io.list_names("out/withdrawn") == [] and io.list_names("out/checking") == []
-}
-
-// Runs main with --swap, while the exporter writes these files a second time.
-fn export_anew(files: [Str], denied: [Text] = []) -> u8 {
-  set_options("--swap")
-  export(files, denied, "new")
-}
-
-test "with --swap, a set that can be neither replaced nor withdrawn isn't listed as delivered" {
-  _ = export(["a.jpg", "a.txt"])
-  Exec.register("check", Script { code: 1 })
-  expect export_anew(["a.jpg"], denied: ["out/withdrawn/a"]) == 3
-  expect printed().contains("doubtful a: it has changed, but the old version couldn't be withdrawn")
-}
-
-test "with --swap, a set that's rewritten as the watch fails is still withdrawn" {
-  _ = export(["a.jpg", "a.txt"])
-  Exec.register("export", Script { steps: [:sleep(2s)], ignores_signals: true })
-  Watch.read.answer_next(:failed(:other))
-  expect export_anew(["a.jpg"]) == 3 and io.list_names("out/delivered") == []
 }
 
 test "whenever the power fails with --swap, the set is there, all old or all new" {
