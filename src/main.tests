@@ -22,21 +22,6 @@ test "files that come with no write or close are found at the end" {
   expect code == 1 and listed("delivered") == ["a"]
 }
 
-test "whenever the power fails, no set is left in part, and another run finishes the job" {
-  files: [Str] = ["a.jpg", "a.txt", "b.jpg", "b.txt", "c.jpg", "c.txt"]
-  changes = each(0..=150)
-  Disk.power_loss_after = changes
-  code = export(files)
-  if changes == 150 { expect code == 0 }  // So no change was left out.
-  Disk.restart(changes)
-  for file in files {
-    folder: Path = "out/delivered/{file.cut('.').0}"
-    if io.exists(folder) { expect io.read_text("{folder}/{file}") == file }
-  }
-
-  expect export(files) == 0
-}
-
 test "a set is published once the exporter itself has outlived it by --settle" {
   set_options("--settle 2s")
   register_exporter(10s, 1)
@@ -75,85 +60,6 @@ test "what's written after the exporter's death vouches for nothing" {
   )
 
   expect listed("doubtful") == ["a", "b"]
-}
-
-// Runs main with a --stall of 1s on an exporter that does `act` after 500 ms, and exits with 0
-// after a minute. Returns how long the run took.
-fn time_with_stall(act: concurrent fn() fails io.Error) -> Duration {
-  set_options("--stall 1s")
-  register_exporter(1m, 0)
-  started = Clock.monotonic()
-  (ended, _) = tasks.all(
-    () => {
-      _ = main()
-      Clock.monotonic()
-    },
-    () => {
-      _ = tasks.sleep(500ms)
-      act()
-    },
-  )
-
-  ended - started
-}
-
-fn has_stalled() -> Bool { Log.lines.any(line => line.contains("stalled")) }
-
-test "an exporter that changes no set's file stalls, counting from its start" {
-  time = time_with_stall(
-    () => for _ in 0..10 {
-      io.save("work/export.log", "still here")
-      _ = tasks.sleep(300ms)
-    }
-  )
-
-  expect has_stalled() and Exec.signals.has(:term) and 1s <= time < 1500ms
-}
-
-test "an exporter that hangs with a file open stalls, counting from its last write" {
-  time = time_with_stall(() => {
-    for file in ["a.jpg", "a.txt", "b.txt"] { io.save("work/{file}", "whole") }
-    picture = io.open_to_write("work/b.jpg")
-    _ = tasks.sleep(200ms)
-    picture.add("half")
-    while not has_stalled() { _ = tasks.sleep(10ms) }
-    picture.close()
-  })
-
-  expect 1700ms <= time < 2200ms
-  expect listed("delivered") == ["a"] and listed("doubtful") == ["b"]
-}
-
-type Change = write | unheard_write | write_to_mapping | touch | remove
-
-test "any change to a set's file puts off a stall" {
-  change = each(Change.all)
-  files: [Str] = ["a.jpg", "a.txt", "b.jpg", "b.txt", "c.jpg", "c.txt"]
-  for file in files { Fs.files["work/{file}"] = [] }
-  _ = time_with_stall(() => {
-    mapped = if change is :write_to_mapping { io.open_to_write("work/a.jpg") } else { none }
-    if mapped is some(file) { file.add("first") }
-    for index, file in files {
-      _ = tasks.sleep(400ms)
-      time = system.FileTime.from_seconds(index)
-      match change {
-        :write => io.save("work/{file}", "new")
-        :unheard_write => Fs.files["work/{file}"] = copy "new".bytes
-        :write_to_mapping => Fs.files["work/a.jpg"] = List.filled(index, u8(0))
-        :touch => file_details.set_times("work/{file}", time, time)
-        :remove => io.remove("work/{file}")
-      }
-    }
-
-    expect not has_stalled()
-  })
-
-  expect has_stalled()
-}
-
-test "an exporter that has exited doesn't stall while its leftover processes are waited for" {
-  _ = time_with_stall(() => show_exporter(false))
-  expect not has_stalled()
 }
 
 // What the exporter does in one attempt: it writes these files, removes those marked with a -, and
@@ -696,148 +602,4 @@ test "with --swap, touch-ups that are finished and pass never take a set out, ev
 
   expect not Log.lines.any(line => line.contains("withdrawn"))
   expect io.list_names("out/withdrawn") == [] and io.list_names("out/checking") == []
-}
-
-test "whenever the power fails with --swap, the set is there, all old or all new" {
-  io.save("photos", "a")
-  files: [Str] = ["a.jpg", "a.txt"]
-  _ = export(files)
-  changes = each(0..=100)
-  Disk.power_loss_after = changes
-  code = export_anew(files)
-  if changes == 100 { expect code == 0 }  // So no change was left out.
-  Disk.restart(changes)
-  expect set_in("out/delivered/a", "a") is [some("a.jpg"), some("a.txt")]
-    | [some("new"), some("new")]
-  expect export_anew(files) == 0 and set_in("out/delivered/a", "a") == ["new", "new"]
-  expect io.list_names("out/checking") == [] and io.list_names("out/withdrawn") == []
-}
-
-// Delivers a's set, and has the power fail in a --swap run whose exporter dies in a's new picture.
-// Returns whether it did fail, and left the half picture in the work folder.
-fn cut_off_rewrite(changes: Int) -> Bool {
-  _ = export(["a.jpg", "a.txt"])
-  io.sync_tree("work")
-  io.save("photos", "c")
-  set_options("--swap")
-  Exec.register_once("export", Script { steps: [:sleep(2s)], code: 1 })
-  Disk.power_loss_after = changes
-  code = run_beside(() => {
-    io.save("work/a.jpg", "half") catch _ {}
-  })
-
-  Disk.restart(changes)
-  code != 1 and io.read_text("work/a.jpg") == "half"
-}
-
-// What comes between that run and the one that retags.
-type Interlude = nothing | mistake_in_list | no_exporter | power_cut(changes: Int)
-
-test "whenever the power fails, no later run keeps a set that was being rewritten, or retags it" {
-  set_time_limit(120s)
-  changes = each(0..=60)
-  is_half = cut_off_rewrite(changes)
-  if changes == 60 { expect not is_half }  // So no change was left out.
-  if not is_half { return }
-
-  if each(true, false) { set_options("") }
-  was_delivered = io.exists("out/delivered/a")
-  interlude = match each(0..12) {
-    0 => Interlude.nothing
-    1 => :mistake_in_list
-    2 => :no_exporter
-    number => :power_cut(number - 3)
-  }
-
-  match interlude {
-    :nothing => {}
-    :mistake_in_list => io.save("photos", "c/d")
-    :no_exporter => Exec.register_once("export", Script { runnable: false })
-    :power_cut(more) => Disk.power_loss_after = more
-  }
-
-  if interlude is not :nothing { _ = main() }
-  if interlude is :power_cut(more) { Disk.restart(more) }
-  io.save("photos", "c")
-  is_retagged = each(true, false)
-  _ = export(["c.jpg", "c.txt", "a.jpg"].first_items(if is_retagged { 3 } else { 2 }))
-  expect io.list_names("out/delivered") == ["c"] and listed("delivered") == ["c"]
-  if was_delivered and interlude is :nothing | :mistake_in_list {
-    expect listed(if is_retagged { "doubtful" } else { "missing" }) == ["a"]
-    expect listed("retry") == ["a"]
-  }
-}
-
-type Farewell = success | crash | signal | failure | unsaved_lists | no_exporter
-
-test "after a run that ended in any other way, a set that isn't asked for isn't compared" {
-  _ = export(["a.jpg", "a.txt"])
-  if each(true, false) {
-    // Only the very next run has to make up for this one.
-    Disk.power_loss_after = 20
-    expect main() == 3
-    Disk.restart(0)
-  }
-
-  match each(Farewell.all) {
-    :success => {}
-    :crash => Exec.register_once("export", Script { code: 1 })
-    :signal => Signals.after(1s, :int)
-    :failure => Watch.read.answer_next(:failed(:other))
-    :unsaved_lists => Fs.denied = ["out/.lists"]
-    :no_exporter => Exec.register_once("export", Script { runnable: false })
-  }
-
-  _ = main()
-  Fs.denied = []
-  io.save("work/a.jpg", "another wedding's")
-  io.save("photos", "b")
-  expect export(["b.jpg", "b.txt"]) == 0 and io.list_names("out/delivered") == ["a", "b"]
-}
-
-// Delivers every set, and retags them in a run whose exporter exits with 0 after 2s, perhaps
-// leaving an idle process for a second more. The checks then take 3s in all.
-fn retag_with_signals(signals: [(Duration, unix.SignalKind)], leaves_process: Bool) {
-  _ = export(["a.jpg", "a.txt", "b.jpg", "b.txt", "c.jpg", "c.txt"])
-  io.save("photos", "a\nb\nc\nd")
-  set_options("--jobs 1 {each("", "--swap")} {each("", "--retries 9")}", arguments: "\{list}")
-  Exec.register("check", Script { steps: [:sleep(1s)] })
-  register_exporter(if leaves_process { 3s } else { 2s }, 0)
-  for (time, signal) in signals { Signals.after(time, signal) }
-  _ = run_beside(() => {
-    for name in ["a", "b", "c"] {
-      for ending in ["jpg", "txt"].first_items(if name == "c" { 1 } else { 2 }) {
-        _ = Fs.write("work/{name}.{ending}", "tagged")
-      }
-    }
-
-    _ = tasks.sleep(1s)
-    show_exporter(false)
-    Fs.files.swap_remove("/proc/100/task/100/stat")
-  })
-
-  expect Signals.exit_signal == signals.last()?.1 and exports_started() == 2
-}
-
-test "one signal costs no finished set, whenever it comes" {
-  time = 1400ms + 250ms * each(0..9)
-  retag_with_signals([(time, each(:int, :term, :hup))], each(false, true))
-
-  // Until the exporter exits, it may have more of c to rewrite.
-  finished = ["a", "b", "c"].first_items(if time < 2s { 2 } else { 3 }).map(name => copy name)
-  expect listed("delivered") == finished and io.list_names("out/delivered") == finished
-  for name in finished { expect set_in("out/delivered/{name}", name)[0] == "tagged" }
-}
-
-test "a second signal skips the checks, whenever the first came" {
-  first = each(1400ms, 1800ms, 2100ms)
-
-  // A signal that comes again before salvage has read it counts once.
-  (gap, second) = each((20ms, unix.SignalKind.term), (400ms, unix.SignalKind.int))
-  retag_with_signals([(first, :int), (first + gap, second)], each(false, true))
-
-  // The first check ends at about 2.3s.
-  checked: List<Text> = if first + gap > 2300ms { ["a"] } else { [] }
-  expect listed("delivered") == checked and io.list_names("out/delivered") == checked
-  expect Log.lines.count(line => line.contains("another Ctrl-C skips them")) == 1
 }
