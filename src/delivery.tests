@@ -1,45 +1,16 @@
-import clock { FakeRandom }
-import exec { FakeExec, FakeStreams, Script, Scripts }
+import exec { Script }
 import file_details
-import net
 import sim
-import system { Disks, FakeDisk, FakeEnv, FakeLog }
-import unix { FakeWatch }
 import ./file_state { Look }
 import ./photo { Outcome }
 
-fn slow_check() -> FakeExec {
-  var fake = FakeExec.new()
-  fake.register("check", Script { steps: [:sleep(1s)] })
-  fake
-}
-
-with Fs, Disk, Disks, FileInfo, FileControl = FakeDisk.new(),
-  Watch = FakeWatch.new(),
-  Exec, Scripts = slow_check(),
-  Net = FakeStreams.new(),
-  Env = FakeEnv { arguments: ["--check", "check"] },
-  Random = FakeRandom.new(),
-  Log = FakeLog.new()
-
-data Arguments { check: cli.Setting }
-
-Arguments is cli.Cli
+with delivery
 
 type Bench { work: WorkFolder, progress: Progress, delivery: Delivery }
 
 fn Bench.new() -> Bench {
-  wanted = Request.parse("a\nb\nc", ["\{}.jpg", "\{}.txt"])
-  program = cli.given<Arguments>().check
-  Bench {
-    work: WorkFolder.open("work", wanted),
-    progress: Progress.new([false; 3], 2, 250ms),
-    delivery: Delivery.new(OutFolder.open("out", wanted.patterns), wanted, CheckOptions {
-      program,
-      max_running: 2,
-      time_limit: 1m,
-    }),
-  }
+  (work, progress, delivery) = set_up_export()
+  Bench { work, progress, delivery }
 }
 
 // Plays an exporter that writes one set and succeeds.

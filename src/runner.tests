@@ -1,25 +1,8 @@
 // Ends an export that salvage has fallen behind, as it does while it copies a large set.
-import cli
-import clock { FakeRandom }
-import exec { FakeExec, FakeStreams, Scripts }
 import file_details
-import net
-import system { Disks, FakeDisk, FakeEnv }
-import unix { FakeWatch }
-import ./delivery { CheckOptions }
-import ./out_folder { OutFolder }
-import ./request { Request }
+import ./delivery { set_up_export }
 
-with Fs, Disk, Disks, FileInfo, FileControl = FakeDisk.new(),
-  Watch = FakeWatch.new(),
-  Exec, Scripts = FakeExec.new(),
-  Net = FakeStreams.new(),
-  Env = FakeEnv { arguments: ["--check", "check"] },
-  Random = FakeRandom.new()
-
-data Arguments { check: cli.Setting }
-
-Arguments is cli.Cli
+with delivery
 
 type Way = write | rename | link
 
@@ -34,14 +17,8 @@ fn Way.put(self, file: Str) {
 
 // Exports sets a and b, with each of the ways for each file, and stops hearing at each point.
 fn fall_behind(ways: [Way]) -> Runner {
-  wanted = Request.parse("a\nb\nc", ["\{}.jpg", "\{}.txt"])
-  check = CheckOptions { program: cli.given<Arguments>().check, max_running: 2, time_limit: 1m }
-  var runner = Runner {
-    work: WorkFolder.open("work", wanted),
-    progress: Progress.new([false; 3], 2, 250ms),
-    delivery: Delivery.new(OutFolder.open("out", wanted.patterns), wanted, check),
-  }
-
+  (work, progress, delivery) = set_up_export()
+  var runner = Runner { work, progress, delivery }
   heard = each(0..=4)
   for index, file in ["a.jpg", "a.txt", "b.jpg", "b.txt"] {
     each(ways).put(file)

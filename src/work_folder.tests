@@ -96,7 +96,7 @@ test "a close loses its place among the writes when events are lost" {
   expect bench.state_of(caption) is :closed(close) and close.writes_before is none
 }
 
-test "changing a file's time is a rewrite, and changing its mode isn't" {
+test "a new date makes a finished file settle again, and a new mode doesn't" {
   var bench = Bench.new()
   write("work/a.txt")
   _ = bench.state_of(caption)
