@@ -9,69 +9,69 @@ half='echo good > work/b-small.jpg; echo good > work/b.txt; exec 3> work/b.jpg; 
 
 for death in 'kill -KILL $$' 'ulimit -c 0; kill -SEGV $$' 'exit 1' 'sleep 1; kill -KILL $$'; do
   begin "a file that's open at '$death' is doubtful" a b c
-  start_script "export_set a; $half; $death"
+  start_script "put a; $half; $death"
   expect_end 1 a b c
   grep -q '^doubtful b: b.jpg may have been open' printed
 done
 
 begin "a second run does the rest, and doesn't trust what the first one left" a b c
-start_script "export_set a; $half; kill -KILL \$\$"
+start_script "put a; $half; kill -KILL \$\$"
 expect_end 1 a b c
 start true
 expect_end 1 a "" "b c"
-start_script 'while read -r name; do export_set "$name"; done < out/lists/retry.txt' \
+start_script 'while read -r name; do put "$name"; done < out/lists/retry.txt' \
   --photos out/lists/retry.txt
 expect_exit 0
 expect_same delivered "a b c" "$(ls out/delivered | xargs)"
 expect_same picture good "$(cat out/delivered/b/b.jpg)"
 
 begin "a second run withdraws a set that its exporter rewrites unasked" a b
-start_script 'export_set a'
+start_script 'put a'
 expect_end 1 a "" b
-start_script "export_set b; exec 3> work/a.jpg; echo half >&3; kill -KILL \$\$" \
+start_script "put b; exec 3> work/a.jpg; echo half >&3; kill -KILL \$\$" \
   --photos out/lists/retry.txt
 expect_end 1 b a ""
 
 begin "a crash in a rewrite withdraws the set" a b
-start_script 'export_set a; export_set b; wait_for test -d out/delivered/b
+start_script 'put a; put b; await b
   exec 3> work/b.jpg; kill -KILL $$'
 expect_end 1 a b ""
 expect_same "withdrawn picture" good "$(cat out/withdrawn/b/b.jpg)"
 
 begin "a new picture doesn't go out with the old preview" a
-start_script 'export_set a; wait_for test -d out/delivered/a
+start_script 'put a; await a
   echo new > work/a.jpg; sleep 1; kill -KILL $$'
 expect_end 1 "" a ""
 
 begin "nor does one that comes before the old preview has settled" a
-start_script 'export_set a; echo new > work/a.jpg; sleep 1; kill -KILL $$'
+start_script 'put a; echo new > work/a.jpg; sleep 1; kill -KILL $$'
 expect_end 1 "" a ""
 
 begin "nor does one whose old picture was cleared away earlier" a b
-start_script 'export_set a; export_set b; wait_for test -d out/delivered/b
+start_script 'put a; put b; await b
   rm work/a.jpg work/b.jpg; wait_for test ! -e out/delivered/b
-  export_set a new; wait_for test -d out/delivered/a
+  put a new; await a
   echo new > work/b.jpg; sleep 1; kill -KILL $$'
 expect_end 1 a b ""
 
 begin "a script that outlives its crashed helper doesn't vouch for the helper's file" a b
 echo "$half; sleep 2; kill -KILL \$\$" > helper
-start_script 'export_set a; sh helper || { sleep 1; exit 1; }'
+start_script 'put a; sh helper || { sleep 1; exit 1; }'
 expect_end 1 a b ""
 
 begin "a file is doubtful if its writer was left running and had to be killed" a b
 echo "$half; touch ready; exec sleep 600" > helper
-start_script 'export_set a; sh helper & wait_for test -e ready'
+start_script 'put a; sh helper & wait_for test -e ready'
 expect_end 1 a b ""
 
 begin "a set is doubtful if its rewriter was left running and had to be killed" a
-start_script 'export_set a; wait_for test -d out/delivered/a
+start_script 'put a; await a
   (exec 3> work/a.jpg; echo new >&3; sleep 0.5 3>&-; exec 3>&-; touch ready; sleep 600) &
   wait_for test -e ready'
 expect_end 1 "" a ""
 
 begin "a leftover process that writes nothing costs nothing" a
-start_script 'sleep 600 & export_set a; echo more >> work/a.txt'
+start_script 'sleep 600 & put a; echo more >> work/a.txt'
 expect_end 0 a "" ""
 
 begin "a file that's written through a mapping is open until that ends" a b

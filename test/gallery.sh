@@ -11,7 +11,7 @@ start true
 expect_exit 1
 (cd out/delivered && xargs mkdir) < photos
 while read -r name; do
-  export_set "$name"
+  put "$name"
   for file in "$name.jpg" "$name-small.jpg" "$name.txt"; do
     echo good > "out/delivered/$name/$file"
   done

@@ -1,5 +1,36 @@
 # Shared by the scripts beside this file, and by the exporters that they write.
 
+# begin TITLE PHOTO...: moves to a new folder that has a list of photographs and a check. The check
+# passes anything but the word bad, so it can't be what keeps a half-written file out.
+#
+# A set is a picture, a preview and a caption. $patterns has salvage's --file patterns, and $endings
+# has the files that `put` writes, in that order.
+begin() {
+  echo "# $1"
+  shift
+  cd "$(mktemp -d "$top/case.XXXXXX")"
+  printf '%s\n' "$@" > photos
+  printf '#!/bin/sh\n! grep -q bad "$@"\n' > check
+  chmod +x check
+  patterns='{}.jpg {}-small.jpg {}.txt'
+  export endings='.jpg -small.jpg .txt'
+}
+
+# begin_pairs TITLE PHOTO...: the same, but a set has no preview, and its picture is written last.
+begin_pairs() {
+  begin "$@"
+  patterns='{}.jpg {}.txt'
+  endings='.txt .jpg'
+}
+
+# put NAME [WORD]: writes a whole set.
+put() {
+  for ending in $endings; do echo "${2:-good}" > "work/$1$ending"; done
+}
+
+# write_slowly FILE: has a helper write the file, slowly enough for a look to see that.
+write_slowly() { (exec > "work/$1"; echo top; sleep 0.3; echo rest); }
+
 # wait_for TEST...: waits up to 30 seconds for the test to pass.
 wait_for() {
   for _ in $(seq 600); do
@@ -10,33 +41,16 @@ wait_for() {
   exit 1
 }
 
-# export_set NAME [WORD]: writes a whole set.
-export_set() {
-  for file in "$1.jpg" "$1-small.jpg" "$1.txt"; do echo "${2:-good}" > "work/$file"; done
+# await NAME [WORD]: waits until the set is delivered, with the word in its picture if one is given.
+await() {
+  wait_for test -d "out/delivered/$1"
+  [ $# = 1 ] || wait_for grep -qs "$2" "out/delivered/$1/$1.jpg"
 }
 
-# begin TITLE PHOTO...: moves to a new folder that has a list of photographs and a check. The check
-# passes anything but the word bad, so it can't be what keeps a half-written file out.
-begin() {
-  echo "# $1"
-  shift
-  cd "$(mktemp -d "$top/case.XXXXXX")"
-  printf '%s\n' "$@" > photos
-  printf '#!/bin/sh\n! grep -q bad "$@"\n' > check
-  chmod +x check
-}
-
-# begin_pairs TITLE PHOTO...: begins a case with lib.sh, for exporters of a picture and a caption.
-begin_pairs() {
-  begin "$@"
-  cat > lib.sh <<'END'
-. "$helpers"
-put() { echo old > "work/$1.txt"; echo old > "work/$1.jpg"; }
-slow() { (exec > "work/$1"; echo top; sleep 0.3; echo rest); }
-await() { for name; do wait_for test -d "out/delivered/$name"; done; }
 gallery() { echo gallery: $(ls out/delivered); }
-END
-}
+
+# show NAME LABEL: prints the set's delivered picture and caption on one line.
+show() { echo "$1 $2:" $(cd "out/delivered/$1" 2> /dev/null && cat "$1.jpg" "$1.txt"); }
 
 # start ARGUMENT...: starts salvage in the background, as $salvage, with the list as its input.
 start() {
@@ -61,11 +75,11 @@ start_pairs() {
   salvage=$!
 }
 
-# start_with_lib SCRIPT OPTION...: starts it on pairs, with an exporter that has lib.sh.
+# start_with_lib SCRIPT OPTION...: starts it on pairs, with an exporter that has the helpers.
 start_with_lib() {
   script=$1
   shift
-  start_pairs photos ./check "$@" sh -c ". ./lib.sh; $script" sh '{list}'
+  start_pairs photos ./check "$@" sh -c ". \"\$helpers\"; $script" sh '{list}'
 }
 
 expect_same() {

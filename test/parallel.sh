@@ -7,7 +7,7 @@ export helpers="$(dirname "$0")/helpers"
 
 # begin_rows TITLE ROWS...: begins a case with photographs a to d, whose pictures have those rows.
 begin_rows() {
-  begin "$1" a b c d
+  begin_pairs "$1" a b c d
   mkdir rows
   for name in a b c d; do shift; echo "$1" > "rows/$name"; done
   cat > one.sh <<'END'
@@ -87,7 +87,7 @@ END
 run sh -c '. "$helpers"
   sh one.sh nobody a
   sh one.sh nobody b &
-  wait_for test -d out/delivered/a
+  await a
   sh again.sh
   wait
   exit 1'
@@ -104,15 +104,16 @@ run sh -c 'head -n 2 photos | xargs -P2 -n1 sh one.sh nobody
 expect_end 1 "a b" c d
 
 begin_rows "a worker's writes don't send out a set that the exporter itself is rewriting" 0 0 0 0
+endings='.jpg .txt'
 run sh -c '. "$helpers"
-  export_set a
-  wait_for test -d out/delivered/a
-  (wait_for test -e closed; sleep 0.3; export_set b; sleep 600) &
+  put a
+  await a
+  (wait_for test -e closed; sleep 0.3; put b; sleep 600) &
   exec 3> work/a.jpg
   echo new >&3
   sleep 0.5 3>&-
   exec 3>&-
   touch closed
-  wait_for test -d out/delivered/b
+  await b
   kill -KILL 0'
 expect_end 1 b a "c d"

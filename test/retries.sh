@@ -7,7 +7,7 @@ export helpers="$(dirname "$0")/helpers"
 
 # begin_crashed TITLE: begins a case with a run that delivers a and b, and crashes in c.
 begin_crashed() {
-  begin "$1" a b c d
+  begin_pairs "$1" a b c d
   cat > export.sh <<'END'
 # export.sh LIST VICTIM: exports the list, and then tags every picture in the work folder.
 while read -r name; do
@@ -22,8 +22,9 @@ END
 }
 
 begin_crashed "a retry finishes the job though it touches every picture"
+endings='.jpg .txt'
 start_pairs out/lists/retry.txt true sh -c '. "$helpers"
-  export_set c; export_set d; touch work/*.jpg'
+  put c; put d; touch work/*.jpg'
 expect_printed 0 "2 delivered, 0 doubtful, 0 missing"
 expect_same delivered "a b c d" "$(ls out/delivered | xargs)"
 
@@ -59,7 +60,7 @@ expect_printed 1 "doubtful b: the check failed with exit code 1" \
   "3 delivered, 1 doubtful, 0 missing"
 
 begin "the reason names the first original that's different or absent" a b
-start_script 'export_set a; export_set b'
+start_script 'put a; put b'
 expect_end 0 "a b" "" ""
 echo retouched > out/delivered/a/a-small.jpg
 rm work/a.txt work/b.txt

@@ -5,13 +5,13 @@ export helpers="$(dirname "$0")/helpers"
 . "$helpers"
 
 begin "sets are published while the export continues" a b
-start_script 'export_set a; wait_for test -d out/delivered/a; export_set b'
+start_script 'put a; await a; put b'
 expect_end 0 "a b" "" ""
 expect_same files "a-small.jpg a.jpg a.txt" "$(LC_ALL=C ls -A out/delivered/a | xargs)"
 expect_same summary "2 delivered, 0 doubtful, 0 missing" "$(cat printed)"
 
 begin "a set that's refused or incomplete is doubtful" a b c d
-start_script 'export_set a; export_set b bad; echo good > work/c.jpg'
+start_script 'put a; put b bad; echo good > work/c.jpg'
 expect_end 1 a "b c" d
 diff - printed <<'END'
 doubtful b: the check failed with exit code 1
@@ -20,7 +20,7 @@ doubtful c: this run left no c-small.jpg
 END
 
 begin "a rewritten set is withdrawn as soon as it's opened" a
-start_script 'export_set a first; wait_for test -d out/delivered/a
+start_script 'put a first; await a
   exec 3>> work/a.jpg; wait_for test ! -e out/delivered/a
   echo second >&3; exec 3>&-'
 expect_end 0 a "" ""
@@ -32,7 +32,7 @@ cat > check <<'END'
 echo notes > "$1.log"
 case $1 in */b.jpg) printf G 1<> "$1"; touch -r work/b.jpg "$1"; esac
 END
-start_script 'export_set a; export_set b'
+start_script 'put a; put b'
 expect_end 1 a b ""
 expect_same files "a-small.jpg a.jpg a.txt" "$(LC_ALL=C ls -A out/delivered/a | xargs)"
 

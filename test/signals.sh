@@ -7,10 +7,10 @@ export helpers="$(dirname "$0")/helpers"
 is_gone() { ! kill -0 "$(cat "$1")" 2> /dev/null; }
 
 begin "a signal stops the exporter, and its tidy exit isn't taken for success" a b c
-start_script 'export_set a; export_set b; exec 3> work/b.jpg
+start_script 'put a; put b; exec 3> work/b.jpg
   trap "exec 3>&-; echo good > work/b.txt; exit 0" TERM; touch ready; sleep 600 & wait'
 wait_for test -e ready
-wait_for test -d out/delivered/a
+await a
 kill -INT $salvage
 expect_end 130 a b c
 
@@ -30,7 +30,7 @@ is_gone helper
 
 begin "once the exporter has ended, it takes a second signal to stop the checks" a
 printf '#!/bin/sh\necho $$ > checker; touch ready; sleep 600\n' > check
-start_script 'export_set a' --settle 1h 2> log
+start_script 'put a' --settle 1h 2> log
 wait_for test -e ready
 kill -TERM $salvage
 wait_for grep -q "another .* skips them" log
@@ -50,8 +50,8 @@ expect_printed 130 "100 delivered, 0 doubtful, 0 missing"
 expect_same "tagged pictures" 100 "$(grep -rlx tag out/delivered | wc -l)"
 
 begin "after salvage is killed, another run finds what was delivered" a b
-start_script 'echo $$ > exporter; export_set a; sleep 600'
-wait_for test -d out/delivered/a
+start_script 'echo $$ > exporter; put a; sleep 600'
+await a
 first=$salvage
 start true
 expect_exit 2  # The first one has the output folder.
@@ -62,7 +62,7 @@ start true
 expect_end 1 a "" b
 
 begin "a rewrite that salvage was killed too soon to hear is found by the next run" a b
-start_script 'export_set a; export_set b; wait_for test -e paused
+start_script 'put a; put b; wait_for test -e paused
   echo new > work/b.jpg; touch rewritten; sleep 600'
 wait_for test -d out/delivered/a -a -d out/delivered/b
 kill -STOP $salvage

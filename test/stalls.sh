@@ -5,7 +5,7 @@ export helpers="$(dirname "$0")/helpers"
 . "$helpers"
 
 begin "a stall is a crash, though the exporter then exits with 0" a b c
-start_script 'export_set a; echo good > work/b.txt; echo good > work/b-small.jpg
+start_script 'put a; echo good > work/b.txt; echo good > work/b-small.jpg
   exec 3> work/b.jpg; echo half >&3; trap "exit 0" TERM
   while :; do date >> work/log; sleep 0.1 3>&-; done' --stall 1s 2> log
 expect_end 1 a b c
@@ -13,7 +13,7 @@ grep -q stalled log
 
 begin "an exporter that works on while salvage is held up hasn't stalled" a
 start_script 'touch ready; until [ -e enough ]; do echo row >> work/a.jpg; sleep 0.1; done
-  export_set a' --stall 2s 2> log
+  put a' --stall 2s 2> log
 wait_for test -e ready
 kill -STOP $salvage
 sleep 3

@@ -4,23 +4,11 @@ set -eu
 export helpers="$(dirname "$0")/helpers"
 . "$helpers"
 
-# begin_gallery TITLE PHOTO...: begins a case with lib.sh, for the exporters and for the case.
-begin_gallery() {
-  begin "$@"
-  cat > lib.sh <<'END'
-. "$helpers"
-put() { echo "$2" > "work/$1.txt"; echo "$2" > "work/$1.jpg"; }
-await() { wait_for grep -qs "$2" "out/delivered/$1/$1.jpg"; }
-show() { echo "$1 $2:" $(cd "out/delivered/$1" 2> /dev/null && cat "$1.jpg" "$1.txt"); }
-END
-  . ./lib.sh
-}
-
-# start_swapping SCRIPT OPTION...: starts salvage with --swap, on an exporter that has lib.sh.
+# start_swapping SCRIPT OPTION...: starts salvage with --swap, on an exporter that has the helpers.
 start_swapping() {
   script=$1
   shift
-  start_pairs photos ./check --swap "$@" sh -ec ". ./lib.sh; $script" sh '{list}' 2> log
+  start_pairs photos ./check --swap "$@" sh -ec ". \"\$helpers\"; $script" sh '{list}' 2> log
 }
 
 expect_withdrawn() {
@@ -31,17 +19,17 @@ expect_withdrawn() {
 redo='put a old; await a old; exec 3> work/a.jpg; echo new >&3; sleep 0.8; show a during
   exec 3>&-; echo new > work/a.txt; put b old; await a new; show a after'
 
-begin_gallery "a set stays while it's rewritten" a b
+begin_pairs "a set stays while it's rewritten" a b
 start_swapping "$redo"
 expect_printed 0 "a during: old old" "a after: new new" "2 delivered, 0 doubtful, 0 missing"
 expect_withdrawn ""
 expect_same "deliveries of a" 2 "$(grep -c 'a: delivered' log)"
 
-begin_gallery "without --swap, it doesn't" a b
-start_pairs photos true sh -ec ". ./lib.sh; $redo"
+begin_pairs "without --swap, it doesn't" a b
+start_pairs photos true sh -ec ". \"\$helpers\"; $redo"
 expect_printed 0 "a during:" "a after: new new" "2 delivered, 0 doubtful, 0 missing"
 
-begin_gallery "an earlier run's sets stay through their checks, requested or not" a b c
+begin_pairs "an earlier run's sets stay through their checks, requested or not" a b c
 start_swapping 'for name in a b c; do put $name old; done'
 expect_printed 0 "3 delivered, 0 doubtful, 0 missing"
 cat > check <<'END'
@@ -75,13 +63,13 @@ expect_printed 0 "list: d e" "list: d" "list: e" "5 delivered, 0 doubtful, 0 mis
 expect_withdrawn ""
 
 echo "# then no old copy is left"
-start_pairs photos true sh -c '. ./lib.sh; for name in a b c d e; do show $name now; done'
+start_pairs photos true sh -c '. "$helpers"; for name in a b c d e; do show $name now; done'
 expect_printed 0 "a now: final final" "b now: old tag tag old" "c now: old tag old" \
   "d now: old old" "e now: old old" "5 delivered, 0 doubtful, 0 missing"
 expect_same folders "a b c d e" "$(ls -A out/delivered | xargs)"
 expect_same "left over" "" "$(find out -name '*.jpg' ! -path 'out/delivered/*')"
 
-begin_gallery "a refusal withdraws the old set at once, and a crash does if it cuts one short" a b c
+begin_pairs "a refusal withdraws the old set at once, and a crash does if it cuts one short" a b c
 start_swapping 'for name in a b c; do put $name old; done; for name in a b c; do await $name old; done
   put a bad; wait_for test ! -e out/delivered/a
   rm work/b.txt; exec 3> work/c.jpg; echo half >&3; sleep 0.8; show b during; show c during
@@ -93,14 +81,14 @@ expect_same delivered "" "$(ls out/delivered)"
 expect_withdrawn "a b c"
 expect_same "withdrawn files" old "$(sort -u out/withdrawn/*/*)"
 
-begin_gallery "a set whose touch-up crashed is exported anew by a later attempt" a b
+begin_pairs "a set whose touch-up crashed is exported anew by a later attempt" a b
 start_swapping '[ -e crashed ] || {
     : > crashed; put a old; await a old; { echo half; kill -KILL $$; } > work/a.jpg
   }
   show a next; while read -r name; do put "$name" new; done < "$1"' --retries 1
 expect_printed 0 "a next:" "a next: new new" "2 delivered, 0 doubtful, 0 missing"
 
-begin_gallery "a signal withdraws an unfinished touch-up, and another the unchecked ones" a b
+begin_pairs "a signal withdraws an unfinished touch-up, and another the unchecked ones" a b
 start_swapping 'put a old; put b old'
 expect_end 0 "a b" "" ""
 printf '#!/bin/sh\ntouch checking; sleep 600\n' > check
@@ -113,7 +101,7 @@ kill -TERM $salvage
 expect_end 143 "" "a b" ""
 expect_withdrawn "a b"
 
-begin_gallery "the next run withdraws a requested set that a kill left in its old form" a b
+begin_pairs "the next run withdraws a requested set that a kill left in its old form" a b
 start_swapping 'put a old; put b old; await a old; await b old
   exec 3> work/a.jpg; echo half >&3; touch ready; sleep 600'
 wait_for test -e ready
@@ -123,7 +111,7 @@ expect_same gallery "a now: old old" "$(show a now)"
 start_swapping true
 expect_end 1 b "" a
 
-begin_gallery "it withdraws one that it doesn't ask for too, so a retag can't deliver its half" a b
+begin_pairs "it withdraws one that it doesn't ask for too, so a retag can't deliver its half" a b
 start_swapping 'put a old; put b old'
 expect_end 0 "a b" "" ""
 start_swapping 'exec 3> work/a.jpg; echo half >&3; touch ready; sleep 600'
@@ -131,7 +119,7 @@ wait_for test -e ready
 kill -KILL $salvage
 wait $salvage || true
 echo c > photos
-start_pairs photos true sh -c '. ./lib.sh; show a first; put c old
+start_pairs photos true sh -c '. "$helpers"; show a first; put c old
   for picture in work/*.jpg; do echo tag >> "$picture"; done'
 expect_printed 1 "a first:" "doubtful a: this run left no a.txt" "1 delivered, 1 doubtful, 0 missing"
 expect_same gallery "b c" "$(ls out/delivered | xargs)"

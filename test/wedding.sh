@@ -46,10 +46,10 @@ for attempt in 1 2 3; do
 done
 
 begin "a rewrite is noticed though its events were lost" a b c
-start_script 'export_set a; export_set b; wait_for test -d out/delivered/b; touch ready
+start_script 'put a; put b; await b; touch ready
   wait_for test -e paused
   for _ in $(seq "$(cat /proc/sys/fs/inotify/max_queued_events)"); do echo > work/noise; done
-  export_set c; echo half > work/b.jpg; touch overflowed; kill -KILL $$'
+  put c; echo half > work/b.jpg; touch overflowed; kill -KILL $$'
 wait_for test -e ready
 kill -STOP $salvage
 touch paused
