@@ -6,7 +6,7 @@ export helpers="$(dirname "$0")/helpers"
 
 for dating in 'touch -c -d 2027-01-02' 'touch -c -m' touch; do
   begin_pairs "sets are published as they go, though each pair is dated by $dating" a b c
-  start_with_lib 'for name in a b; do
+  start_script 'for name in a b; do
       write_slowly $name.jpg; write_slowly $name.txt; '"$dating"' work/$name.jpg work/$name.txt
     done
     exec 3> work/c.jpg; echo half >&3; await a; await b; gallery; kill -KILL $$'
@@ -17,24 +17,25 @@ done
 no_caption="doubtful c: this run left no c.txt"
 
 begin_pairs "dating the pictures before a crash costs no delivered set" a b c
-start_with_lib 'put a; put b; echo old > work/c.jpg; await a; await b; touch work/*.jpg; sleep 1; exit 1'
+start_script 'put a; put b; echo old > work/c.jpg; await a; await b
+  touch work/*.jpg; sleep 1; exit 1'
 expect_printed 1 "$no_caption" "2 delivered, 1 doubtful, 0 missing"
 
 echo "# nor an earlier run's, with --swap"
-start_with_lib 'echo new > work/c.jpg; sleep 0.8; touch -c -d 2027-01-02 work/*.jpg; sleep 1
+start_script 'echo new > work/c.jpg; sleep 0.8; touch -c -d 2027-01-02 work/*.jpg; sleep 1
   kill -KILL $$' --swap
 expect_printed 1 "$no_caption" "2 delivered, 1 doubtful, 0 missing"
 expect_same date 2027-01-02 "$(date -r out/delivered/a/a.jpg +%F)"
 
 begin_pairs "dating doesn't vouch for a dead helper's picture" a b c
-start_with_lib 'put a; echo old > work/c.jpg; await a; echo old > work/b.txt
-  sh -c "exec > work/b.jpg; echo half; sleep 0.5; kill -KILL \$\$"
+start_script 'put a; echo old > work/c.jpg; await a; echo old > work/b.txt
+  sh -c "exec > work/b.jpg; echo half; sleep 0.5; kill -KILL \$\$" || true
   touch work/*.jpg; touch -c -d 2027-01-02 work/*.jpg; sleep 1.5; exit 1'
 expect_printed 1 "doubtful b: b.jpg may have been open at the end" "$no_caption" \
   "1 delivered, 2 doubtful, 0 missing"
 
 begin_pairs "nor does it end a rewrite" a b c
-start_with_lib 'put a; put b; echo old > work/c.jpg; await a; await b; echo new > work/a.jpg
+start_script 'put a; put b; echo old > work/c.jpg; await a; await b; echo new > work/a.jpg
   touch work/*.jpg; sleep 1; exit 1'
 expect_printed 1 "doubtful a: the exporter ended as it was rewriting the set" "$no_caption" \
   "1 delivered, 2 doubtful, 0 missing"
@@ -54,7 +55,7 @@ END
 
 for when in never before during after; do
   begin_pairs "a rewrite through a mapping isn't taken for a date that's set: $when" a b c
-  start_with_lib 'put a; put b; echo old > work/c.jpg; await a; await b; touch ready
+  start_script 'put a; put b; echo old > work/c.jpg; await a; await b; touch ready
     wait_for test -e paused; python3 ../redraw.py '$when'; touch redrawn
     touch work/*.jpg; sleep 2; exit 1'
   wait_for test -e ready
@@ -67,7 +68,7 @@ for when in never before during after; do
 done
 
 begin_pairs "helpers that are seen with the pictures open, only to date them, cost no set" a b c
-start_with_lib 'put a; put b; echo old > work/c.jpg; await a; await b
+start_script 'put a; put b; echo old > work/c.jpg; await a; await b
   for picture in work/*.jpg; do (exec >> $picture; touch -c $picture; sleep 0.3); done
   sleep 0.5; exit 1'
 expect_printed 1 "$no_caption" "2 delivered, 1 doubtful, 0 missing"
@@ -83,6 +84,6 @@ time.sleep(0.5)
 os.utime("work/a.jpg")
 os.kill(os.getpid(), 9)
 END
-start_with_lib 'put a; put b; sleep 0.6; python3 draw.py; touch work/*.jpg; sleep 1; exit 1'
+start_script 'put a; put b; sleep 0.6; python3 draw.py || true; touch work/*.jpg; sleep 1; exit 1'
 expect_printed 1 "doubtful a: a.jpg may have been open at the end" \
   "1 delivered, 1 doubtful, 0 missing"

@@ -52,34 +52,20 @@ gallery() { echo gallery: $(ls out/delivered); }
 # show NAME LABEL: prints the set's delivered picture and caption on one line.
 show() { echo "$1 $2:" $(cd "out/delivered/$1" 2> /dev/null && cat "$1.jpg" "$1.txt"); }
 
-# start ARGUMENT...: starts salvage in the background, as $salvage, with the list as its input.
+# start OPTION... EXPORTER...: starts salvage in the background, as $salvage. Its input is the list,
+# and its output goes to the file printed. An option other than --file replaces the one given here.
 start() {
-  "$PROGRAM" --photos photos --file '{}.jpg' --file '{}-small.jpg' --file '{}.txt' \
-    --work work --out out --check ./check "$@" < photos > printed &
+  "$PROGRAM" --photos photos $(printf -- '--file %s ' $patterns) --work work --out out \
+    --check ./check "$@" < photos > printed &
   salvage=$!
 }
 
-# start_script SCRIPT OPTION...: starts it on an exporter that's written in the shell.
+# start_script SCRIPT OPTION...: starts it on an exporter that's written in the shell. The script
+# has these helpers, stops at a command that fails, and with --retries gets its list as $1.
 start_script() {
   script=$1
   shift
-  start "$@" sh -ec ". \"\$helpers\"; $script"
-}
-
-# start_pairs LIST CHECK EXPORTER...: starts salvage on sets of a picture and a caption.
-start_pairs() {
-  list=$1 check=$2
-  shift 2
-  "$PROGRAM" --photos "$list" --file '{}.jpg' --file '{}.txt' --work work --out out \
-    --check "$check" "$@" > printed &
-  salvage=$!
-}
-
-# start_with_lib SCRIPT OPTION...: starts it on pairs, with an exporter that has the helpers.
-start_with_lib() {
-  script=$1
-  shift
-  start_pairs photos ./check "$@" sh -c ". \"\$helpers\"; $script" sh '{list}'
+  start "$@" sh -ec ". \"\$helpers\"; $script" sh '{list}'
 }
 
 expect_same() {
@@ -102,7 +88,7 @@ expect_printed() {
 # expect_refused WORD: salvage didn't start the exporter, and the file log has the word.
 expect_refused() {
   expect_exit 2
-  expect_same printed "" "$(cat printed)"
+  test ! -s printed
   grep -qF "$1" log
 }
 

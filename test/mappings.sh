@@ -18,7 +18,7 @@ time.sleep(1)
 if name == "b": os.kill(os.getpid(), signal.SIGKILL)
 picture[4:] = b"rest"
 END
-start_with_lib 'for name in a b; do
+start_script 'for name in a b; do
     echo caption > work/$name.txt
     python3 draw.py $name || { sleep 1.5; gallery; exit 1; }
   done'
@@ -33,7 +33,7 @@ os.closerange(3, 64)
 time.sleep(1)
 os.kill(os.getpid(), signal.SIGKILL)
 END
-start_with_lib 'put a; await a; python3 read.py; sleep 0.5; gallery; exit 1'
+start_script 'put a; await a; python3 read.py || true; sleep 0.5; gallery; exit 1'
 expect_printed 0 "gallery: a" "1 delivered, 0 doubtful, 0 missing"
 
 # Each of these leaves a helper able to change a file. It's killed in that state, and its script takes
@@ -73,7 +73,7 @@ for way in descriptor mapping write-only unprotected child thread; do
   for origin in new delivered draft; do
     begin_pairs "a file that a dead helper could write is never published: $way, $origin" a
     if [ $origin = delivered ]; then before='put a; await a'; else before='echo old > work/a.txt'; fi
-    start_with_lib "$before; python3 ../hold.py $way $origin || { sleep 0.6; gallery; exit 1; }"
+    start_script "$before; python3 ../hold.py $way $origin || { sleep 0.6; gallery; exit 1; }"
     expect_printed 1 "gallery:" "doubtful a: a.jpg may have been open at the end" \
       "0 delivered, 1 doubtful, 0 missing"
   done

@@ -1,6 +1,6 @@
 #!/bin/sh
 # Runs the built program on exporters that have a helper for each photograph, and a check that
-# passes everything.
+# passes half-written files.
 set -eu
 export helpers="$(dirname "$0")/helpers"
 . "$helpers"
@@ -21,8 +21,6 @@ echo END >&3
 END
 }
 
-run() { start_pairs photos true "$@"; }
-
 # expect_open NAME...: just those sets are said to be doubtful, each because of its picture.
 expect_open() {
   for name; do echo "doubtful $name: $name.jpg may have been open at the end"; done > expected
@@ -30,21 +28,21 @@ expect_open() {
 }
 
 begin_rows "a helper that finishes doesn't vouch for one that was killed beside it" 2 6 10 2
-run xargs -a photos -P2 -n1 sh one.sh b
+start xargs -a photos -P2 -n1 sh one.sh b
 expect_end 1 a "b c" d
 expect_open b c
 expect_same summary "1 delivered, 2 doubtful, 1 missing" "$(tail -n 1 printed)"
-run --photos out/lists/retry.txt xargs -a out/lists/retry.txt -P2 -n1 sh one.sh nobody
+start --photos out/lists/retry.txt xargs -a out/lists/retry.txt -P2 -n1 sh one.sh nobody
 expect_exit 0
 expect_same summary "3 delivered, 0 doubtful, 0 missing" "$(cat printed)"
 
 begin_rows "a crash costs the last set of each helper that ended well beside it" 6 3 11 2
-run xargs -a photos -P3 -n1 sh one.sh b
+start xargs -a photos -P3 -n1 sh one.sh b
 expect_end 1 "" "a b c" d
 expect_open a b c
 
 begin_rows "the half picture isn't published while a script takes its time to fail" 2 6 10 2
-run sh -c 'xargs -a photos -P2 -n1 sh one.sh b && exit 0
+start_script 'xargs -a photos -P2 -n1 sh one.sh b && exit 0
   sleep 1
   [ ! -e out/delivered/b ] || echo "b was published"
   exit 1'
@@ -52,7 +50,7 @@ expect_end 1 a "b c" d
 expect_open b c
 
 begin_rows "sets are published as more work is handed out" 2 4 12 10
-run sh -c 'xargs -a photos -P2 -n1 sh one.sh nobody &
+start_script 'xargs -a photos -P2 -n1 sh one.sh nobody &
   sleep 3
   ls out/delivered
   wait'
@@ -60,7 +58,7 @@ expect_end 0 "a b c d" "" ""
 expect_same printed "a b 4 delivered, 0 doubtful, 0 missing" "$(xargs < printed)"
 
 begin_rows "each worker vouches for its own helpers" 2 4 24 24
-run sh -c '(sh one.sh nobody a; sh one.sh nobody c; true) &
+start_script '(sh one.sh nobody a; sh one.sh nobody c; true) &
   (sh one.sh nobody b; sh one.sh nobody d; true) &
   sleep 3
   kill -KILL 0'
@@ -68,7 +66,7 @@ expect_end 1 "a b" "c d" ""
 expect_open c d
 
 begin_rows "a helper that another worker starts later vouches for nothing" 6 3 3 4
-run sh -c 'sh one.sh b b &
+start_script 'sh one.sh b b &
   (sh one.sh b a; sh one.sh b c; sh one.sh b d; true)
   exit 1'
 expect_end 1 "a c" "b d" ""
@@ -84,29 +82,26 @@ sleep 1
 [ ! -e out/delivered/a ] || echo "a was published"
 kill -KILL $$
 END
-run sh -c '. "$helpers"
-  sh one.sh nobody a
+start_script 'sh one.sh nobody a
   sh one.sh nobody b &
   await a
-  sh again.sh
+  sh again.sh || true
   wait
   exit 1'
 expect_end 1 "" "a b" "c d"
 expect_same reason "doubtful a: the exporter ended as it was rewriting the set" "$(head -n 1 printed)"
 
 begin_rows "the exporter carries on by writing a file itself" 1 2 0 0
-run sh -c 'head -n 2 photos | xargs -P2 -n1 sh one.sh nobody
+start_script 'head -n 2 photos | xargs -P2 -n1 sh one.sh nobody
   sleep 1
   echo caption > work/c.txt
-  . "$helpers"
   wait_for test -d out/delivered/a -a -d out/delivered/b
   exit 1'
 expect_end 1 "a b" c d
 
 begin_rows "a worker's writes don't send out a set that the exporter itself is rewriting" 0 0 0 0
 endings='.jpg .txt'
-run sh -c '. "$helpers"
-  put a
+start_script 'put a
   await a
   (wait_for test -e closed; sleep 0.3; put b; sleep 600) &
   exec 3> work/a.jpg

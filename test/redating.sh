@@ -11,7 +11,7 @@ export_all='for name in $(sed "\$d" photos); do put $name; done; echo old > work
 date_and_crash() {
   before=$1 dating=$2
   shift 2
-  start_with_lib "$before; $dating work/*.jpg; sleep 0.5; kill -KILL \$\$" "$@" 2> log
+  start_script "$before; $dating work/*.jpg; sleep 0.5; kill -KILL \$\$" "$@" 2> log
   expect_printed 1 "doubtful z: this run left no z.txt" \
     "$(($(wc -l < photos) - 1)) delivered, 1 doubtful, 0 missing"
 }

@@ -40,10 +40,10 @@ expect_end 143 "" a ""
 is_gone checker
 
 begin_pairs "one Ctrl-C during a retag's checks takes no set from the gallery" $(seq -w 100)
-start_with_lib 'for name in $(cat photos); do put $name; done' 2> log
+start_script 'for name in $(cat photos); do put $name; done' 2> log
 expect_exit 0
 printf '#!/bin/sh\nsleep 0.1\n' > check
-start_with_lib 'for picture in work/*.jpg; do echo tag >> $picture; done' --swap 2> log
+start_script 'for picture in work/*.jpg; do echo tag >> $picture; done' --swap 2> log
 wait_for grep -q tag out/delivered/005/005.jpg
 kill -INT $salvage
 expect_printed 130 "100 delivered, 0 doubtful, 0 missing"

@@ -33,7 +33,7 @@ kill -CONT $salvage
 expect_end 1 "" "" a
 expect_same stalls "" "$(grep stalled log)"
 
-begin "nor has one that writes through a mapping" a
+begin_pairs "nor has one that writes through a mapping" a
 cat > exporter.py <<'END'
 import mmap, time
 with open("work/a.jpg", "w+b") as file:
@@ -44,7 +44,7 @@ with open("work/a.jpg", "w+b") as file:
             time.sleep(0.1)
 open("work/a.txt", "w").close()
 END
-start_pairs photos true --stall 2s python3 exporter.py
+start --stall 2s python3 exporter.py
 expect_end 0 a "" ""
 
 begin "--stall has to be more than 0s" a
