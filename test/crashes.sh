@@ -74,25 +74,6 @@ begin "a leftover process that writes nothing costs nothing" a
 start_script 'sleep 600 & put a; echo more >> work/a.txt'
 expect_end 0 a "" ""
 
-begin "a file that's written through a mapping is open until that ends" a b
-cat > exporter.py <<'END'
-import ctypes, os, time
-libc = ctypes.CDLL(None)
-libc.mmap.restype = ctypes.c_void_p
-for name in ["a.jpg", "a-small.jpg", "a.txt", "b-small.jpg", "b.txt"]:
-    with open("work/" + name, "w") as file:
-        file.write("good")
-descriptor = os.open("work/b.jpg", os.O_RDWR | os.O_CREAT)
-os.ftruncate(descriptor, 4096)
-address = libc.mmap(None, ctypes.c_size_t(4096), 3, 1, descriptor, ctypes.c_long(0))
-os.close(descriptor)
-ctypes.memmove(address, b"half", 4)
-time.sleep(1)
-os.kill(os.getpid(), 9)
-END
-start python3 exporter.py
-expect_end 1 a b ""
-
 # The previewer writes its file as soon as its input ends, as it does when render.py is killed.
 for exporter in 'exec python3 render.py' 'python3 render.py || { sleep 1; exit 1; }'; do
   begin "a child that finishes up doesn't vouch for its dead parent's file: $exporter" a

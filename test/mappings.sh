@@ -1,8 +1,27 @@
 #!/bin/sh
-# Runs the built program on helpers that draw their pictures through a memory mapping.
+# Runs the built program on exporters and helpers that draw pictures through a memory mapping.
 set -eu
 export helpers="$(dirname "$0")/helpers"
 . "$helpers"
+
+begin "a file that's written through a mapping is open until that ends" a b
+cat > exporter.py <<'END'
+import ctypes, os, time
+libc = ctypes.CDLL(None)
+libc.mmap.restype = ctypes.c_void_p
+for name in ["a.jpg", "a-small.jpg", "a.txt", "b-small.jpg", "b.txt"]:
+    with open("work/" + name, "w") as file:
+        file.write("good")
+descriptor = os.open("work/b.jpg", os.O_RDWR | os.O_CREAT)
+os.ftruncate(descriptor, 4096)
+address = libc.mmap(None, ctypes.c_size_t(4096), 3, 1, descriptor, ctypes.c_long(0))
+os.close(descriptor)
+ctypes.memmove(address, b"half", 4)
+time.sleep(1)
+os.kill(os.getpid(), 9)
+END
+start python3 exporter.py
+expect_end 1 a b ""
 
 begin_pairs "a picture that a dead helper had mapped for writing is never published" a b
 cat > draw.py <<'END'

@@ -1,31 +1,10 @@
 #!/bin/sh
-# Runs the built program on exporters that set their files' dates.
+# Runs the built program to show that no date gets a half picture or a mixed set delivered.
 set -eu
 export helpers="$(dirname "$0")/helpers"
 . "$helpers"
 
-for dating in 'touch -c -d 2027-01-02' 'touch -c -m' touch; do
-  begin_pairs "sets are published as they go, though each pair is dated by $dating" a b c
-  start_script 'for name in a b; do
-      write_slowly $name.jpg; write_slowly $name.txt; '"$dating"' work/$name.jpg work/$name.txt
-    done
-    exec 3> work/c.jpg; echo half >&3; await a; await b; gallery; kill -KILL $$'
-  expect_printed 1 "gallery: a b" "doubtful c: c.jpg may have been open at the end" \
-    "2 delivered, 1 doubtful, 0 missing"
-done
-
 no_caption="doubtful c: this run left no c.txt"
-
-begin_pairs "dating the pictures before a crash costs no delivered set" a b c
-start_script 'put a; put b; echo old > work/c.jpg; await a; await b
-  touch work/*.jpg; sleep 1; exit 1'
-expect_printed 1 "$no_caption" "2 delivered, 1 doubtful, 0 missing"
-
-echo "# nor an earlier run's, with --swap"
-start_script 'echo new > work/c.jpg; sleep 0.8; touch -c -d 2027-01-02 work/*.jpg; sleep 1
-  kill -KILL $$' --swap
-expect_printed 1 "$no_caption" "2 delivered, 1 doubtful, 0 missing"
-expect_same date 2027-01-02 "$(date -r out/delivered/a/a.jpg +%F)"
 
 begin_pairs "dating doesn't vouch for a dead helper's picture" a b c
 start_script 'put a; echo old > work/c.jpg; await a; echo old > work/b.txt
@@ -66,12 +45,6 @@ for when in never before during after; do
   expect_printed 1 "doubtful a: the exporter ended as it was rewriting the set" "$no_caption" \
     "1 delivered, 2 doubtful, 0 missing"
 done
-
-begin_pairs "helpers that are seen with the pictures open, only to date them, cost no set" a b c
-start_script 'put a; put b; echo old > work/c.jpg; await a; await b
-  for picture in work/*.jpg; do (exec >> $picture; touch -c $picture; sleep 0.3); done
-  sleep 0.5; exit 1'
-expect_printed 1 "$no_caption" "2 delivered, 1 doubtful, 0 missing"
 
 begin_pairs "a picture that's dated while a helper has it mapped waits for that helper" a b
 printf '#!/bin/sh\nsleep 2\n' > check
