@@ -45,7 +45,6 @@ README.md's limits are accepted limits on every rule that they touch.
   out of reach, as through a link that leaves the work folder.
 
 ### The exporter and the check
-- Any exit but 0 is a crash, and so is being stopped by salvage.
 - The exporter and the check share salvage's output. The exporter also gets its input, unless
   that's a terminal.
 - Processes that the exporter leaves behind get `--settle` plus a second, and are then killed. One
@@ -104,7 +103,6 @@ README.md's limits are accepted limits on every rule that they touch.
   touches it. If that run then writes no lists, only its standard error names the set.
 
 ### The lists
-- A set with only some of its files is doubtful. Missing means that it has none that count.
 - The lists replace the last run's when a run ends. If salvage is killed, running it with `true` as
   the exporter makes lists.
 - If the lists can't be saved, every photograph is printed with its outcome.
