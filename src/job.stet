@@ -29,7 +29,7 @@ pub type Job {
   pub readonly outcomes: Map<Text, Outcome>,
   // The requested photographs that have had their attempt alone, in the order requested.
   pub readonly tried_alone: List<Text> = [],
-  pub readonly has_gone_wrong: Bool = false,  // whether salvage itself has
+  pub readonly has_gone_wrong: Bool = false,  // whether salvage itself went wrong
 }
 
 pub fn Job.open(request: Request, take out: OutFolder, setup: Setup) -> Job {
