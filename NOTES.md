@@ -65,6 +65,7 @@ README.md's limits are accepted limits on every rule that they touch.
   several processes at once, if they're in a folder that it had just made, or if events were lost.
   An exporter that crashes before the first look, 50 ms in, counts as several processes from when it
   first wrote two files at once. Renaming one into place while another is being written counts too.
+  One that looks saw only alone counts as one process, even if it had helpers between two looks.
 - A crash also costs a file that the last look saw open, if its writer had a child that didn't
   share it.
 - If events are lost while a helper's last file waits, it may wait until the exporter exits with 0.
